@@ -1,0 +1,20 @@
+# Notes
+
+## Open questions
+SPEC.md describes neither engine in detail. These are the guesses that move money, for the owner to confirm.
+
+1. **Does a paid bridge count as charging earlier?** We say yes. Both engines charge in advance, so after a paid bridge the first full charge falls before the old engine's second one, and for a while the customer has paid more than they would have. So nearly every agreement whose day moves is held. `--bridge free` avoids that: each charge keeps its amount and comes later, at the merchant's cost. It isn't the default, as it could be read as leaving the bridge's days out.
+2. **What happens to a held agreement that isn't approved in time?** We enroll nothing, and give the date by which approval is needed. After that date, nobody bills it.
+3. **Has the old engine made every charge that was due before the cutover, and will it make none from that day on?** We assume both. Arrears and failed payments aren't moved.
+4. **Which billing days does the new platform have?** We assume the 1st to the 28th, unless `--billing-days` gives fewer.
+5. **How did the old engine apply pauses and discounts?** We assume that they cover whole cycles, that a pause moves no dates, and that overlapping discounts add up and are rounded in the customer's favor.
+6. **Did it have weekly or daily agreements?** We assume that every cycle is 1 to 12 months long.
+
+## Rules that must always hold
+1. No day of service is billed twice or left out. The new platform starts on the day after the old engine's last billed day, and a fixed term ends on the day that it always would have.
+2. Amounts are whole kobo, and moving a date neither adds a kobo nor loses one.
+3. A customer keeps the trial, pauses and discounts that they were promised.
+4. A canceled or finished agreement never restarts.
+5. Nobody is charged earlier or more than before without being asked. Such an agreement is held, and isn't among the enrollments.
+6. Every agreement is accounted for exactly once: enrolled, held or left behind.
+7. Agreements share a plan only if its merchant and all of its terms are the same.
