@@ -1,0 +1,81 @@
+// When billing cycles start. Cycles are numbered from 0, and go on past the calendar's last day, so
+// the rules work with cycle numbers and ask for a date only when they need to show one.
+import time { Date }
+
+pub type CycleMonths = Int where 1 <= it <= 12
+
+// A cycle starts every few months on the same day, or on the last day of a month that's too short.
+pub data Cadence {
+  first_month: Int,  // counted from January of the year 0
+  every_months: CycleMonths,
+  day: time.Day,
+} where first_month >= 0
+
+// A date that's needed is after 9999-12-31.
+pub data PastCalendar {}
+
+// A number that puts dates in order. It lets claims speak of dates beyond the year 9999.
+pub spec fn rank(date: Date) -> Int { (date.year * 12 + date.month - 1) * 32 + date.day }
+
+pub proof fn rank_orders_dates(a: Date, b: Date) { claim (rank(a) < rank(b)) == (a < b) }
+
+// The rank of the day on which a cycle starts.
+pub spec fn Cadence.start_rank(self, cycle: Int) -> Int {
+  month = @first_month + cycle * @every_months
+  month * 32 + min(@day, time.month_length(month / 12, month % 12 + 1))
+}
+
+pub fn month_number(date: Date) -> Int { date.year * 12 + date.month - 1 }
+
+pub fn Cadence.start(self, cycle: Size) -> Date {
+  claim if succeeds { rank(result) == @start_rank(cycle) }
+  claim fails == (@start_rank(cycle) > rank(Date { year: 9999, month: 12, day: 31 }))
+
+  month = @first_month + cycle * @every_months
+  first_day = Date.of(month / 12, month % 12 + 1, 1) else fail PastCalendar {}
+  first_day.with_day(@day)
+}
+
+// The day before the next cycle starts.
+pub fn Cadence.last_day(self, cycle: Size) -> Date { day_before(@start(cycle + 1)) }
+
+pub fn day_before(date: Date) -> Date {
+  claim time.epoch_day(result) == time.epoch_day(date) - 1
+
+  date.plus_days(-1) else panic("no period ends before the calendar's first day")
+}
+
+// The same cadence without its first cycles.
+pub fn Cadence.skipping(self, cycles: Size) -> Cadence {
+  claim every cycle: Size { result.start_rank(cycle) == @start_rank(cycles + cycle) }
+
+  Cadence { ..self, first_month: @first_month + cycles * @every_months }
+}
+
+// The first cycle that starts on this date or later.
+pub fn Cadence.first_from(self, date: Date) -> Size {
+  claim every cycle: Size { (cycle >= result) == (@start_rank(cycle) >= rank(date)) }
+
+  @first_reaching(month_number(date), date.day)
+}
+
+// The first cycle that starts later than this date.
+pub fn Cadence.first_after(self, date: Date) -> Size {
+  claim every cycle: Size { (cycle >= result) == (@start_rank(cycle) > rank(date)) }
+
+  @first_reaching(month_number(date), date.day + 1)
+}
+
+// The day may be one past the end of its month.
+fn Cadence.first_reaching(self, month: Size, day: Int) -> Size {
+  require 1 <= day <= 32
+  claim every cycle: Size {
+    (cycle >= result) == (@start_rank(cycle) >= month * 32 + day)
+  }
+
+  if month < @first_month { return 0 }
+  latest = (month - @first_month) / @every_months
+  starts_that_month = @first_month + latest * @every_months == month
+  start_day = min(@day, time.days_in_month(month / 12, month % 12 + 1))
+  if starts_that_month and start_day >= day { latest } else { latest + 1 }
+}
