@@ -1,4 +1,17 @@
 // Helpers that several modules' tests share.
+import json
 import time { Date }
+import ./agreement { Agreement }
 
 pub fn date(text: Str) -> Date { Date.parse(text) else panic("the test's date is valid") }
+
+// An active agreement for 3,000 naira a month, as a line of the export, with any further fields.
+pub fn line(starts_on: Str, fields: Str = "", id: Str = "a") -> Text {
+  names = `"id":"` + id + `","merchant":"gym","customer":"ada","status":"active"`
+  terms = `"starts_on":"` + starts_on + `","price_kobo":300000,"every_months":1`
+  "\{{names},{terms}{if fields.is_empty() { "" } else { "," }}{fields}}"
+}
+
+pub fn sample(starts_on: Str, fields: Str = "") -> Agreement {
+  json.decode_strict<Agreement>(line(starts_on, fields)) catch e { panic("a bad sample: {e}") }
+}
