@@ -1,0 +1,42 @@
+// A price for every cycle, held as the few cycles at which it changes.
+import ./agreement { Kobo }
+
+pub data Change { cycle: Size, price: Kobo }
+
+pub type Prices { pub readonly changes: List<Change> = [] }
+  claim every i in 0..@changes.size, j in 0..i { @changes[j].cycle < @changes[i].cycle }
+
+// Every cycle is free until a price is set.
+pub fn Prices.new() -> Prices { Prices {} }
+
+pub fn Prices.at(self, cycle: Size) -> Kobo {
+  @changes.last_where(change => change.cycle <= cycle)?.price else 0
+}
+
+// Sets the price of this cycle and all that follow. A price that's already in force adds no change,
+// so the same prices always have the same changes.
+pub fn Prices.set_from(edit self, first: Size, price: Kobo) {
+  require @changes.all(change => change.cycle < first)
+  claim every cycle: Size {
+    @at(cycle) == if cycle >= first { price } else { (old self).at(cycle) }
+  }
+
+  claim @changes.all(change => change.cycle <= first)
+
+  if @at(first) != price { @changes.push(Change { cycle: first, price }) }
+}
+
+// The next cycle that has another price, or none if this price lasts forever.
+pub fn Prices.next_change(self, after: Size) -> Size? {
+  claim if result is some(next) { next > after }
+  claim every cycle: Size {
+    if after <= cycle and is_before(cycle, result) { @at(cycle) == @at(after) }
+  }
+
+  @changes.first_where(change => change.cycle > after)?.cycle
+}
+
+// An end of none is never reached.
+pub fn is_before(cycle: Size, end: Size?) -> Bool {
+  if end is some(last) { cycle < last } else { true }
+}
