@@ -2,6 +2,9 @@
 import json
 import time { Date }
 import ./agreement { Agreement }
+import ./billing_days { BillingDays }
+import ./projection
+import ./translation { Bridging, Translation }
 
 pub fn date(text: Str) -> Date { Date.parse(text) else panic("the test's date is valid") }
 
@@ -14,4 +17,11 @@ pub fn line(starts_on: Str, fields: Str = "", id: Str = "a") -> Text {
 
 pub fn sample(starts_on: Str, fields: Str = "") -> Agreement {
   json.decode_strict<Agreement>(line(starts_on, fields)) catch e { panic("a bad sample: {e}") }
+}
+
+// The sample after a cutover on 2027-03-01, to a platform that bills on the 1st and the 15th.
+pub fn translated(starts_on: Str, fields: Str = "", bridging: Bridging = :prorated) -> Translation {
+  outlook = projection.project(sample(starts_on, fields), date("2027-03-01"))
+  :running(schedule) = outlook else panic("the sample is running")
+  translation.translate(schedule, BillingDays { days: [1, 15] }, bridging)
 }

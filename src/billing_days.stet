@@ -1,0 +1,40 @@
+// The days of the month on which the new platform can charge.
+import ./calendar { Cadence }
+
+pub type BillingDay = Int where 1 <= it <= 28
+
+// With the 28th alone, a bridge from January 31 would swallow all of February's cycle.
+pub data BillingDays { days: List<BillingDay> } where days.any(day => day < 28)
+
+pub fn BillingDays.all() -> BillingDays { BillingDays { days: List.filled_by(28, at => at + 1) } }
+
+BillingDays is Shown {
+  fn text(self) -> Text { @days.map(day => "{day}").join(",") }
+}
+
+pub BillingDays is FromText {
+  misfit = "must be days from 1 to 28, such as 1,15, and not 28 alone"
+
+  fn read(text: Str) -> BillingDays? {
+    var days = List<BillingDay>()
+    for part in text.split(',') { days.push(try BillingDay.of(try part.parse_digits(10))) }
+    if days.any(day => day < 28) { BillingDays { days } } else { none }
+  }
+}
+
+// Moves a cadence forward to the nearest billing day, unless it's on one already.
+pub fn BillingDays.fit(self, cadence: Cadence) -> Cadence {
+  claim @days.any(day => day == result.day) and result.every_months == cadence.every_months
+  claim if @days.any(day => day == cadence.day) { result == cadence }
+
+  // Each cycle starts during the one that it replaces, so never before it.
+  claim every cycle: Size {
+    cadence.start_rank(cycle) <= result.start_rank(cycle) < cadence.start_rank(cycle + 1)
+  }
+
+  if @days.filter(day => day >= cadence.day).min() is some(day) {
+    return Cadence { ..cadence, day }
+  }
+
+  Cadence { ..cadence, first_month: cadence.first_month + 1, day: @days.min() else never }
+}
