@@ -15,7 +15,16 @@ import ./projection { Schedule }
 pub type Bridging = prorated | free
 
 // The bridge is charged on the day that `before` starts, and lasts until `after` starts.
-pub data Translation { before: Schedule, bridge_kobo: Kobo, after: Schedule }
+pub type Translation {
+  pub readonly before: Schedule,
+  pub readonly bridge_kobo: Kobo,
+  pub readonly after: Schedule,
+}
+  claim every cycle: Size {
+    @before.cadence.start_rank(cycle)
+      <= @after.cadence.start_rank(cycle)
+      < @before.cadence.start_rank(cycle + 1)
+  }
 
 // The first part of a cycle. It's measured in cycle 0 and used for all of them, since a share that
 // followed the length of each month would leave no two cycles with the same price.
