@@ -74,12 +74,8 @@ fn first_dearer(before: Prices, after: Prices) -> Size? {
   while after.at(first) <= before.at(first) {
     invariant every cycle in 0..first { after.at(cycle) <= before.at(cycle) }
 
-    first = try sooner(before.next_change(first), after.next_change(first))
+    first = try prices.sooner(before.next_change(first), after.next_change(first))
   }
 
   first
-}
-
-fn sooner(a: Size?, b: Size?) -> Size? {
-  if a is some(cycle) and prices.is_before(cycle, b) { a } else { b }
 }

@@ -40,3 +40,7 @@ pub fn Prices.next_change(self, after: Size) -> Size? {
 pub fn is_before(cycle: Size, end: Size?) -> Bool {
   if end is some(last) { cycle < last } else { true }
 }
+
+pub fn sooner(a: Size?, b: Size?) -> Size? {
+  if a is some(cycle) and is_before(cycle, b) { a } else { b }
+}

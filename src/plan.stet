@@ -1,0 +1,63 @@
+// The new platform's plans. They have no dates, so customers on different days can share one.
+import codec
+import json { Json }
+import sha256
+import ./agreement { Kobo, Name }
+import ./calendar { CycleMonths }
+import ./prices { is_before }
+import ./projection { Schedule }
+
+// A phase with no count of cycles lasts forever. If the last phase has one, the plan ends with it.
+pub data Phase { cycles: Size?, price_kobo: Kobo }
+pub data Plan { merchant: Name, every_months: CycleMonths, phases: List<Phase> }
+
+pub Phase is Json
+pub Plan is Json
+
+pub fn Plan.new(merchant: Name, schedule: Schedule) -> Plan {
+  claim result.merchant == merchant and result.every_months == schedule.cadence.every_months
+  claim result.follows(schedule)
+
+  var phases = List<Phase>(), first: Size = 0
+  while is_before(first, schedule.cycles) {
+    invariant length(phases) == first and phases.all(phase => phase.cycles is not none)
+    invariant if schedule.cycles is some(term) { first <= term }
+    invariant every cycle: Size {
+      price_in(phases, cycle) == if cycle < first { some(schedule.prices.at(cycle)) } else { none }
+    }
+
+    end = prices.sooner(schedule.prices.next_change(first), schedule.cycles)
+    phases.push(Phase {
+      cycles: end.map(next => next - first),
+      price_kobo: schedule.prices.at(first),
+    })
+
+    first = end else break
+  }
+
+  Plan { merchant, every_months: schedule.cadence.every_months, phases }
+}
+
+// The id comes from the terms, so it means the same plan in every run, whatever the export's order.
+pub fn Plan.id(self) -> Text { "plan_{codec.hex(sha256.sha256(json.encode(self))[..12])}" }
+
+// The plan has the schedule's cycles at the schedule's prices, and no others.
+pub spec fn Plan.follows(self, schedule: Schedule) -> Bool {
+  every cycle: Size {
+    price_in(@phases, cycle)
+      == if is_before(cycle, schedule.cycles) { some(schedule.prices.at(cycle)) } else { none }
+  }
+}
+
+spec fn price_in(phases: [Phase], cycle: Size) -> Kobo? {
+  last = try phases.last()
+  earlier = phases[..phases.size - 1]
+  if cycle < length(earlier) { return price_in(earlier, cycle) }
+  if last.cycles is some(count) and cycle >= length(earlier) + count {
+    none
+  } else {
+    last.price_kobo
+  }
+}
+
+spec fn length(phases: [Phase]) -> Int { phases.sum(phase => phase.cycles else 0) }
