@@ -25,6 +25,7 @@ pub type Translation {
       <= @after.cadence.start_rank(cycle)
       < @before.cadence.start_rank(cycle + 1)
   }
+  claim if @before.cadence.start_rank(0) == @after.cadence.start_rank(0) { @bridge_kobo == 0 }
 
 // The first part of a cycle. It's measured in cycle 0 and used for all of them, since a share that
 // followed the length of each month would leave no two cycles with the same price.

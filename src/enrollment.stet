@@ -1,0 +1,82 @@
+// Puts a customer on a plan. An enrollment has the dates: a trial, a bridge and then the plan's
+// cycles, each straight after the one before.
+import json { Json }
+import time { Date, epoch_day }
+import ./agreement { Agreement, Kobo, Name }
+import ./calendar { day_before, rank }
+import ./translation { Translation }
+
+pub data Trial { from: Date, through: Date }
+pub data Bridge { from: Date, through: Date, price_kobo: Kobo }
+
+pub data Enrollment {
+  agreement: Name,
+  merchant: Name,
+  customer: Name,
+  plan: Text,
+  trial: Trial?,
+  bridge: Bridge?,
+  plan_starts_on: Date,  // Its day is the billing day.
+  ends_on: Date?,        // the last day of a fixed term, which may cut the last cycle short
+}
+
+pub Enrollment is Json
+
+pub fn Enrollment.new(
+  agreement: Agreement,
+  plan: Str,
+  translation: Translation,
+  cutover: Date,
+) -> Enrollment {
+  claim if succeeds {
+    result.agreement == agreement.id and result.plan == plan and result.takes_over(translation)
+  }
+
+  before = translation.before
+  first_day = before.cadence.start(0)
+  plan_starts_on = translation.after.cadence.start(0)
+  var bridge: Bridge? = none, ends_on: Date? = none
+  if first_day < plan_starts_on {
+    bridge = Bridge {
+      from: first_day,
+      through: day_before(plan_starts_on),
+      price_kobo: translation.bridge_kobo,
+    }
+  }
+
+  if before.cycles is some(term) { ends_on = before.cadence.last_day(term - 1) }
+  Enrollment {
+    agreement: agreement.id,
+    merchant: agreement.merchant,
+    customer: agreement.customer,
+    plan,
+    trial: trial_left(agreement, cutover),
+    bridge,
+    plan_starts_on,
+    ends_on,
+  }
+}
+
+// The first day that the new platform bills for.
+pub fn Enrollment.first_day(self) -> Date { @bridge?.from else @plan_starts_on }
+
+// The enrollment bills for just the days that the old schedule would have, with no gap or overlap.
+pub spec fn Enrollment.takes_over(self, translation: Translation) -> Bool {
+  before = translation.before
+  rank(@first_day()) == before.cadence.start_rank(0)
+    and rank(@plan_starts_on) == translation.after.cadence.start_rank(0)
+    and (@bridge?.price_kobo else 0) == translation.bridge_kobo
+    and (if @bridge is some(bridge) {
+      bridge.from < @plan_starts_on and epoch_day(bridge.through) + 1 == epoch_day(@plan_starts_on)
+    })
+    and (@ends_on is none) == (before.cycles is none)
+    and if before.cycles is some(term) and @ends_on is some(last) {
+      last.plus_days(1) is some(next) and rank(next) == before.cadence.start_rank(term)
+    }
+}
+
+fn trial_left(agreement: Agreement, cutover: Date) -> Trial? {
+  from = if agreement.starts_on < cutover { cutover } else { agreement.starts_on }
+  first_charge = agreement.cadence().start(0)
+  if from < first_charge { Trial { from, through: day_before(first_charge) } } else { none }
+}

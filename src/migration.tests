@@ -1,0 +1,51 @@
+import ./enrollment { Bridge, Trial }
+import ./samples { date, sample }
+
+fn outcome(agreement: Agreement, bridging: Bridging = :prorated) -> Outcome {
+  billing_days = BillingDays.all()
+  migrate(agreement, Changeover { cutover: date("2027-03-01"), billing_days, bridging })
+}
+
+fn enrolled(starts_on: Str, fields: Str = "", bridging: Bridging = :prorated) -> Enrollment {
+  :enrolled(move) = outcome(sample(starts_on, fields), bridging) else panic("it wasn't enrolled")
+  move.enrollment
+}
+
+test "the plan starts with the first cycle that the old engine didn't bill" {
+  enrollment = enrolled("2026-05-20")
+  expect enrollment.plan_starts_on == date("2027-03-20")
+  expect enrollment.trial is none and enrollment.bridge is none and enrollment.ends_on is none
+}
+
+test "what's left of a trial is carried over" {
+  expect enrolled("2027-02-20", `"trial_days":14`).trial
+    == Trial { from: date("2027-03-01"), through: date("2027-03-05") }
+  expect enrolled("2027-04-01", `"trial_days":1`).trial
+    == Trial { from: date("2027-04-01"), through: date("2027-04-01") }
+  expect enrolled("2027-02-20", `"trial_days":9`).trial is none
+  expect enrolled("2027-04-01").trial is none
+}
+
+test "a month-end agreement is bridged to the 1st, held, and ends when it would have" {
+  :held(move, _) = outcome(sample("2026-12-31", `"cycles":14`)) else panic("it wasn't held")
+  expect move.enrollment.bridge
+    == Bridge { from: date("2027-03-31"), through: date("2027-03-31"), price_kobo: 10_000 }
+  expect move.enrollment.plan_starts_on == date("2027-04-01")
+  expect move.enrollment.ends_on == date("2028-02-28")
+}
+
+test "with a free bridge, it isn't held" {
+  expect enrolled("2026-12-30", bridging: :free).bridge
+    == Bridge { from: date("2027-03-30"), through: date("2027-03-31"), price_kobo: 0 }
+}
+
+test "a canceled agreement stays canceled, even if it's in its trial or its pause is ending" {
+  terms = each(`"trial_days":60`, `"pauses":[{"from":"2027-02-01","through":"2027-04-01"}]`)
+  canceled = Agreement { ..sample("2027-02-01", terms), status: :canceled }
+  expect outcome(canceled) is :left_behind(:canceled)
+}
+
+test "an agreement whose dates leave the calendar fails" {
+  expect outcome(sample("9999-12-31")) fails calendar.PastCalendar {}
+  expect outcome(sample("2027-01-01", `"cycles":120000`)) fails calendar.PastCalendar {}
+}
