@@ -1,0 +1,58 @@
+// Takes an export a line at a time, and gathers the results or else every problem.
+import json
+import ./agreement { Agreement, WrongBillingDay }
+import ./calendar { PastCalendar }
+import ./migration { Changeover }
+import ./reports { Reports }
+
+pub data Problem { line: Int, message: Text }
+pub data InvalidExport { problems: List<Problem> }
+
+pub type Batch {
+  changeover: Changeover,
+  reports: Reports,
+  line_number: Int = 0,
+  lines_by_id: Map<Text, Int> = Map(),
+  problems: List<Problem> = [],
+}
+
+data RepeatedId { id: Text, first_line: Int }
+
+pub fn Batch.new(changeover: Changeover, take reports: Reports) -> Batch {
+  Batch { changeover, reports }
+}
+
+pub fn Batch.add_line(edit self, line: [u8]) {
+  @line_number += 1
+  if line.trim().is_empty() { return }
+  @add_agreement(line) catch e {
+    message = match e {
+      // The decoder sees one line at a time, so its own line number would mislead.
+      json.Error(error) => "{"{error}".trim_prefix("line 1: ")}"
+      RepeatedId(repeat) => "the id {json.quote(repeat.id)} is also on line {repeat.first_line}"
+      WrongBillingDay(wrong) => "billing_day doesn't fit the first charge, on {wrong.first_charge}"
+      PastCalendar(_) => "its dates run past the year 9999"
+    }
+
+    @problems.push(Problem { line: @line_number, message })
+  }
+}
+
+fn Batch.add_agreement(edit self, line: [u8]) {
+  // An unknown field may be a term that affects the price, so it isn't skipped.
+  agreement = json.decode_strict<Agreement>(line)
+
+  // A second copy would bill the same days again, or restart an agreement that the first cancels.
+  if @lines_by_id.get(agreement.id) is some(first_line) {
+    fail RepeatedId { id: agreement.id, first_line }
+  }
+
+  @lines_by_id[agreement.id] = @line_number
+  @reports.add(agreement, migration.migrate(agreement, @changeover))
+}
+
+// One bad line spoils the batch, since its agreement would otherwise go unbilled.
+pub fn Batch.finish(take self) -> Reports {
+  if not @problems.is_empty() { fail InvalidExport { problems: take @problems } }
+  take @reports
+}
