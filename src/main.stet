@@ -4,6 +4,7 @@ import file_trees
 import io
 import system
 import time
+import ./agreement
 import ./batch { Batch }
 import ./billing_days { BillingDays }
 import ./migration { Changeover }
@@ -12,11 +13,12 @@ import ./translation { Bridging }
 
 // Moves recurring billing agreements onto shared plans of fixed-price phases.
 data Options {
-  agreements: cli.FileOrDash,    // the old engine's export, with one JSON object on each line
-  cutover: time.Date,            // the first day on which the old engine makes no charges
-  out: cli.File,                 // a new or empty folder for the results
-  billing_days: BillingDays?,    // the new platform's billing days, such as 1,15 (default: 1 to 28)
+  agreements: cli.FileOrDash,  // the old engine's export, with one JSON object on each line
+  cutover: time.Date,  // the first day on which the old engine makes no charges
+  out: cli.File,  // a new or empty folder for the results
+  billing_days: BillingDays?,  // the new platform's billing days, such as 1,15 (default: 1 to 28)
   bridge: Bridging = :prorated,  // what the days before a new billing day cost
+  compare: agreement.Cycles = 12,  // how many upcoming cycles to compare
 }
 
 Options is cli.Cli {
@@ -34,7 +36,7 @@ fn read_export(options: Options) -> Reports {
     bridging: options.bridge,
   }
 
-  var pending = Batch(changeover, Reports())
+  var pending = Batch(changeover, Reports(options.compare))
   io.reader_or_stdin(options.agreements.path()).each_line(line => pending.add_line(line))
   pending.finish()
 }

@@ -59,6 +59,31 @@ test "the options choose the billing days and the bridge's price" with scenarios
   })
 }
 
+test "the comparison has a row for each day on which either engine charges" with scenarios {
+  lines = [line("2026-06-10", id: "stays"), line("2026-12-31", `"cycles":5`, id: "moves")]
+  with_export(lines, () => {
+    expect run_command("{usual} --compare 3").exit_code == 0
+    expect read_file("out/comparison.csv") == """
+      agreement,status,date,old_kobo,old_through,new_kobo,new_through,old_total_kobo,new_total_kobo
+      stays,enrolled,2027-03-10,300000,2027-04-09,300000,2027-04-09,300000,300000
+      stays,enrolled,2027-04-10,300000,2027-05-09,300000,2027-05-09,600000,600000
+      stays,enrolled,2027-05-10,300000,2027-06-09,300000,2027-06-09,900000,900000
+      moves,held,2027-03-31,300000,2027-04-29,10000,2027-03-31,300000,10000
+      moves,held,2027-04-01,,,300000,2027-04-30,300000,310000
+      moves,held,2027-04-30,300000,2027-05-30,,,600000,310000
+      moves,held,2027-05-01,,,290000,2027-05-30,600000,600000
+
+      """
+  })
+}
+
+test "a name can't run as a formula in a spreadsheet" with scenarios {
+  with_export([line("2026-06-10", id: "=1+1")], () => {
+    expect run_command(usual).exit_code == 0
+    expect read_file("out/comparison.csv") is some(sheet) and sheet.count("'=1+1") == 12
+  })
+}
+
 test "every bad line is reported, and nothing is written" with scenarios {
   lines = [
     canceled("a"),
@@ -145,7 +170,7 @@ test "a damaged line doesn't hang or panic" (position: u16, new_byte: u8?) {
       bridging: :prorated,
     }
 
-    var pending = Batch(changeover, Reports())
+    var pending = Batch(changeover, Reports(12))
     pending.add_line(input)
     true
   })

@@ -3,29 +3,39 @@ import csv
 import format
 import json
 import ./agreement { Agreement }
+import ./comparison { Charge }
 import ./migration { Move, Outcome }
 import ./plan { Plan }
 
 pub type Reports {
+  compared_cycles: Size,
   plans: Set<Plan> = Set(),
   enrollments: Text = "",
   held_enrollments: Text = "",
+  comparison: csv.Writer,
   left_behind: csv.Writer,
-  pub readonly counts: Counts = Counts {},
+  counts: Counts = Counts {},
 }
 
-pub data Counts { enrolled: Int = 0, held: Int = 0, left_behind: Int = 0 }
+data Counts { enrolled: Int = 0, held: Int = 0, left_behind: Int = 0 }
 
 pub data File { name: Text, text: Text }
 
-pub fn Reports.new() -> Reports {
-  Reports { left_behind: sheet(["agreement", "merchant", "customer", "reason"], names: 3) }
+const comparison_header =
+  "agreement,status,date,old_kobo,old_through,new_kobo,new_through,old_total_kobo,new_total_kobo"
+
+pub fn Reports.new(compared_cycles: Size) -> Reports {
+  Reports {
+    compared_cycles,
+    comparison: sheet(comparison_header, names: 1),
+    left_behind: sheet("agreement,merchant,customer,reason", names: 3),
+  }
 }
 
 // A sheet for a spreadsheet, whose first columns hold names from the export.
-fn sheet(header: [Text], names: Size) -> csv.Writer {
+fn sheet(header: Str, names: Size) -> csv.Writer {
   var writer = csv.Writer.for_people(',', List.filled(names, csv.ColumnFormat.words), :lf)
-  writer.write_row(header)
+  writer.write_row(header.split(',').map(name => "{name}"))
   writer
 }
 
@@ -37,11 +47,13 @@ pub fn Reports.add(edit self, agreement: Agreement, outcome: Outcome) {
     :enrolled(move) => {
       @plans.add(move.plan)
       @enrollments.add(enrollment_line(move))
+      write_comparison(edit @comparison, move, "enrolled", @compared_cycles)
       @counts.enrolled += 1
     }
     :held(move, _) => {
       @plans.add(move.plan)
       @held_enrollments.add(enrollment_line(move))
+      write_comparison(edit @comparison, move, "held", @compared_cycles)
       @counts.held += 1
     }
     :left_behind(why) => {
@@ -52,6 +64,24 @@ pub fn Reports.add(edit self, agreement: Agreement, outcome: Outcome) {
 }
 
 fn enrollment_line(move: Move) -> Text { "{json.encode(move.enrollment)}\n" }
+
+fn write_comparison(edit writer: csv.Writer, move: Move, status: Str, cycles: Size) {
+  for row in comparison.compare(move, cycles) {
+    writer.write_cell(move.enrollment.agreement)
+    writer.write_cell(status)
+    writer.write_cell("{row.date}")
+    write_charge(edit writer, row.before)
+    write_charge(edit writer, row.after)
+    writer.write_cell("{row.total_before}")
+    writer.write_cell("{row.total_after}")
+    writer.end_row()
+  }
+}
+
+fn write_charge(edit writer: csv.Writer, charge: Charge?) {
+  writer.write_cell(charge.map(due => "{due.kobo}") else "")
+  writer.write_cell(charge.map(due => "{due.through}") else "")
+}
 
 data PlanLine is json.Json { id: Text, terms: format.Flat<Plan> }
 
@@ -70,6 +100,7 @@ pub fn Reports.into_files(take self) -> List<File> {
     File { name: "plans.jsonl", text: plans },
     File { name: "enrollments.jsonl", text: take @enrollments },
     File { name: "held.jsonl", text: take @held_enrollments },
+    File { name: "comparison.csv", text: @comparison.take_text() },
     File { name: "left_behind.csv", text: @left_behind.take_text() },
   ]
 }
