@@ -77,6 +77,30 @@ test "the comparison has a row for each day on which either engine charges" with
   })
 }
 
+test "the list of approvals says why each is needed, and by when" with scenarios {
+  lines = [
+    line("2026-06-10", id: "fine"),
+    line("2026-12-31", id: "sooner"),
+    line("2026-12-31", `"pauses":[{"from":"2027-03-01","through":"2027-04-30"}]`, id: "paused"),
+    line(
+      "2026-12-31",
+      `"discounts":[{"from":"2027-03-01","through":"2027-03-31","percent":50}]`,
+      id: "both",
+    ),
+  ]
+
+  with_export(lines, () => {
+    expect run_command(usual).exit_code == 0
+    expect read_file("out/approvals.csv") == """
+      agreement,merchant,customer,approve_by,reason,detail
+      sooner,gym,ada,2027-03-31,earlier,Pays 310000 kobo by 2027-04-01 in place of 300000.
+      paused,gym,ada,2027-03-31,more,The charge of 0 kobo for the cycle from 2027-04-30 becomes 10000.
+      both,gym,ada,2027-03-31,earlier and more,Pays 160000 kobo by 2027-04-01 in place of 150000. The charge of 150000 kobo for the cycle from 2027-03-31 becomes 155000.
+
+      """
+  })
+}
+
 test "a name can't run as a formula in a spreadsheet" with scenarios {
   with_export([line("2026-06-10", id: "=1+1")], () => {
     expect run_command(usual).exit_code == 0

@@ -3,6 +3,7 @@ import csv
 import format
 import json
 import ./agreement { Agreement }
+import ./approval { Concerns }
 import ./comparison { Charge }
 import ./migration { Move, Outcome }
 import ./plan { Plan }
@@ -12,6 +13,7 @@ pub type Reports {
   plans: Set<Plan> = Set(),
   enrollments: Text = "",
   held_enrollments: Text = "",
+  approvals: csv.Writer,
   comparison: csv.Writer,
   left_behind: csv.Writer,
   counts: Counts = Counts {},
@@ -27,6 +29,7 @@ const comparison_header =
 pub fn Reports.new(compared_cycles: Size) -> Reports {
   Reports {
     compared_cycles,
+    approvals: sheet("agreement,merchant,customer,approve_by,reason,detail", names: 3),
     comparison: sheet(comparison_header, names: 1),
     left_behind: sheet("agreement,merchant,customer,reason", names: 3),
   }
@@ -50,9 +53,10 @@ pub fn Reports.add(edit self, agreement: Agreement, outcome: Outcome) {
       write_comparison(edit @comparison, move, "enrolled", @compared_cycles)
       @counts.enrolled += 1
     }
-    :held(move, _) => {
+    :held(move, concerns) => {
       @plans.add(move.plan)
       @held_enrollments.add(enrollment_line(move))
+      @approvals.write_row(approval_row(move, concerns))
       write_comparison(edit @comparison, move, "held", @compared_cycles)
       @counts.held += 1
     }
@@ -64,6 +68,35 @@ pub fn Reports.add(edit self, agreement: Agreement, outcome: Outcome) {
 }
 
 fn enrollment_line(move: Move) -> Text { "{json.encode(move.enrollment)}\n" }
+
+fn approval_row(move: Move, concerns: Concerns) -> List<Text> {
+  enrollment = move.enrollment
+  before = move.translation.before
+  after = move.translation.after
+  var reasons = List<Text>(), details = List<Text>()
+  if concerns.is_earlier {
+    paid = move.translation.bridge_kobo + after.prices.at(0)
+    reasons.push("earlier")
+    details.push(
+      "Pays {paid} kobo by {enrollment.plan_starts_on} in place of {before.prices.at(0)}."
+    )
+  }
+
+  if concerns.dearer_cycle is some(cycle) {
+    old_charge = "{before.prices.at(cycle)} kobo for the cycle from {before.cadence.start(cycle)}"
+    reasons.push("more")
+    details.push("The charge of {old_charge} becomes {after.prices.at(cycle)}.")
+  }
+
+  [
+    enrollment.agreement,
+    enrollment.merchant,
+    enrollment.customer,
+    "{enrollment.first_day()}",
+    reasons.join(" and "),
+    details.join(" "),
+  ]
+}
 
 fn write_comparison(edit writer: csv.Writer, move: Move, status: Str, cycles: Size) {
   for row in comparison.compare(move, cycles) {
@@ -100,6 +133,7 @@ pub fn Reports.into_files(take self) -> List<File> {
     File { name: "plans.jsonl", text: plans },
     File { name: "enrollments.jsonl", text: take @enrollments },
     File { name: "held.jsonl", text: take @held_enrollments },
+    File { name: "approvals.csv", text: @approvals.take_text() },
     File { name: "comparison.csv", text: @comparison.take_text() },
     File { name: "left_behind.csv", text: @left_behind.take_text() },
   ]
