@@ -83,8 +83,14 @@ pub fn Discount.amount_off(self, price: Kobo) -> Kobo {
   price.mul_div(percent.units, 10_000, :ceiling) else never
 }
 
+// Many databases write 9999-12-31 for "no end". Taken as a date, it would give the agreement a plan
+// of its own, and could hold it over a charge that's thousands of years away.
+pub fn Span.last_day(self) -> Date? {
+  if @through == (Date { year: 9999, month: 12, day: 31 }) { none } else { @through }
+}
+
 pub spec fn Span.covers(self, rank: Int) -> Bool {
-  calendar.rank(@from) <= rank and if @through is some(last) { rank <= calendar.rank(last) }
+  calendar.rank(@from) <= rank and if @last_day() is some(last) { rank <= calendar.rank(last) }
 }
 
 // What the old engine charges for a cycle that starts on the day with this rank.

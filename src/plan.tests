@@ -31,3 +31,8 @@ test "another merchant, price or term makes another plan" {
   expect plan("2027-03-15", `"discounts":[{"from":"2020-01-01","kobo":1}]`).id() != usual
   expect plan("2027-03-15", `"cycles":12`).id() != usual
 }
+
+test "a discount through 9999-12-31 is one with no end" {
+  expect plan("2027-03-31", `"discounts":[{"from":"2020-01-01","through":"9999-12-31","kobo":9}]`)
+    == plan("2027-03-15", `"discounts":[{"from":"2020-01-01","kobo":9}]`)
+}

@@ -141,6 +141,6 @@ fn cycles_in(span: Span, cadence: Cadence) -> CycleRange {
 
   CycleRange {
     first: cadence.first_from(span.from),
-    end: span.through.map(last => cadence.first_after(last)),
+    end: span.last_day().map(last => cadence.first_after(last)),
   }
 }
