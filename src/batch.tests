@@ -1,0 +1,269 @@
+// A slow model of both engines, which walks the calendar a day at a time. It's given the export's
+// text and the files that were written, and calls none of the rules.
+import csv
+import time { Date }
+import ./calendar
+import ./translation
+import ./billing_days { BillingDays }
+import ./samples { date }
+
+// Every pause and discount starts and stops well before the horizon.
+fn base() -> Date { date("2027-11-01") }
+fn horizon() -> Date { date("2034-01-01") }
+fn after(day: Date, days: Int) -> Date { day.plus_days(days) else panic("it's in the calendar") }
+
+type Offset = Int where 0 <= it <= 400
+type Term = Int where 1 <= it <= 15
+type Price = Int where 0 <= it <= 1_000_000
+type Perk = pause | percent(agreement.Percent) | kobo(Price)
+data Promotion { perk: Perk, from: Offset, days: Offset? }
+
+data Terms {
+  is_canceled: Bool = false,
+  start: Offset,
+  trial_days: Offset = 0,
+  price: Price = 100_001,
+  every_months: calendar.CycleMonths = 1,
+  cycles: Term? = none,
+  promotions: List<Promotion> = [],
+}
+
+table Platform | days: Str {
+  twice        | "15,1"
+  once         | "10"
+  late         | "27,28"
+  most         | "1,2,3,4,5,6,7,8,9,10,11,12,13,14,15,16,17,18,19,20,21,22,23,24,25,26,27,28"
+}
+
+data Run { cutover: Offset, platform: Platform, is_free: Bool }
+
+fn export_line(id: Int, terms: Terms) -> Text {
+  var pauses = List<Text>(), discounts = List<Text>()
+  for promotion in terms.promotions {
+    var dates = "\"from\":\"{after(base(), promotion.from)}\""
+    if promotion.days is some(days) {
+      dates.add(",\"through\":\"{after(base(), promotion.from + days)}\"")
+    }
+
+    match promotion.perk {
+      :pause => pauses.push("\{{dates}}")
+      :percent(percent) => discounts.push("\{{dates},\"percent\":{percent}}")
+      :kobo(kobo) => discounts.push("\{{dates},\"kobo\":{kobo}}")
+    }
+  }
+
+  status = if terms.is_canceled { "canceled" } else { "active" }
+  "\{\"id\":\"a{id}\",\"merchant\":\"m{id % 2}\",\"customer\":\"c\",\"status\":\"{status}\","
+    + "\"starts_on\":\"{after(base(), terms.start)}\",\"trial_days\":{terms.trial_days},"
+    + "\"price_kobo\":{terms.price},\"every_months\":{terms.every_months},"
+    + "\"cycles\":{terms.cycles.map(count => "{count}") else "null"},"
+    + "\"pauses\":[{pauses.join(",")}],\"discounts\":[{discounts.join(",")}]}"
+}
+
+data Bill { from: Date, through: Date, kobo: Int }
+
+// The cycles that start before the horizon, as yet with no prices.
+fn walk_cycles(first: Date, every_months: Int) -> List<Bill> {
+  var cycles = List<Bill>(), from = first, months = 0, day = first
+  while from < horizon() {
+    yesterday = day
+    day = after(day, 1)
+    if day.day == 1 { months += 1 }
+    is_due = day.day == first.day or (day.day < first.day and after(day, 1).day == 1)
+    if months == every_months and is_due {
+      cycles.push(Bill { from, through: yesterday, kobo: 0 })
+      from = day
+      months = 0
+    }
+  }
+
+  cycles
+}
+
+fn old_bills(terms: Terms, cutover: Date) -> List<Bill> {
+  var bills = walk_cycles(after(base(), terms.start + terms.trial_days), terms.every_months)
+  for edit bill in bills {
+    offset = time.days_between(base(), bill.from)
+    var price = Int(terms.price)
+    for promotion in terms.promotions {
+      if offset < promotion.from or offset > promotion.from + (promotion.days else offset) {
+        continue
+      }
+
+      price -= match promotion.perk {
+        :pause => terms.price
+        :percent(percent) => (terms.price * percent.units + 9_999) / 10_000
+        :kobo(kobo) => kobo
+      }
+    }
+
+    bill.kobo = max(price, 0)
+  }
+
+  if terms.cycles is some(count) { bills.truncate(count) }
+  bills.filter(bill => bill.from >= cutover)
+}
+
+data Days { from: Date, through: Date, price_kobo: Int? }
+data WrittenPhase { cycles: Int?, price_kobo: Int }
+
+data WrittenPlan is json.Json {
+  id: Text,
+  merchant: Text,
+  every_months: Int,
+  phases: List<WrittenPhase>,
+}
+
+data Written is json.Json {
+  agreement: Text,
+  merchant: Text,
+  plan: Text,
+  trial: Days?,
+  bridge: Days?,
+  plan_starts_on: Date,
+  ends_on: Date?,
+}
+
+fn new_bills(written: Written, plan: WrittenPlan) -> List<Bill> {
+  var bills = List<Bill>(), phase = 0, used = 0
+  for cycle in walk_cycles(written.plan_starts_on, plan.every_months) {
+    if plan.phases[phase].cycles == used {
+      phase += 1
+      used = 0
+    }
+
+    if phase == plan.phases.size { break }
+    through = if written.ends_on is some(end) and end < cycle.through { end } else { cycle.through }
+    expect cycle.from <= through
+    bills.push(Bill { from: cycle.from, through, kobo: plan.phases[phase].price_kobo })
+    used += 1
+  }
+
+  bills
+}
+
+fn paid_by(bills: [Bill], day: Date) -> Int {
+  bills.sum(bill => if bill.from <= day { bill.kobo } else { 0 })
+}
+
+fn text_of(files: [reports.File], name: Str) -> Text {
+  files.first_where(file => file.name == name)?.text else panic("every file is written")
+}
+
+fn records<T: json.Json + Owned>(text: Str) -> List<T> {
+  text.lines().map(line => json.decode<T>(line) catch e { panic("{e}") })
+}
+
+fn rows_of(files: [reports.File], name: Str, id: Str) -> List<List<Text>> {
+  csv.rows(text_of(files, name), ',').filter(row => row[0] == id)
+}
+
+fn check_run(export: [Terms], run: Run) {
+  cutover = after(base(), run.cutover)
+  billing_days = BillingDays.read(run.platform.days) else panic("those are billing days")
+  bridging: translation.Bridging = if run.is_free { :free } else { :prorated }
+  var pending = Batch(Changeover { cutover, billing_days, bridging }, Reports(2))
+  for id, terms in export { pending.add_line(export_line(id, terms)) }
+  files = pending.finish().into_files()
+
+  plans = records<WrittenPlan>(text_of(files, "plans.jsonl"))
+  for plan in plans {
+    expect plans.count(other => WrittenPlan { ..other, id: plan.id } == plan) == 1
+    for at in 1..plan.phases.size {
+      expect plan.phases[at].price_kobo != plan.phases[at - 1].price_kobo
+    }
+  }
+
+  for number, terms in export {
+    id = "a{number}"
+    enrolled =
+      records<Written>(text_of(files, "enrollments.jsonl")).filter(each => each.agreement == id)
+    held = records<Written>(text_of(files, "held.jsonl")).filter(each => each.agreement == id)
+    left = rows_of(files, "left_behind.csv", id)
+    expect enrolled.size + held.size + left.size == 1
+    expect rows_of(files, "approvals.csv", id).size == held.size
+
+    before = old_bills(terms, cutover)
+    if terms.is_canceled or before.is_empty() {
+      expect left.map(row => row[3]) == [if terms.is_canceled { "canceled" } else { "finished" }]
+      continue
+    }
+
+    written = (enrolled + held)[0]
+    plan = plans.first_where(each => each.id == written.plan) else panic("the plan is written")
+    expect plan.merchant == "m{number % 2}" and written.merchant == plan.merchant
+    cycles = new_bills(written, plan)
+    var bills = copy cycles
+    if written.bridge is some(Days { from, through, price_kobo: some(kobo) }) {
+      bills.insert(0, Bill { from, through, kobo })
+    }
+
+    check_days(terms, run, written, before, bills)
+    check_amounts(run, written, before, cycles)
+    is_earlier = bills.any(bill => paid_by(bills, bill.from) > paid_by(before, bill.from))
+    is_more = List.filled_by(cycles.size, at => cycles[at].kobo > before[at].kobo).has(true)
+    expect (held.size == 1) == (is_earlier or is_more)
+    for row in rows_of(files, "comparison.csv", id) {
+      expect row[7..] == ["{paid_by(before, date(row[2]))}", "{paid_by(bills, date(row[2]))}"]
+    }
+  }
+}
+
+fn check_days(terms: Terms, run: Run, written: Written, before: [Bill], bills: [Bill]) {
+  expect bills[0].from == before[0].from
+  for at in 1..bills.size { expect bills[at].from == after(bills[at - 1].through, 1) }
+  expect (written.ends_on is none) == (terms.cycles is none)
+  if terms.cycles is not none and before.last() is some(last) and last.through < horizon() {
+    expect bills.last()?.through == last.through
+    expect bills.sum(bill => bill.kobo) == before.sum(bill => bill.kobo)
+  }
+
+  billing_days = run.platform.days.split(',').filter_map(day => day.to_int())
+  old_day = after(base(), terms.start + terms.trial_days).day
+  expect billing_days.has(written.plan_starts_on.day)
+  expect (written.bridge is none) == billing_days.has(old_day)
+  if written.bridge is some(bridge) { expect time.days_between(bridge.from, bridge.through) < 31 }
+
+  trial_from = max(terms.start, run.cutover)
+  trial_through = terms.start + terms.trial_days - 1
+  expect written.trial
+    == if trial_from > trial_through {
+      none
+    } else {
+      some(Days {
+        from: after(base(), trial_from),
+        through: after(base(), trial_through),
+        price_kobo: none,
+      })
+    }
+}
+
+fn check_amounts(run: Run, written: Written, before: [Bill], cycles: [Bill]) {
+  days = if run.is_free { 0 } else { time.days_between(before[0].from, written.plan_starts_on) }
+  cycle_days = time.days_between(before[0].from, before[0].through) + 1
+  parts = before.map(bill => bill.kobo * days / cycle_days)
+  expect (written.bridge?.price_kobo else 0) == parts[0]
+  for at in 0..before.size - 1 {
+    expect cycles[at].kobo == before[at].kobo - parts[at] + parts[at + 1]
+  }
+}
+
+test "generated exports agree with the model" (export: [Terms; 4], run: Run) {
+  check_run(export, run)
+}
+
+test "every day around a leap February agrees with the model" {
+  run = Run { cutover: 91, platform: each(Platform.all), is_free: each(false, true) }
+  start = each(86..=122)  // from January 26 to March 2, with the cutover on January 31
+  pause = Promotion { perk: :pause, from: 120, days: 45 }
+  discount = Promotion { perk: :percent(33.33), from: 0, days: 250 }
+  check_run(
+    [
+      Terms { start },
+      Terms { start, cycles: 1 },
+      Terms { start, cycles: 14, promotions: [pause, discount] },
+      Terms { start: start - 61, trial_days: 61, every_months: 12, cycles: 3 },
+    ],
+    run,
+  )
+}
