@@ -1,0 +1,44 @@
+#!/bin/sh
+# Runs a large export through the built program, $PROGRAM, and then the largest terms.
+set -eu
+
+count=${AGREEMENTS:-100000}
+awk -v count="$count" 'BEGIN {
+  for (i = 0; i < count; i++) {
+    printf "{\"id\":\"a%d\",\"merchant\":\"m%d\",\"customer\":\"c%d\",", i, i % 200, i
+    printf "\"status\":\"%s\",", i % 10 ? "active" : "canceled"
+    printf "\"starts_on\":\"2026-12-%02d\",\"price_kobo\":%d,", i % 31 + 1, (i % 3 + 1) * 150000
+    printf "\"every_months\":1,\"pauses\":[{\"from\":\"2027-06-01\",\"through\":\"2027-07-31\"}],"
+    printf "\"discounts\":[{\"from\":\"2027-01-01\",\"through\":\"2027-04-30\",\"percent\":15}]}\n"
+  }
+}' > many
+
+expect_lines() {
+  actual=$(wc -l < "$1")
+  [ "$actual" -eq "$2" ] || { echo "expected $2 lines in $1, but got $actual"; exit 1; }
+}
+
+# Only the active agreements on the 29th, 30th and 31st have to move.
+held=$(grep active many | grep -cE '2026-12-(29|30|31)')
+"$PROGRAM" many --cutover 2027-03-01 --out out
+expect_lines out/held.jsonl "$held"
+expect_lines out/approvals.csv $((held + 1))
+expect_lines out/enrollments.jsonl $((count - count / 10 - held))
+expect_lines out/left_behind.csv $((count / 10 + 1))
+
+# The highest price, for nearly the whole calendar, with 2,000 discounts.
+awk 'BEGIN {
+  printf "{\"id\":\"a\",\"merchant\":\"m\",\"customer\":\"c\",\"status\":\"active\","
+  printf "\"starts_on\":\"2027-03-31\",\"price_kobo\":999999999999999,\"every_months\":1,"
+  printf "\"cycles\":95000,\"discounts\":["
+  for (year = 3000; year < 5000; year++) {
+    printf "%s{\"from\":\"%d-01-01\",\"through\":\"%d-01-31\",\"percent\":100}", comma, year, year
+    comma = ","
+  }
+  print "]}"
+}' > long
+"$PROGRAM" long --cutover 2027-03-01 --out longest --compare 120000
+
+# Both engines come to 93,000 times the price.
+total=92999999999999907000
+tail -n 1 longest/comparison.csv | grep -q ",$total,$total\$"
