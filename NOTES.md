@@ -18,3 +18,16 @@ SPEC.md describes neither engine in detail. These are the guesses that move mone
 5. Nobody is charged earlier or more than before without being asked. Such an agreement is held, and isn't among the enrollments.
 6. Every agreement is accounted for exactly once: enrolled, held or left behind.
 7. Agreements share a plan only if its merchant and all of its terms are the same.
+
+## Other rules
+- `"canceled"` means that nothing more is charged. A cancellation that's set for later has to be exported as an active agreement with `cycles`.
+- One bad line stops the whole run, and an unknown field makes a line bad. So does a name that's blank, or has control characters or outer spaces. Blank lines are skipped.
+- An amount has at most 15 digits, and a percentage at most two decimal places. Discounts never take a price below 0.
+- A `through` of 9999-12-31 means no end. An agreement is refused if its results need a date after that.
+- A pause with no end becomes a free phase with no end. Resuming it takes a new plan.
+- The bridge's share of a price is rounded down, and the rest goes in the next charge.
+- With a free bridge, pauses and discounts move later along with the cycles, and a fixed term's shorter last cycle keeps its full price.
+- `--billing-days 28` by itself is refused, since a bridge from January 31 would cover a whole cycle.
+- A plan's id comes from its merchant and its terms, so it's the same in every run.
+- Results are in the export's order, and only their owner can read the files.
+- In the CSV files, a name that a spreadsheet would run or change, such as =1+1 or 007, has a ' before it.
