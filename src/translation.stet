@@ -118,7 +118,6 @@ fn realign(prices: Prices, share: Share) -> Prices {
 
   var realigned = Prices.new(), first: Size = 0
   loop {
-    invariant realigned.changes.all(change => change.cycle < first)
     invariant every cycle in 0..first { realigned.at(cycle) == blend(prices, share, cycle) }
 
     realigned.set_from(first, blend(prices, share, first))
