@@ -86,6 +86,9 @@ pub fn Discount.amount_off(self, price: Kobo) -> Kobo {
 // Many databases write 9999-12-31 for "no end". Taken as a date, it would give the agreement a plan
 // of its own, and could hold it over a charge that's thousands of years away.
 pub fn Span.last_day(self) -> Date? {
+  claim result == @through
+    or (result is none and @through is some(last) and last.plus_days(1) is none)
+
   if @through == (Date { year: 9999, month: 12, day: 31 }) { none } else { @through }
 }
 

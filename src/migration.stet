@@ -16,6 +16,11 @@ pub type Outcome = enrolled(Move) | held(Move, Concerns) | left_behind(Ended)
 
 pub fn migrate(agreement: Agreement, changeover: Changeover) -> Outcome {
   claim (agreement.status == :canceled) == (succeeds and result is :left_behind(:canceled))
+  claim if succeeds and result is :left_behind(:finished) {
+    agreement.cycles is some(term)
+      and agreement.cadence().start_rank(term - 1) < calendar.rank(changeover.cutover)
+  }
+
   claim if succeeds and result is :enrolled(move) {
     move.carries_on(agreement, agreement.cadence(), changeover)
       and approval.is_harmless(move.translation)

@@ -38,6 +38,8 @@ pub fn Prices.next_change(self, after: Size) -> Size? {
 
 // An end of none is never reached.
 pub fn is_before(cycle: Size, end: Size?) -> Bool {
+  claim result == not (end is some(first_outside) and cycle >= first_outside)
+
   if end is some(last) { cycle < last } else { true }
 }
 
