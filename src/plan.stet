@@ -39,7 +39,16 @@ pub fn Plan.new(merchant: Name, schedule: Schedule) -> Plan {
 }
 
 // The id comes from the terms, so it means the same plan in every run, whatever the export's order.
-pub fn Plan.id(self) -> Text { "plan_{codec.hex(sha256.sha256(json.encode(self))[..12])}" }
+pub fn Plan.id(self) -> Text {
+  // No term is left out, since the whole plan can be read back from the text that's hashed.
+  claim result == id_for(@terms()) and json.try_decode<Plan>(@terms()) == self
+
+  id_for(@terms())
+}
+
+fn Plan.terms(self) -> Text { json.encode(self) }
+
+fn id_for(terms: Str) -> Text { "plan_{codec.hex(sha256.sha256(terms)[..12])}" }
 
 // The plan has the schedule's cycles at the schedule's prices, and no others.
 pub spec fn Plan.follows(self, schedule: Schedule) -> Bool {

@@ -32,6 +32,30 @@ test "another merchant, price or term makes another plan" {
   expect plan("2027-03-15", `"cycles":12`).id() != usual
 }
 
+test "plans that differ in any one term have different ids" {
+  free = Phase { cycles: 1, price_kobo: 0 }
+  paid = Phase { cycles: 2, price_kobo: 500 }
+  usual = Plan { merchant: "gym", every_months: 1, phases: [free, paid] }
+  other = each(
+    Plan { ..usual, merchant: "Gym" },
+    Plan { ..usual, every_months: 12 },
+    Plan { ..usual, phases: [free] },
+    Plan { ..usual, phases: [paid, free] },
+    Plan { ..usual, phases: [free, Phase { ..paid, cycles: 3 }] },
+    Plan { ..usual, phases: [free, Phase { ..paid, cycles: none }] },
+    Plan { ..usual, phases: [free, Phase { ..paid, price_kobo: 501 }] },
+  )
+
+  expect other.id() != usual.id()
+}
+
+// Held enrollments are imported long after their plans, so an id has to outlast a release. This one
+// was worked out with sha256sum.
+test "an id is the start of the hash of the plan's JSON" {
+  yearly = Plan { ..plan("2027-03-15", may_pause), every_months: 12 }
+  expect yearly.id() == "plan_a28c3f3e1cae25ac5d26c965"
+}
+
 test "a discount through 9999-12-31 is one with no end" {
   expect plan("2027-03-31", `"discounts":[{"from":"2020-01-01","through":"9999-12-31","kobo":9}]`)
     == plan("2027-03-15", `"discounts":[{"from":"2020-01-01","kobo":9}]`)
