@@ -29,7 +29,7 @@ pub fn Enrollment.new(
   cutover: Date,
 ) -> Enrollment {
   claim if succeeds {
-    result.agreement == agreement.id and result.plan == plan and result.takes_over(translation)
+    result.is_for(agreement) and result.plan == plan and result.takes_over(translation)
   }
 
   before = translation.before
@@ -59,6 +59,10 @@ pub fn Enrollment.new(
 
 // The first day that the new platform bills for.
 pub fn Enrollment.first_day(self) -> Date { @bridge?.from else @plan_starts_on }
+
+pub spec fn Enrollment.is_for(self, agreement: Agreement) -> Bool {
+  @agreement == agreement.id and @merchant == agreement.merchant and @customer == agreement.customer
+}
 
 // The enrollment bills for just the days that the old schedule would have, with no gap or overlap.
 pub spec fn Enrollment.takes_over(self, translation: Translation) -> Bool {

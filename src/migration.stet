@@ -11,7 +11,14 @@ import ./translation { Bridging, Translation }
 
 pub data Changeover { cutover: Date, billing_days: BillingDays, bridging: Bridging }
 
-pub data Move { translation: Translation, plan: Plan, enrollment: Enrollment }
+pub type Move {
+  pub readonly translation: Translation,
+  pub readonly plan: Plan,
+  pub readonly enrollment: Enrollment,
+}
+  // An enrollment reaches its prices only through this id.
+  claim @enrollment.plan == @plan.id() and @enrollment.merchant == @plan.merchant
+
 pub type Outcome = enrolled(Move) | held(Move, Concerns) | left_behind(Ended)
 
 pub fn migrate(agreement: Agreement, changeover: Changeover) -> Outcome {
@@ -57,6 +64,7 @@ spec fn Move.carries_on(
     and after.cycles == before.cycles
     and @plan.follows(after)
     and @plan.every_months == after.cadence.every_months
+    and @enrollment.is_for(agreement)
     and @enrollment.takes_over(@translation)
     and calendar.rank(@enrollment.first_day()) >= calendar.rank(changeover.cutover)
 }

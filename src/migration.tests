@@ -17,6 +17,13 @@ test "the plan starts with the first cycle that the old engine didn't bill" {
   expect enrollment.trial is none and enrollment.bridge is none and enrollment.ends_on is none
 }
 
+test "an enrollment names its agreement's people, and a plan of that merchant" {
+  :enrolled(move) = outcome(sample("2026-05-20")) else panic("it wasn't enrolled")
+  enrollment = move.enrollment
+  expect [enrollment.agreement, enrollment.merchant, enrollment.customer] == ["a", "gym", "ada"]
+  expect move.plan.merchant == "gym" and enrollment.plan == move.plan.id()
+}
+
 test "what's left of a trial is carried over" {
   expect enrolled("2027-02-20", `"trial_days":14`).trial
     == Trial { from: date("2027-03-01"), through: date("2027-03-05") }
