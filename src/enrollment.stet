@@ -32,6 +32,8 @@ pub fn Enrollment.new(
     result.is_for(agreement) and result.plan == plan and result.takes_over(translation)
   }
 
+  claim if succeeds { is_trial_left(result.trial, agreement, cutover) }
+
   before = translation.before
   first_day = before.cadence.start(0)
   plan_starts_on = translation.after.cadence.start(0)
@@ -79,7 +81,17 @@ pub spec fn Enrollment.takes_over(self, translation: Translation) -> Bool {
     }
 }
 
+// The trial has just those of the agreement's free days that are still to come at the cutover.
+pub spec fn is_trial_left(trial: Trial?, agreement: Agreement, cutover: Date) -> Bool {
+  first = max(epoch_day(agreement.starts_on), epoch_day(cutover))
+  last = epoch_day(agreement.starts_on) + agreement.trial_days - 1
+  left = trial else return last < first
+  first <= last and epoch_day(left.from) == first and epoch_day(left.through) == last
+}
+
 fn trial_left(agreement: Agreement, cutover: Date) -> Trial? {
+  claim if succeeds { is_trial_left(result, agreement, cutover) }
+
   from = if agreement.starts_on < cutover { cutover } else { agreement.starts_on }
   first_charge = agreement.cadence().start(0)
   if from < first_charge { Trial { from, through: day_before(first_charge) } } else { none }

@@ -1,5 +1,5 @@
 // Decides what becomes of one agreement.
-import time { Date }
+import time { Date, epoch_day }
 import ./agreement { Agreement }
 import ./approval { Concerns }
 import ./billing_days { BillingDays }
@@ -66,5 +66,9 @@ spec fn Move.carries_on(
     and @plan.every_months == after.cadence.every_months
     and @enrollment.is_for(agreement)
     and @enrollment.takes_over(@translation)
+    and enrollment.is_trial_left(@enrollment.trial, agreement, changeover.cutover)
+    and (if @enrollment.trial is some(trial) {
+      epoch_day(trial.through) + 1 == epoch_day(@enrollment.first_day())
+    })
     and calendar.rank(@enrollment.first_day()) >= calendar.rank(changeover.cutover)
 }
