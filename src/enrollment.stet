@@ -66,12 +66,14 @@ pub spec fn Enrollment.is_for(self, agreement: Agreement) -> Bool {
   @agreement == agreement.id and @merchant == agreement.merchant and @customer == agreement.customer
 }
 
+pub spec fn Enrollment.bridge_kobo(self) -> Int { @bridge?.price_kobo else 0 }
+
 // The enrollment bills for just the days that the old schedule would have, with no gap or overlap.
 pub spec fn Enrollment.takes_over(self, translation: Translation) -> Bool {
   before = translation.before
   rank(@first_day()) == before.cadence.start_rank(0)
     and rank(@plan_starts_on) == translation.after.cadence.start_rank(0)
-    and (@bridge?.price_kobo else 0) == translation.bridge_kobo
+    and @bridge_kobo() == translation.bridge_kobo
     and (if @bridge is some(bridge) {
       bridge.from < @plan_starts_on and epoch_day(bridge.through) + 1 == epoch_day(@plan_starts_on)
     })

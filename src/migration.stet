@@ -6,8 +6,9 @@ import ./billing_days { BillingDays }
 import ./calendar
 import ./enrollment { Enrollment }
 import ./plan { Plan }
+import ./prices
 import ./projection { Ended }
-import ./translation { Bridging, Translation }
+import ./translation { Bridging, Share, Translation }
 
 pub data Changeover { cutover: Date, billing_days: BillingDays, bridging: Bridging }
 
@@ -21,6 +22,14 @@ pub type Move {
 
 pub type Outcome = enrolled(Move) | held(Move, Concerns) | left_behind(Ended)
 
+// What's written for the agreement, whether it's enrolled or held.
+pub spec fn Outcome.move(self) -> Move? {
+  match self {
+    :enrolled(move) | :held(move, _) => move
+    :left_behind(_) => none
+  }
+}
+
 pub fn migrate(agreement: Agreement, changeover: Changeover) -> Outcome {
   claim (agreement.status == :canceled) == (succeeds and result is :left_behind(:canceled))
   claim if succeeds and result is :left_behind(:finished) {
@@ -28,14 +37,20 @@ pub fn migrate(agreement: Agreement, changeover: Changeover) -> Outcome {
       and agreement.cadence().start_rank(term - 1) < calendar.rank(changeover.cutover)
   }
 
-  claim if succeeds and result is :enrolled(move) {
+  claim if succeeds and result.move() is some(move) {
     move.carries_on(agreement, agreement.cadence(), changeover)
-      and approval.is_harmless(move.translation)
   }
 
-  claim if succeeds and result is :held(move, _) {
-    move.carries_on(agreement, agreement.cadence(), changeover)
+  // No kobo is added or lost, and the bridge is the kind that was asked for.
+  claim if succeeds and result.move() is some(move) {
+    move.adds_up(
+      translation.first_part(
+        move.translation.before.cadence, move.translation.after.cadence, changeover.bridging,
+      )
+    )
   }
+
+  claim if succeeds and result is :enrolled(move) { approval.is_harmless(move.translation) }
 
   schedule = match projection.project(agreement, changeover.cutover) {
     :ended(why) => return :left_behind(why)
@@ -46,6 +61,14 @@ pub fn migrate(agreement: Agreement, changeover: Changeover) -> Outcome {
   plan = Plan(agreement.merchant, translated.after)
   enrollment = Enrollment(agreement, plan.id(), translated, changeover.cutover)
   concerns = approval.concerns(translated)
+  spec share =
+    translation.first_part(schedule.cadence, translated.after.cadence, changeover.bridging)
+  prove every count: Size {
+    plan.total(count) == translation.total(translated.after.prices, count)
+  } by {
+    plan_has_every_charge(plan, translated, share, count)
+  }
+
   move = Move { translation: translated, plan, enrollment }
   if concerns.need_approval() { :held(move, concerns) } else { :enrolled(move) }
 }
@@ -71,4 +94,28 @@ spec fn Move.carries_on(
       epoch_day(trial.through) + 1 == epoch_day(@enrollment.first_day())
     })
     and calendar.rank(@enrollment.first_day()) >= calendar.rank(changeover.cutover)
+}
+
+// The bridge and any number of the plan's cycles cost what that many old cycles did, plus the share
+// of the next one that they cover.
+spec fn Move.adds_up(self, share: Share) -> Bool {
+  old_prices = @translation.before.prices
+  every count: Size {
+    @enrollment.bridge_kobo() + @plan.total(count)
+      == translation.total(old_prices, count) + share.of(old_prices.at(count))
+  }
+}
+
+// A plan stops at the end of a fixed term, so no money may have been moved past that.
+proof fn plan_has_every_charge(plan: Plan, translated: Translation, share: Share, count: Size) {
+  require plan.follows(translated.after) and translation.is_split(translated, share)
+  require every cycle: Size {
+    if not prices.is_before(cycle, translated.after.cycles) {
+      translated.before.prices.at(cycle) == 0
+    }
+  }
+
+  claim plan.total(count) == translation.total(translated.after.prices, count)
+
+  if count > 0 { plan_has_every_charge(plan, translated, share, count - 1) }
 }

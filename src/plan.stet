@@ -58,6 +58,11 @@ pub spec fn Plan.follows(self, schedule: Schedule) -> Bool {
   }
 }
 
+// What the plan charges for its first cycles. It charges nothing after its end.
+pub spec fn Plan.total(self, count: Size) -> Int {
+  if count == 0 { 0 } else { @total(count - 1) + (price_in(@phases, count - 1) else 0) }
+}
+
 spec fn price_in(phases: [Phase], cycle: Size) -> Kobo? {
   last = try phases.last()
   earlier = phases[..phases.size - 1]

@@ -3,7 +3,7 @@
 // If the day moves, every old cycle is cut in two at the new day. The first part of cycle 0 is the
 // bridge. Each new cycle is the second part of one old cycle and the first part of the next, and
 // costs what those parts did. Where the price is steady, that's the same price as before.
-import time
+import time { epoch_day }
 import ./agreement { Kobo }
 import ./billing_days { BillingDays }
 import ./calendar { Cadence }
@@ -39,6 +39,12 @@ pub fn Share.of(self, price: Kobo) -> Kobo {
 
 pub fn first_part(before: Cadence, after: Cadence, bridging: Bridging) -> Share {
   claim if succeeds and (bridging == :free or before == after) { result.days == 0 }
+  claim if succeeds {
+    result.cycle_days == epoch_day(before.start(1)) - epoch_day(before.start(0))
+      and if bridging == :prorated {
+        result.days == epoch_day(after.start(0)) - epoch_day(before.start(0))
+      }
+  }
 
   start = before.start(0)
   days = match bridging {
@@ -89,14 +95,14 @@ pub fn translate(before: Schedule, days: BillingDays, bridging: Bridging) -> Tra
   translation
 }
 
-spec fn is_split(translation: Translation, share: Share) -> Bool {
+pub spec fn is_split(translation: Translation, share: Share) -> Bool {
   translation.bridge_kobo == share.of(translation.before.prices.at(0))
     and every cycle in 0..Size.largest() {
       translation.after.prices.at(cycle) == blend(translation.before.prices, share, cycle)
     }
 }
 
-spec fn total(prices: Prices, count: Size) -> Int {
+pub spec fn total(prices: Prices, count: Size) -> Int {
   if count == 0 { 0 } else { total(prices, count - 1) + prices.at(count - 1) }
 }
 
