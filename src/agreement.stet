@@ -70,7 +70,11 @@ pub fn Agreement.cadence(self) -> Cadence {
   Cadence { first_month: calendar.month_number(first_charge), every_months: @every_months, day }
 }
 
-pub fn Discount.span(self) -> Span { Span { from: @from, through: @through } }
+pub fn Discount.span(self) -> Span {
+  claim result.from == @from and result.through == @through
+
+  Span { from: @from, through: @through }
+}
 
 // A fraction of a kobo goes to the customer.
 pub fn Discount.amount_off(self, price: Kobo) -> Kobo {
@@ -86,8 +90,7 @@ pub fn Discount.amount_off(self, price: Kobo) -> Kobo {
 // Many databases write 9999-12-31 for "no end". Taken as a date, it would give the agreement a plan
 // of its own, and could hold it over a charge that's thousands of years away.
 pub fn Span.last_day(self) -> Date? {
-  claim result == @through
-    or (result is none and @through is some(last) and last.plus_days(1) is none)
+  claim result == if @through is some(last) and last.plus_days(1) is none { none } else { @through }
 
   if @through == (Date { year: 9999, month: 12, day: 31 }) { none } else { @through }
 }

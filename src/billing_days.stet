@@ -27,6 +27,15 @@ pub fn BillingDays.fit(self, cadence: Cadence) -> Cadence {
   claim @days.any(day => day == result.day) and result.every_months == cadence.every_months
   claim if @days.any(day => day == cadence.day) { result == cadence }
 
+  // No billing day is passed over, so a bridge is as short as it can be.
+  claim every day in @days {
+    if day >= cadence.day {
+      result.first_month == cadence.first_month and cadence.day <= result.day <= day
+    } else {
+      result.first_month == cadence.first_month or result.day <= day
+    }
+  }
+
   // Each cycle starts during the one that it replaces, so never before it.
   claim every cycle: Size {
     cadence.start_rank(cycle) <= result.start_rank(cycle) < cadence.start_rank(cycle + 1)

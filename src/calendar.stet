@@ -48,6 +48,7 @@ pub fn day_before(date: Date) -> Date {
 // The same cadence without its first cycles.
 pub fn Cadence.skipping(self, cycles: Size) -> Cadence {
   claim every cycle: Size { result.start_rank(cycle) == @start_rank(cycles + cycle) }
+  claim result.day == @day and result.every_months == @every_months
 
   Cadence { ..self, first_month: @first_month + cycles * @every_months }
 }

@@ -60,7 +60,11 @@ pub fn Enrollment.new(
 }
 
 // The first day that the new platform bills for.
-pub fn Enrollment.first_day(self) -> Date { @bridge?.from else @plan_starts_on }
+pub fn Enrollment.first_day(self) -> Date {
+  claim result == if @bridge is some(bridge) { bridge.from } else { @plan_starts_on }
+
+  @bridge?.from else @plan_starts_on
+}
 
 pub spec fn Enrollment.is_for(self, agreement: Agreement) -> Bool {
   @agreement == agreement.id and @merchant == agreement.merchant and @customer == agreement.customer

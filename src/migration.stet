@@ -51,6 +51,17 @@ pub fn migrate(agreement: Agreement, changeover: Changeover) -> Outcome {
   }
 
   claim if succeeds and result is :enrolled(move) { approval.is_harmless(move.translation) }
+  claim if succeeds and result is :held(move, concerns) {
+    not approval.is_harmless(move.translation) and concerns == approval.concerns(move.translation)
+  }
+
+  // With a free bridge, or a day that the new platform has, no amount changes and nobody is held.
+  claim if succeeds and result.move() is some(move) {
+    if changeover.bridging == :free
+        or changeover.billing_days.days.any(day => day == agreement.cadence().day) {
+      result is :enrolled(_) and move.keeps_prices()
+    }
+  }
 
   schedule = match projection.project(agreement, changeover.cutover) {
     :ended(why) => return :left_behind(why)
@@ -69,6 +80,7 @@ pub fn migrate(agreement: Agreement, changeover: Changeover) -> Outcome {
     plan_has_every_charge(plan, translated, share, count)
   }
 
+  proof approval.a_concern_is_a_harm(translated)
   move = Move { translation: translated, plan, enrollment }
   if concerns.need_approval() { :held(move, concerns) } else { :enrolled(move) }
 }
@@ -103,6 +115,12 @@ spec fn Move.adds_up(self, share: Share) -> Bool {
   every count: Size {
     @enrollment.bridge_kobo() + @plan.total(count)
       == translation.total(old_prices, count) + share.of(old_prices.at(count))
+  }
+}
+
+spec fn Move.keeps_prices(self) -> Bool {
+  @enrollment.bridge_kobo() == 0 and every cycle: Size {
+    @translation.after.prices.at(cycle) == @translation.before.prices.at(cycle)
   }
 }
 
