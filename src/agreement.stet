@@ -64,6 +64,10 @@ pub fn Agreement.cadence(self) -> Cadence {
       and result.day == (@billing_day else first.day)
   }
 
+  claim succeeds
+    == (@starts_on.plus_days(@trial_days) is some(first)
+      and first.day == min(@billing_day else first.day, time.month_length(first.year, first.month)))
+
   first_charge = @starts_on.plus_days(@trial_days) else fail PastCalendar {}
   day = @billing_day else first_charge.day
   if first_charge.with_day(day) != first_charge { fail WrongBillingDay { first_charge } }

@@ -33,6 +33,10 @@ pub fn Enrollment.new(
   }
 
   claim if succeeds { is_trial_left(result.trial, agreement, cutover) }
+  claim if agreement.cadence() succeeds
+      and translation.before.cadence.start(translation.before.cycles else 1) succeeds {
+    succeeds
+  }
 
   before = translation.before
   first_day = before.cadence.start(0)

@@ -31,6 +31,14 @@ pub spec fn Outcome.move(self) -> Move? {
 }
 
 pub fn migrate(agreement: Agreement, changeover: Changeover) -> Outcome {
+  // Terms that make sense are refused only if the term, or else the next cycle, leaves the
+  // calendar.
+  claim if agreement.cadence() returns whole {
+    if whole.start(agreement.cycles else whole.first_from(changeover.cutover) + 1) succeeds {
+      succeeds
+    }
+  }
+
   claim (agreement.status == :canceled) == (succeeds and result is :left_behind(:canceled))
   claim if succeeds and result is :left_behind(:finished) {
     agreement.cycles is some(term)

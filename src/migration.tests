@@ -1,4 +1,5 @@
 import ./enrollment { Bridge, Trial }
+import ./reports
 import ./samples { date, sample }
 
 fn outcome(agreement: Agreement, bridging: Bridging = :prorated) -> Outcome {
@@ -55,4 +56,17 @@ test "a canceled agreement stays canceled, even if it's in its trial or its paus
 test "an agreement whose dates leave the calendar fails" {
   expect outcome(sample("9999-12-31")) fails calendar.PastCalendar {}
   expect outcome(sample("2027-01-01", `"cycles":120000`)) fails calendar.PastCalendar {}
+}
+
+test "no terms or dates make it panic" (agreement: Agreement, changeover: Changeover) {
+  var results = reports.Reports(3)
+  active = Agreement {
+    ..agreement,
+    status: :active,
+    billing_day: none,
+    trial_days: agreement.trial_days % 400,
+  }
+
+  _ = results.add(agreement, migrate(agreement, changeover)) catch _ {}
+  _ = results.add(active, migrate(active, changeover)) catch _ {}
 }

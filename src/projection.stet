@@ -12,6 +12,7 @@ pub type Outlook = ended(Ended) | running(Schedule)
 
 // The old engine charges for the cycles that start before the cutover. The schedule has the rest.
 pub fn project(agreement: Agreement, cutover: Date) -> Outlook {
+  claim succeeds == (agreement.status == :canceled or agreement.cadence() succeeds)
   claim if succeeds {
     (result is :ended(:canceled)) == (agreement.status == :canceled)
   }

@@ -56,6 +56,7 @@ pub fn first_part(before: Cadence, after: Cadence, bridging: Bridging) -> Share 
 }
 
 pub fn translate(before: Schedule, days: BillingDays, bridging: Bridging) -> Translation {
+  claim if before.cadence.start(1) succeeds { succeeds }
   claim if succeeds {
     result.before == before
       and result.after.cadence == days.fit(before.cadence)
