@@ -5,8 +5,8 @@ import ./approval { Concerns }
 import ./billing_days { BillingDays }
 import ./calendar
 import ./enrollment { Enrollment }
-import ./plan { Plan }
-import ./prices
+import ./plan { Plan, cost }
+import ./prices { total }
 import ./projection { Ended }
 import ./translation { Bridging, Share, Translation }
 
@@ -31,8 +31,7 @@ pub spec fn Outcome.move(self) -> Move? {
 }
 
 pub fn migrate(agreement: Agreement, changeover: Changeover) -> Outcome {
-  // Terms that make sense are refused only if the term, or else the next cycle, leaves the
-  // calendar.
+  // Sound terms get a result, unless the fixed term, or else the next cycle, leaves the calendar.
   claim if agreement.cadence() returns whole {
     if whole.start(agreement.cycles else whole.first_from(changeover.cutover) + 1) succeeds {
       succeeds
@@ -56,6 +55,12 @@ pub fn migrate(agreement: Agreement, changeover: Changeover) -> Outcome {
         move.translation.before.cadence, move.translation.after.cadence, changeover.bridging,
       )
     )
+  }
+
+  // However it's cut up, a fixed term costs just what was left to pay.
+  claim if succeeds and result.move() is some(move) and agreement.cycles is some(term) {
+    move.enrollment.bridge_kobo() + cost(move.plan.phases)
+      == projection.unbilled(agreement, agreement.cadence(), changeover.cutover, term)
   }
 
   claim if succeeds and result is :enrolled(move) { approval.is_harmless(move.translation) }
@@ -82,10 +87,14 @@ pub fn migrate(agreement: Agreement, changeover: Changeover) -> Outcome {
   concerns = approval.concerns(translated)
   spec share =
     translation.first_part(schedule.cadence, translated.after.cadence, changeover.bridging)
-  prove every count: Size {
-    plan.total(count) == translation.total(translated.after.prices, count)
-  } by {
+  prove every count: Size { plan.total(count) == total(translated.after.prices, count) } by {
     plan_has_every_charge(plan, translated, share, count)
+  }
+
+  // These two steps keep the proof of the last claim quick.
+  prove agreement.cadence() succeeds and schedule.cadence.day == agreement.cadence().day
+  prove if changeover.billing_days.days.any(day => day == agreement.cadence().day) {
+    translated.after.cadence == schedule.cadence
   }
 
   proof approval.a_concern_is_a_harm(translated)
@@ -122,7 +131,7 @@ spec fn Move.adds_up(self, share: Share) -> Bool {
   old_prices = @translation.before.prices
   every count: Size {
     @enrollment.bridge_kobo() + @plan.total(count)
-      == translation.total(old_prices, count) + share.of(old_prices.at(count))
+      == total(old_prices, count) + share.of(old_prices.at(count))
   }
 }
 
@@ -141,7 +150,7 @@ proof fn plan_has_every_charge(plan: Plan, translated: Translation, share: Share
     }
   }
 
-  claim plan.total(count) == translation.total(translated.after.prices, count)
+  claim plan.total(count) == total(translated.after.prices, count)
 
   if count > 0 { plan_has_every_charge(plan, translated, share, count - 1) }
 }

@@ -4,7 +4,7 @@ import json { Json }
 import sha256
 import ./agreement { Kobo, Name }
 import ./calendar { CycleMonths }
-import ./prices { is_before }
+import ./prices { is_before, total }
 import ./projection { Schedule }
 
 // A phase with no count of cycles lasts forever. If the last phase has one, the plan ends with it.
@@ -17,11 +17,13 @@ pub Plan is Json
 pub fn Plan.new(merchant: Name, schedule: Schedule) -> Plan {
   claim result.merchant == merchant and result.every_months == schedule.cadence.every_months
   claim result.follows(schedule)
+  claim if schedule.cycles is some(term) { cost(result.phases) == total(schedule.prices, term) }
 
   var phases = List<Phase>(), first: Size = 0
   while is_before(first, schedule.cycles) {
     invariant length(phases) == first and phases.all(phase => phase.cycles is not none)
     invariant if schedule.cycles is some(term) { first <= term }
+    invariant cost(phases) == total(schedule.prices, first)
     invariant every cycle: Size {
       price_in(phases, cycle) == if cycle < first { some(schedule.prices.at(cycle)) } else { none }
     }
@@ -32,6 +34,7 @@ pub fn Plan.new(merchant: Name, schedule: Schedule) -> Plan {
       price_kobo: schedule.prices.at(first),
     })
 
+    proof prices.steady_total(schedule.prices, first, end else first)
     first = end else break
   }
 
@@ -75,3 +78,8 @@ spec fn price_in(phases: [Phase], cycle: Size) -> Kobo? {
 }
 
 spec fn length(phases: [Phase]) -> Int { phases.sum(phase => phase.cycles else 0) }
+
+// What the phases that have an end come to.
+pub spec fn cost(phases: [Phase]) -> Int {
+  phases.sum(phase => (phase.cycles else 0) * phase.price_kobo)
+}

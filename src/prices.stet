@@ -46,3 +46,15 @@ pub fn is_before(cycle: Size, end: Size?) -> Bool {
 pub fn sooner(a: Size?, b: Size?) -> Size? {
   if a is some(cycle) and is_before(cycle, b) { a } else { b }
 }
+
+// What the first cycles cost.
+pub spec fn total(prices: Prices, count: Size) -> Int {
+  if count == 0 { 0 } else { total(prices, count - 1) + prices.at(count - 1) }
+}
+
+pub proof fn steady_total(prices: Prices, first: Size, end: Size) {
+  require first <= end, every cycle in first..end { prices.at(cycle) == prices.at(first) }
+  claim total(prices, end) == total(prices, first) + (end - first) * prices.at(first)
+
+  if first < end { steady_total(prices, first, end - 1) }
+}

@@ -2,7 +2,7 @@
 import time { Date }
 import ./agreement { Agreement, Cycles, Kobo, Span, total_off }
 import ./calendar { Cadence, rank }
-import ./prices { Prices, is_before }
+import ./prices { Prices, is_before, total }
 
 // Each cycle is charged on its first day. Any after the end of a fixed term have a price of 0.
 pub data Schedule { cadence: Cadence, prices: Prices, cycles: Cycles? }
@@ -25,6 +25,11 @@ pub fn project(agreement: Agreement, cutover: Date) -> Outlook {
     is_rest_of(schedule, agreement, agreement.cadence(), cutover)
   }
 
+  claim if succeeds and result is :running(schedule) and agreement.cycles is some(term) {
+    schedule.cycles is some(left)
+      and total(schedule.prices, left) == unbilled(agreement, agreement.cadence(), cutover, term)
+  }
+
   if agreement.status == :canceled { return :ended(:canceled) }
   whole = agreement.cadence()
   billed = whole.first_from(cutover)
@@ -35,7 +40,9 @@ pub fn project(agreement: Agreement, cutover: Date) -> Outlook {
   }
 
   cadence = whole.skipping(billed)
-  :running(Schedule { cadence, prices: cut(agreement, cadence, cycles), cycles })
+  schedule = Schedule { cadence, prices: cut(agreement, cadence, cycles), cycles }
+  proof rest_is_unbilled(schedule, agreement, whole, cutover, agreement.cycles else 0)
+  :running(schedule)
 }
 
 // The schedule has just those of the agreement's cycles that start from the cutover on, with the
@@ -55,6 +62,31 @@ pub spec fn is_rest_of(
     and every cycle: Size {
       schedule.prices.at(cycle) == due(agreement, schedule.cadence, schedule.cycles, cycle)
     }
+}
+
+// What the old engine would have charged from the cutover on, for the agreement's first cycles.
+pub spec fn unbilled(agreement: Agreement, whole: Cadence, cutover: Date, count: Int) -> Int {
+  if count <= 0 { return 0 }
+  start = whole.start_rank(count - 1)
+  unbilled(agreement, whole, cutover, count - 1)
+    + if start >= rank(cutover) { agreement.price_on(start) } else { 0 }
+}
+
+proof fn rest_is_unbilled(
+  schedule: Schedule,
+  agreement: Agreement,
+  whole: Cadence,
+  cutover: Date,
+  count: Size,
+) {
+  require is_rest_of(schedule, agreement, whole, cutover)
+  require count <= (agreement.cycles else 0)
+  claim unbilled(agreement, whole, cutover, count)
+    == total(schedule.prices, max(count - whole.first_from(cutover), 0))
+
+  if count > 0 {
+    rest_is_unbilled(schedule, agreement, whole, cutover, count - 1)
+  }
 }
 
 spec fn due(agreement: Agreement, cadence: Cadence, cycles: Cycles?, cycle: Size) -> Int {

@@ -7,7 +7,7 @@ import time { epoch_day }
 import ./agreement { Kobo }
 import ./billing_days { BillingDays }
 import ./calendar { Cadence }
-import ./prices { Prices }
+import ./prices { Prices, total }
 import ./projection { Schedule }
 
 // With a free bridge the first part of a cycle costs nothing, so charges are delayed, but not
@@ -101,10 +101,6 @@ pub spec fn is_split(translation: Translation, share: Share) -> Bool {
     and every cycle in 0..Size.largest() {
       translation.after.prices.at(cycle) == blend(translation.before.prices, share, cycle)
     }
-}
-
-pub spec fn total(prices: Prices, count: Size) -> Int {
-  if count == 0 { 0 } else { total(prices, count - 1) + prices.at(count - 1) }
 }
 
 proof fn parts_add_up(translation: Translation, share: Share, count: Size) {
