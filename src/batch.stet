@@ -3,7 +3,7 @@ import json
 import ./agreement { Agreement, WrongBillingDay }
 import ./calendar { PastCalendar }
 import ./migration { Changeover }
-import ./reports { Reports }
+import ./reports { PlanIdClash, Reports }
 
 pub data Problem { line: Int, message: Text }
 pub data InvalidExport { problems: List<Problem> }
@@ -32,6 +32,7 @@ pub fn Batch.add_line(edit self, line: [u8]) {
       RepeatedId(repeat) => "the id {json.quote(repeat.id)} is also on line {repeat.first_line}"
       WrongBillingDay(wrong) => "billing_day doesn't fit the first charge, on {wrong.first_charge}"
       PastCalendar(_) => "its dates run past the year 9999"
+      PlanIdClash(clash) => "its plan has the id {clash.id}, and so does a different plan"
     }
 
     @problems.push(Problem { line: @line_number, message })

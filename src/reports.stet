@@ -10,7 +10,7 @@ import ./plan { Plan }
 
 pub type Reports {
   compared_cycles: Size,
-  plans: Set<Plan> = Set(),
+  plans: Map<Text, Plan> = Map(),  // by id
   enrollments: Text = "",
   held_enrollments: Text = "",
   approvals: csv.Writer,
@@ -22,6 +22,9 @@ pub type Reports {
 data Counts { enrolled: Int = 0, held: Int = 0, left_behind: Int = 0 }
 
 pub data File { name: Text, text: Text }
+
+// Two different plans have this id.
+pub data PlanIdClash { id: Text }
 
 const comparison_header =
   "agreement,status,date,old_kobo,old_through,new_kobo,new_through,old_total_kobo,new_total_kobo"
@@ -46,15 +49,22 @@ pub fn Reports.add(edit self, agreement: Agreement, outcome: Outcome) {
   // Only an enrolled agreement gets into the file that's imported.
   claim if outcome is not :enrolled(_) { @enrollments == old @enrollments }
 
+  // An enrollment's id leads to its own plan, whatever is added later.
+  claim if succeeds and outcome.move() is some(move) {
+    @plans.get(move.enrollment.plan) == move.plan
+  }
+
+  claim every id, plan in old @plans { @plans.get(id) == plan }
+
   match outcome {
     :enrolled(move) => {
-      @plans.add(move.plan)
+      @add_plan(move)
       @enrollments.add(enrollment_line(move))
       write_comparison(edit @comparison, move, "enrolled", @compared_cycles)
       @counts.enrolled += 1
     }
     :held(move, concerns) => {
-      @plans.add(move.plan)
+      @add_plan(move)
       @held_enrollments.add(enrollment_line(move))
       @approvals.write_row(approval_row(move, concerns))
       write_comparison(edit @comparison, move, "held", @compared_cycles)
@@ -65,6 +75,13 @@ pub fn Reports.add(edit self, agreement: Agreement, outcome: Outcome) {
       @counts.left_behind += 1
     }
   }
+}
+
+// An id is a short hash, so it's very unlikely that two plans have the same one, but not
+// impossible.
+fn Reports.add_plan(edit self, move: Move) {
+  id = move.enrollment.plan
+  if @plans.get_or_insert_by(id, () => move.plan) != move.plan { fail PlanIdClash { id } }
 }
 
 fn enrollment_line(move: Move) -> Text { "{json.encode(move.enrollment)}\n" }
@@ -125,8 +142,8 @@ pub fn Reports.summary(self) -> Text {
 
 pub fn Reports.into_files(take self) -> List<File> {
   var plans = ""
-  for plan in @plans {
-    plans.add("{json.encode(PlanLine { id: plan.id(), terms: format.Flat { value: plan } })}\n")
+  for id, plan in @plans {
+    plans.add("{json.encode(PlanLine { id, terms: format.Flat { value: plan } })}\n")
   }
 
   [
