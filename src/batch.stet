@@ -23,6 +23,16 @@ pub fn Batch.new(changeover: Changeover, take reports: Reports) -> Batch {
 }
 
 pub fn Batch.add_line(edit self, line: [u8]) {
+  // No line is passed over, and no problem or id is forgotten.
+  claim @changeover == old @changeover
+  claim (old @problems).is_prefix_of(@problems)
+  claim every id, _ in old @lines_by_id { @lines_by_id.has(id) }
+  claim if line.trim().is_empty() {
+    identical(@reports, old @reports)
+  } else {
+    @problems.size > old @problems.size or @has_migrated(old self, line)
+  }
+
   @line_number += 1
   if line.trim().is_empty() { return }
   @add_agreement(line) catch e {
@@ -40,6 +50,8 @@ pub fn Batch.add_line(edit self, line: [u8]) {
 }
 
 fn Batch.add_agreement(edit self, line: [u8]) {
+  claim if succeeds { @has_migrated(old self, line) }
+
   // An unknown field may be a term that affects the price, so it isn't skipped.
   agreement = json.decode_strict<Agreement>(line)
 
@@ -52,8 +64,20 @@ fn Batch.add_agreement(edit self, line: [u8]) {
   @reports.add(agreement, migration.migrate(agreement, @changeover))
 }
 
+// The line is an agreement with a new id, and the reports have gained its outcome.
+spec fn Batch.has_migrated(self, before: Batch, line: [u8]) -> Bool {
+  json.decode_strict<Agreement>(line) returns agreement
+    and not before.lines_by_id.has(agreement.id)
+    and @lines_by_id.has(agreement.id)
+    and migration.migrate(agreement, before.changeover) returns outcome
+    and @reports.has_added(before.reports, outcome)
+}
+
 // One bad line spoils the batch, since its agreement would otherwise go unbilled.
 pub fn Batch.finish(take self) -> Reports {
+  claim succeeds == (old @problems).is_empty()
+  claim if succeeds { identical(result, old @reports) }
+
   if not @problems.is_empty() { fail InvalidExport { problems: take @problems } }
   take @reports
 }

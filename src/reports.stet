@@ -30,6 +30,8 @@ const comparison_header =
   "agreement,status,date,old_kobo,old_through,new_kobo,new_through,old_total_kobo,new_total_kobo"
 
 pub fn Reports.new(compared_cycles: Size) -> Reports {
+  claim result.enrollments == "" and result.held_enrollments == "" and result.size() == 0
+
   Reports {
     compared_cycles,
     approvals: sheet("agreement,merchant,customer,approve_by,reason,detail", names: 3),
@@ -48,6 +50,7 @@ fn sheet(header: Str, names: Size) -> csv.Writer {
 pub fn Reports.add(edit self, agreement: Agreement, outcome: Outcome) {
   // Only an enrolled agreement gets into the file that's imported.
   claim if outcome is not :enrolled(_) { @enrollments == old @enrollments }
+  claim if succeeds { @has_added(old self, outcome) }
 
   // An enrollment's id leads to its own plan, whatever is added later.
   claim if succeeds and outcome.move() is some(move) {
@@ -77,6 +80,21 @@ pub fn Reports.add(edit self, agreement: Agreement, outcome: Outcome) {
   }
 }
 
+// The outcome is counted once, and its enrollment is a new line in just the file that it belongs
+// in.
+pub spec fn Reports.has_added(self, before: Reports, outcome: Outcome) -> Bool {
+  enrolled = if outcome is :enrolled(move) { enrollment_line(move) } else { "" }
+  held = if outcome is :held(move, _) { enrollment_line(move) } else { "" }
+  @enrollments == before.enrollments + enrolled
+    and @held_enrollments == before.held_enrollments + held
+    and @counts.enrolled == before.counts.enrolled + (if outcome is :enrolled(_) { 1 } else { 0 })
+    and @counts.held == before.counts.held + (if outcome is :held(_, _) { 1 } else { 0 })
+    and @size() == before.size() + 1
+}
+
+// How many agreements are accounted for.
+pub spec fn Reports.size(self) -> Int { @counts.enrolled + @counts.held + @counts.left_behind }
+
 // An id is a short hash, so it's very unlikely that two plans have the same one, but not
 // impossible.
 fn Reports.add_plan(edit self, move: Move) {
@@ -84,7 +102,11 @@ fn Reports.add_plan(edit self, move: Move) {
   if @plans.get_or_insert_by(id, () => move.plan) != move.plan { fail PlanIdClash { id } }
 }
 
-fn enrollment_line(move: Move) -> Text { "{json.encode(move.enrollment)}\n" }
+fn enrollment_line(move: Move) -> Text {
+  claim result.last() == '\n' and json.spells(result.bytes[..result.size - 1], move.enrollment)
+
+  "{json.encode(move.enrollment)}\n"
+}
 
 fn approval_row(move: Move, concerns: Concerns) -> List<Text> {
   enrollment = move.enrollment
@@ -141,6 +163,9 @@ pub fn Reports.summary(self) -> Text {
 }
 
 pub fn Reports.into_files(take self) -> List<File> {
+  claim result.has(File { name: "enrollments.jsonl", text: old @enrollments })
+  claim result.has(File { name: "held.jsonl", text: old @held_enrollments })
+
   var plans = ""
   for id, plan in @plans {
     plans.add("{json.encode(PlanLine { id, terms: format.Flat { value: plan } })}\n")
