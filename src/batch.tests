@@ -15,18 +15,40 @@ fn after(day: Date, days: Int) -> Date { day.plus_days(days) else panic("it's in
 type Offset = Int where 0 <= it <= 400
 type Term = Int where 1 <= it <= 15
 type Price = Int where 0 <= it <= 1_000_000
+type LateDay = Int where 27 <= it <= 31  // A billing day only matters near the end of a month.
+type Person = Int where 0 <= it <= 2     // With so few, one often has several agreements.
 type Perk = pause | percent(agreement.Percent) | kobo(Price)
 data Promotion { perk: Perk, from: Offset, days: Offset? }
 
 data Terms {
   is_canceled: Bool = false,
+  merchant: Person = 0,
+  customer: Person = 0,
   start: Offset,
   trial_days: Offset = 0,
+  billing_day: LateDay? = none,
   price: Price = 100_001,
   every_months: calendar.CycleMonths = 1,
   cycles: Term? = none,
   promotions: List<Promotion> = [],
 }
+
+fn is_due(day: Date, billing_day: Int) -> Bool {
+  day.day == billing_day or (day.day < billing_day and after(day, 1).day == 1)
+}
+
+// An agreement with a billing day starts late enough for its first charge to fall on that day.
+fn Terms.first_charge(self) -> Date {
+  var day = after(base(), @start + @trial_days)
+  while not is_due(day, @billing_day else day.day) { day = after(day, 1) }
+  day
+}
+
+fn Terms.starts_on(self) -> Date { after(@first_charge(), -@trial_days) }
+fn Terms.old_day(self) -> Int { @billing_day else @first_charge().day }
+
+// The agreement's id, its merchant and its customer.
+fn Terms.names(self, number: Int) -> List<Text> { ["a{number}", "m{@merchant}", "c{@customer}"] }
 
 table Platform | days: Str {
   twice        | "15,1"
@@ -37,7 +59,7 @@ table Platform | days: Str {
 
 data Run { cutover: Offset, platform: Platform, is_free: Bool }
 
-fn export_line(id: Int, terms: Terms) -> Text {
+fn export_line(number: Int, terms: Terms) -> Text {
   var pauses = List<Text>(), discounts = List<Text>()
   for promotion in terms.promotions {
     var dates = "\"from\":\"{after(base(), promotion.from)}\""
@@ -53,8 +75,11 @@ fn export_line(id: Int, terms: Terms) -> Text {
   }
 
   status = if terms.is_canceled { "canceled" } else { "active" }
-  "\{\"id\":\"a{id}\",\"merchant\":\"m{id % 2}\",\"customer\":\"c\",\"status\":\"{status}\","
-    + "\"starts_on\":\"{after(base(), terms.start)}\",\"trial_days\":{terms.trial_days},"
+  names = terms.names(number)
+  "\{\"id\":\"{names[0]}\",\"merchant\":\"{names[1]}\",\"customer\":\"{names[2]}\","
+    + "\"status\":\"{status}\",\"starts_on\":\"{terms.starts_on()}\","
+    + "\"trial_days\":{terms.trial_days},"
+    + "\"billing_day\":{terms.billing_day.map(day => "{day}") else "null"},"
     + "\"price_kobo\":{terms.price},\"every_months\":{terms.every_months},"
     + "\"cycles\":{terms.cycles.map(count => "{count}") else "null"},"
     + "\"pauses\":[{pauses.join(",")}],\"discounts\":[{discounts.join(",")}]}"
@@ -63,14 +88,13 @@ fn export_line(id: Int, terms: Terms) -> Text {
 data Bill { from: Date, through: Date, kobo: Int }
 
 // The cycles that start before the horizon, as yet with no prices.
-fn walk_cycles(first: Date, every_months: Int) -> List<Bill> {
+fn walk_cycles(first: Date, billing_day: Int, every_months: Int) -> List<Bill> {
   var cycles = List<Bill>(), from = first, months = 0, day = first
   while from < horizon() {
     yesterday = day
     day = after(day, 1)
     if day.day == 1 { months += 1 }
-    is_due = day.day == first.day or (day.day < first.day and after(day, 1).day == 1)
-    if months == every_months and is_due {
+    if months == every_months and is_due(day, billing_day) {
       cycles.push(Bill { from, through: yesterday, kobo: 0 })
       from = day
       months = 0
@@ -81,7 +105,7 @@ fn walk_cycles(first: Date, every_months: Int) -> List<Bill> {
 }
 
 fn old_bills(terms: Terms, cutover: Date) -> List<Bill> {
-  var bills = walk_cycles(after(base(), terms.start + terms.trial_days), terms.every_months)
+  var bills = walk_cycles(terms.first_charge(), terms.old_day(), terms.every_months)
   for edit bill in bills {
     offset = time.days_between(base(), bill.from)
     var price = Int(terms.price)
@@ -117,6 +141,7 @@ data WrittenPlan is json.Json {
 data Written is json.Json {
   agreement: Text,
   merchant: Text,
+  customer: Text,
   plan: Text,
   trial: Days?,
   bridge: Days?,
@@ -126,7 +151,7 @@ data Written is json.Json {
 
 fn new_bills(written: Written, plan: WrittenPlan) -> List<Bill> {
   var bills = List<Bill>(), phase = 0, used = 0
-  for cycle in walk_cycles(written.plan_starts_on, plan.every_months) {
+  for cycle in walk_cycles(written.plan_starts_on, written.plan_starts_on.day, plan.every_months) {
     if plan.phases[phase].cycles == used {
       phase += 1
       used = 0
@@ -163,19 +188,21 @@ fn check_run(export: [Terms], run: Run) {
   billing_days = BillingDays.read(run.platform.days) else panic("those are billing days")
   bridging: translation.Bridging = if run.is_free { :free } else { :prorated }
   var pending = Batch(Changeover { cutover, billing_days, bridging }, Reports(2))
-  for id, terms in export { pending.add_line(export_line(id, terms)) }
+  for number, terms in export { pending.add_line(export_line(number, terms)) }
   files = pending.finish().into_files()
 
   plans = records<WrittenPlan>(text_of(files, "plans.jsonl"))
   for plan in plans {
     expect plans.count(other => WrittenPlan { ..other, id: plan.id } == plan) == 1
+    expect plans.count(other => other.id == plan.id) == 1
     for at in 1..plan.phases.size {
       expect plan.phases[at].price_kobo != plan.phases[at - 1].price_kobo
     }
   }
 
   for number, terms in export {
-    id = "a{number}"
+    names = terms.names(number)
+    id = names[0]
     enrolled =
       records<Written>(text_of(files, "enrollments.jsonl")).filter(each => each.agreement == id)
     held = records<Written>(text_of(files, "held.jsonl")).filter(each => each.agreement == id)
@@ -185,13 +212,14 @@ fn check_run(export: [Terms], run: Run) {
 
     before = old_bills(terms, cutover)
     if terms.is_canceled or before.is_empty() {
-      expect left.map(row => row[3]) == [if terms.is_canceled { "canceled" } else { "finished" }]
+      expect left == [names + [if terms.is_canceled { "canceled" } else { "finished" }]]
       continue
     }
 
     written = (enrolled + held)[0]
     plan = plans.first_where(each => each.id == written.plan) else panic("the plan is written")
-    expect plan.merchant == "m{number % 2}" and written.merchant == plan.merchant
+    expect names == [written.agreement, written.merchant, written.customer]
+    expect plan.merchant == written.merchant and plan.every_months == terms.every_months
     cycles = new_bills(written, plan)
     var bills = copy cycles
     if written.bridge is some(Days { from, through, price_kobo: some(kobo) }) {
@@ -219,23 +247,14 @@ fn check_days(terms: Terms, run: Run, written: Written, before: [Bill], bills: [
   }
 
   billing_days = run.platform.days.split(',').filter_map(day => day.to_int())
-  old_day = after(base(), terms.start + terms.trial_days).day
   expect billing_days.has(written.plan_starts_on.day)
-  expect (written.bridge is none) == billing_days.has(old_day)
+  expect (written.bridge is none) == billing_days.has(terms.old_day())
   if written.bridge is some(bridge) { expect time.days_between(bridge.from, bridge.through) < 31 }
 
-  trial_from = max(terms.start, run.cutover)
-  trial_through = terms.start + terms.trial_days - 1
+  from = max(terms.starts_on(), after(base(), run.cutover))
+  through = after(terms.first_charge(), -1)
   expect written.trial
-    == if trial_from > trial_through {
-      none
-    } else {
-      some(Days {
-        from: after(base(), trial_from),
-        through: after(base(), trial_through),
-        price_kobo: none,
-      })
-    }
+    == if from > through { none } else { some(Days { from, through, price_kobo: none }) }
 }
 
 fn check_amounts(run: Run, written: Written, before: [Bill], cycles: [Bill]) {
@@ -265,5 +284,35 @@ test "every day around a leap February agrees with the model" {
       Terms { start: start - 61, trial_days: 61, every_months: 12, cycles: 3 },
     ],
     run,
+  )
+}
+
+test "every late billing day agrees with the model, whichever month it starts in" {
+  run = Run { cutover: 200, platform: each(Platform.late, :most), is_free: each(false, true) }
+  start = each(0, 70, 100, 160)  // in November, January, a leap February and April
+  terms = Terms { start, billing_day: each(27..=31) }
+  check_run(
+    [
+      terms,
+      Terms { ..terms, customer: 1, cycles: 15 },
+      Terms { ..terms, merchant: 1, every_months: 3 },
+      Terms { ..terms, customer: 2, trial_days: 366, every_months: 12 },
+    ],
+    run,
+  )
+}
+
+test "agreements that differ in one term each get their own prices" {
+  usual = Terms { start: 10, billing_day: each(none, some(31)) }
+  check_run(
+    [
+      usual,
+      Terms { ..usual, customer: 1 },
+      Terms { ..usual, merchant: 1 },
+      Terms { ..usual, every_months: 12 },
+      Terms { ..usual, price: 100_002 },
+      Terms { ..usual, cycles: 12 },
+    ],
+    Run { cutover: 0, platform: :most, is_free: false },
   )
 }
