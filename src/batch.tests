@@ -183,13 +183,18 @@ fn rows_of(files: [reports.File], name: Str, id: Str) -> List<List<Text>> {
   csv.rows(text_of(files, name), ',').filter(row => row[0] == id)
 }
 
+const compared = 2
+
 fn check_run(export: [Terms], run: Run) {
   cutover = after(base(), run.cutover)
   billing_days = BillingDays.read(run.platform.days) else panic("those are billing days")
   bridging: translation.Bridging = if run.is_free { :free } else { :prorated }
-  var pending = Batch(Changeover { cutover, billing_days, bridging }, Reports(2))
+  var pending = Batch(Changeover { cutover, billing_days, bridging }, Reports(compared))
   for number, terms in export { pending.add_line(export_line(number, terms)) }
-  files = pending.finish().into_files()
+  results = pending.finish()
+  summary = results.summary()
+  files = results.into_files()
+  check_whole_files(files, summary, export.size)
 
   plans = records<WrittenPlan>(text_of(files, "plans.jsonl"))
   for plan in plans {
@@ -231,10 +236,68 @@ fn check_run(export: [Terms], run: Run) {
     is_earlier = bills.any(bill => paid_by(bills, bill.from) > paid_by(before, bill.from))
     is_more = List.filled_by(cycles.size, at => cycles[at].kobo > before[at].kobo).has(true)
     expect (held.size == 1) == (is_earlier or is_more)
-    for row in rows_of(files, "comparison.csv", id) {
-      expect row[7..] == ["{paid_by(before, date(row[2]))}", "{paid_by(bills, date(row[2]))}"]
+    for row in rows_of(files, "approvals.csv", id) {
+      var reasons = List<Text>()
+      if paid_by(bills, cycles[0].from) > paid_by(before, cycles[0].from) {
+        reasons.push("earlier")
+      }
+
+      if is_more { reasons.push("more") }
+      expect row[..5] == names + ["{before[0].from}", reasons.join(" and ")]
     }
+
+    status = if held.is_empty() { "enrolled" } else { "held" }
+    expect rows_of(files, "comparison.csv", id)
+      == comparison_rows(id, status, before, bills, bills.size - cycles.size)
   }
+}
+
+// The files are in the export's order, and have nothing that the export didn't ask for.
+fn check_whole_files(files: [reports.File], summary: Str, agreements: Int) {
+  enrolled = records<Written>(text_of(files, "enrollments.jsonl"))
+  held = records<Written>(text_of(files, "held.jsonl"))
+  plans = records<WrittenPlan>(text_of(files, "plans.jsonl"))
+  left = ids_in(files, "left_behind.csv")
+  moved = enrolled + held
+  expect moved.size + left.size == agreements
+  expect enrolled.map(written => written.agreement).is_sorted() and left.is_sorted()
+  expect held.map(written => written.agreement).is_sorted()
+  expect ids_in(files, "approvals.csv") == held.map(written => written.agreement)
+  var compared_ids = ids_in(files, "comparison.csv")
+  compared_ids.dedup()
+  expect compared_ids == moved.map(written => written.agreement).sorted()
+  expect Set.of(plans.map(plan => plan.id)) == Set.of(moved.map(written => written.plan))
+  expect summary.words().filter_map(word => word.to_int())
+    == [enrolled.size, held.size, left.size, plans.size]
+}
+
+fn ids_in(files: [reports.File], name: Str) -> List<Text> {
+  csv.rows(text_of(files, name), ',')[1..].map(row => row[0])
+}
+
+fn comparison_rows(
+  id: Str,
+  status: Str,
+  before: [Bill],
+  bills: [Bill],
+  bridges: Int,
+) -> List<List<Text>> {
+  old_shown = before.first_items(compared)
+  new_shown = bills.first_items(bridges + compared)
+  var days = (old_shown + new_shown).map(bill => bill.from).sorted()
+  days.dedup()
+  days.map(day => {
+    start: List<Text> = [id, status, "{day}"]
+    start
+      + cells_on(day, old_shown)
+      + cells_on(day, new_shown)
+      + ["{paid_by(before, day)}", "{paid_by(bills, day)}"]
+  })
+}
+
+fn cells_on(day: Date, bills: [Bill]) -> List<Text> {
+  bill = bills.first_where(each => each.from == day) else return ["", ""]
+  ["{bill.kobo}", "{bill.through}"]
 }
 
 fn check_days(terms: Terms, run: Run, written: Written, before: [Bill], bills: [Bill]) {
