@@ -141,6 +141,37 @@ test "every bad line is reported, and nothing is written" with scenarios {
   })
 }
 
+test "a line that could be read in two ways is refused" with scenarios {
+  lines = [
+    canceled("a").replace("}", `,"status":"active"}`),
+    line("2026-01-05", `"pauses":[{"from":"2027-03-01","until":"2027-04-01"}]`, id: "b"),
+    line("2026-01-05", `"discounts":[{"from":"2027-03-01","percent":12.345}]`, id: "c"),
+    line("2026-01-05", id: "d").replace("300000", "3000.50"),
+    line("2026-01-05", id: "e").replace("300000", "1000000000000000"),
+    line("2026-01-05", id: "f").replace("active", "cancelled"),
+    line("2026-01-05", id: "g "),
+    line("2026-01-05", id: "h") + line("2026-01-05", id: "i"),
+  ]
+
+  with_export(lines, () => {
+    expect run_command(usual) == CommandResult {
+      exit_code: 1,
+      stderr: """
+        rebill: line 1: "status": appears twice
+        rebill: line 2: "pauses[0]": the name at column 156 isn't allowed here
+        rebill: line 3: "discounts[0].percent": must have at most 2 digits after the point
+        rebill: line 4: "price_kobo": must be a whole number
+        rebill: line 5: "price_kobo": must be 0 to 999999999999999
+        rebill: line 6: "status": must be active or canceled
+        rebill: line 7: "id": can't be blank, or have control characters or outer spaces
+        rebill: line 8: must be JSON, but has a syntax error at byte 124
+        rebill: nothing was written
+
+        """,
+    }
+  })
+}
+
 test "an earlier run's results are never replaced" with scenarios {
   with_export(mixed_export(), () => {
     expect run_command(usual).exit_code == 0
