@@ -1,4 +1,5 @@
 // These tests run the real main on a simulated machine.
+import csv
 import tasks
 import server/scenarios {
   CommandResult, check_all_or_nothing, check_concurrent, read_file, run_command,
@@ -105,6 +106,38 @@ test "a name can't run as a formula in a spreadsheet" with scenarios {
   with_export([line("2026-06-10", id: "=1+1")], () => {
     expect run_command(usual).exit_code == 0
     expect read_file("out/comparison.csv") is some(sheet) and sheet.count("'=1+1") == 12
+  })
+}
+
+test "no name in the other sheets is run or changed either" with scenarios {
+  lines = [line("2026-12-31", id: "=a"), canceled("=b")]
+  with_export(lines.map(text => text.replace("gym", "007").replace("ada", "@ada, jr")), () => {
+    expect run_command(usual).exit_code == 0
+    expect names_in("out/approvals.csv") == ["'=a", "'007", "'@ada, jr"]
+    expect names_in("out/left_behind.csv") == ["'=b", "'007", "'@ada, jr"]
+
+    // The files that are imported keep the names as they were.
+    expect read_file("out/held.jsonl") is some(held)
+      and held.starts_with(`{"agreement":"=a","merchant":"007","customer":"@ada, jr",`)
+  })
+}
+
+fn names_in(sheet: Str) -> List<Text> {
+  copy csv.rows(read_file(sheet) else panic("the sheet is written"), ',')[1][..3]
+}
+
+test "an export from Windows gives the same results" with scenarios {
+  with_export(mixed_export(), () => {
+    input = "\u{feff}{mixed_export().join("\r\n")}\r\n"
+    expect run_command("- --cutover 2027-03-01 --out piped", input: input) == run_command(usual)
+    expect read_file("piped/enrollments.jsonl") == read_file("out/enrollments.jsonl")
+  })
+}
+
+test "by default, only the 29th, 30th and 31st have to move" with scenarios {
+  lines = List.filled_by(31, at => line("2026-12-{(at + 1).zero_pad(2)}", id: "a{at}"))
+  with_export(lines, () => {
+    expect run_command(usual).stdout == "28 enrolled, 3 held for approval, 0 left behind, 1 plan\n"
   })
 }
 

@@ -29,6 +29,15 @@ expect_text out '1 enrolled, 1 held for approval, 0 left behind, 1 plan'
 expect_text results/enrollments.jsonl '"agreement":"a"'
 expect_text results/held.jsonl '"agreement":"b"'
 
+# Only their owner can read the results, whatever the umask.
+(umask 000 && expect_exit 0 "$PROGRAM" in --cutover 2027-03-01 --out private)
+for file in private/*; do
+  case $(ls -l "$file") in
+    -rw-------*) ;;
+    *) echo "others can read $file"; exit 1 ;;
+  esac
+done
+
 # Neither earlier results nor the export itself can be replaced.
 expect_exit 3 "$PROGRAM" in --cutover 2027-03-01 --out results
 expect_exit 3 "$PROGRAM" in --cutover 2027-03-01 --out in
