@@ -55,13 +55,26 @@ The same share of each later cycle's price moves to the charge before it. So a s
 With `--bridge free`, the bridge costs nothing and each charge keeps its amount but comes later, so nobody is held.
 
 ## What's proved, and what's tested
-These are proved for any agreement that gets a result, over its whole life:
+These are proved of the plan and the enrollment that any agreement gets, held or not, over its whole life:
+- The enrollment names the agreement's id, merchant and customer, and the id of its own plan. That plan is the same merchant's, and its cycles are as long as before.
 - The new platform's first billed day is the start of the first cycle that the old engine didn't bill. A bridge ends on the day before the plan starts, and a fixed term ends on the same day as before.
-- The plan starts on an allowed billing day. If the old day is allowed, no charge's date or amount changes.
-- The projected prices follow the agreement's pauses and discounts, and the plan's phases give each new cycle its translated price.
-- No kobo is added or lost. The bridge and any number of new cycles cost what as many old cycles did, plus the share of the next one that they cover. Measuring that share in days is only tested.
-- A canceled agreement is always left behind. Any other is left behind only if its last cycle started before the cutover.
-- For an agreement that isn't held, no cycle costs more than the one that it replaces, and there's no day by which the customer has paid more in all than before.
-- Nothing is added to the enrollments for an agreement that's held or left behind.
+- The trial has just the free days that were left at the cutover, and billing starts on the day after it.
+- The plan starts on the nearest allowed billing day. If the old day is allowed, no charge's date or amount changes. With a free bridge, no amount changes. In both cases nobody is held.
+- No kobo is added or lost. The bridge and any number of the plan's cycles cost what as many old cycles did, after pauses and discounts, plus a share of the next one, rounded down. That share is the bridge's part of the first cycle, in days, or nothing with a free bridge. So a fixed term costs exactly what was left to pay.
+- An agreement is held if, and only if, a cycle costs more than the one that it replaces, or there's a day by which the customer has paid more in all than before.
 
-The rest is only tested: reading the export, refusing a repeated id, a trial's dates, plan ids and sharing, that each agreement is in exactly one file, the text of the files, and that a crash leaves all of the results or none. One test compares whole runs with a day-by-day model of both engines. The ranges of amounts and shares are checked at run time.
+These are proved of each line and its outcome:
+- A canceled agreement is always left behind. Any other is left behind only if its last cycle started before the cutover.
+- An agreement gets an outcome if its `billing_day` fits, and its fixed term, or else its next cycle, ends before 9999-12-31. Listing it in the files can still need a later date, and then its line is refused.
+- A line that isn't blank either has an id that no accepted line had, and is counted once, or else stops the whole run.
+- An enrolled agreement adds one line to enrollments.jsonl, and a held one adds one to held.jsonl. That line is its enrollment in JSON, and nothing else is added to either file.
+- A plan's id is a hash of its merchant and all of its terms, and the plan that's kept under an enrollment's id is its own. That two different plans don't get the same hash is checked on every line.
+
+The proofs stop at these, which are only tested:
+- Reading the command line, splitting the export into lines, and which lines count as bad.
+- The text of plans.jsonl and of the CSV files, including the comparison's charges, the reasons for approval and the row for an agreement that's left behind.
+- That agreements with the same terms get the same phases, and so share a plan.
+- Saving the files, who can read them, and that a crash leaves all of the results or none.
+- That no input makes the program panic. The ranges of amounts and shares are checked at run time.
+
+src/batch.tests compares whole runs with a day-by-day model of both engines. The proofs and the model both take the old engine to work as NOTES.md assumes.
