@@ -49,10 +49,6 @@ pub spec fn is_harmless(translation: Translation) -> Bool {
 pub proof fn a_concern_is_a_harm(translation: Translation) {
   require translation.after.cadence.start(0) succeeds
   claim if concerns(translation).need_approval() { not is_harmless(translation) }
-
-  prove if concerns(translation).is_earlier {
-    is_ahead(translation, 1, translation.after.cadence.start_rank(0))
-  }
 }
 
 spec fn is_ahead(translation: Translation, count: Size, rank: Int) -> Bool {
