@@ -205,6 +205,28 @@ test "a line that could be read in two ways is refused" with scenarios {
   })
 }
 
+test "an id can't come back in a spelling that looks the same" with scenarios {
+  lines = [
+    canceled("ad\u{e9}"),
+    line("2026-01-05", id: "ade\u{301}"),
+    line("2026-01-05", id: "ad\u{e9}\u{200b}"),
+    line("2026-01-05", id: "\u{200b}"),
+  ]
+
+  with_export(lines, () => {
+    expect run_command(usual) == CommandResult {
+      exit_code: 1,
+      stderr: """
+        rebill: line 2: the id "ade\u{301}" is also on line 1
+        rebill: line 3: the id "ad\u{e9}\u{200b}" is also on line 1
+        rebill: line 4: "id": can't be blank, or have control characters or outer spaces
+        rebill: nothing was written
+
+        """,
+    }
+  })
+}
+
 test "an earlier run's results are never replaced" with scenarios {
   with_export(mixed_export(), () => {
     expect run_command(usual).exit_code == 0
