@@ -379,3 +379,29 @@ test "agreements that differ in one term each get their own prices" {
     Run { cutover: 0, platform: :most, is_free: false },
   )
 }
+
+// A part of an id, with ways to write it that a reader can't tell apart.
+table Symbol | spellings: [Str; 3] {
+  e          | ["e", "e\u{200b}", "\u{feff}e"]
+  capital_e  | ["E", "E\u{ad}", "\u{2060}E\u{fe0f}"]
+  acute      | ["\u{e9}", "e\u{301}", "e\u{200d}\u{301}"]
+  dot_acute  | ["\u{1eb9}\u{301}", "\u{e9}\u{323}", "e\u{301}\u{323}"]
+  spaced     | ["e e", "e\u{a0}e", "e\u{200b}\u{2009}e"]
+}
+
+type Spelling = Int where 0 <= it <= 2
+
+test "two ids clash if, and only if, they read the same" (
+  symbols: [Symbol; 3],
+  other_symbol: Symbol?,
+  spellings: [Spelling; 6],
+) {
+  others = [symbols[0], other_symbol else symbols[1], symbols[2]]
+  first = List.filled_by(3, at => symbols[at].spellings[spellings[at]]).join("")
+  second = List.filled_by(3, at => others[at].spellings[spellings[at + 3]]).join("")
+  changeover = Changeover { cutover: base(), billing_days: BillingDays.all(), bridging: :free }
+  var pending = Batch(changeover, Reports(1))
+  pending.add_line(samples.line("2027-01-05", id: first))
+  pending.add_line(samples.line("2027-01-05", id: second + each("", " \u{200b}")))
+  expect pending.problems.map(problem => problem.line) == if others == symbols { [2] } else { [] }
+}
