@@ -22,6 +22,7 @@ SPEC.md describes neither engine in detail. These are the guesses that move mone
 ## Other rules
 - `"canceled"` means that nothing more is charged. A cancellation that's set for later has to be exported as an active agreement with `cycles`.
 - One bad line stops the whole run, and an unknown field makes a line bad. So does a name that's blank, or has control characters or outer spaces. Blank lines are skipped.
+- Two ids are the same if they differ only in invisible marks, in the kind or number of spaces between words, or in how an accent is encoded. Case counts. Every name is written out as it came, and merchants are compared byte for byte.
 - An amount has at most 15 digits, and a percentage at most two decimal places. Discounts never take a price below 0.
 - A `through` of 9999-12-31 means no end. An agreement is refused if its results need a date after that.
 - A pause with no end becomes a free phase with no end. Resuming it takes a new plan.

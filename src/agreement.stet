@@ -9,13 +9,20 @@ pub type Kobo = Int where 0 <= it <= 999_999_999_999_999
 pub type Percent = Decimal(2) where 0 <= it <= 100
 pub type Cycles = Int where 1 <= it <= 120_000  // The calendar has no more months than this.
 
-// Names are compared exactly, so a stray space could hide an agreement that's listed twice.
+// Names are passed on as they are, so a stray space would name somebody else on the new platform.
 pub type Name = Text where is_tidy(it), "can't be blank, or have control characters or outer spaces"
 
 fn is_tidy(name: Str) -> Bool {
-  not name.is_empty()
+  not as_read(name).is_empty()
     and unicode.trim(name) == name
     and not name.char_list().any(c => c.is_unsafe_to_print())
+}
+
+// A name as a person reads it, whatever invisible marks it has, and however its accents and spaces
+// are encoded. Case still counts, as it does in many generated ids.
+pub fn as_read(name: Str) -> Text {
+  visible = unicode.split_where(name, c => unicode.is_default_ignorable(c)).join("")
+  unicode.nfc(unicode.words(visible).join(" "))
 }
 
 pub type Status = active | canceled

@@ -1,6 +1,6 @@
 // Takes an export a line at a time, and gathers the results or else every problem.
 import json
-import ./agreement { Agreement, WrongBillingDay }
+import ./agreement { Agreement, WrongBillingDay, as_read }
 import ./calendar { PastCalendar }
 import ./migration { Changeover }
 import ./reports { PlanIdClash, Reports }
@@ -56,19 +56,18 @@ fn Batch.add_agreement(edit self, line: [u8]) {
   agreement = json.decode_strict<Agreement>(line)
 
   // A second copy would bill the same days again, or restart an agreement that the first cancels.
-  if @lines_by_id.get(agreement.id) is some(first_line) {
-    fail RepeatedId { id: agreement.id, first_line }
-  }
+  id = as_read(agreement.id)
+  if @lines_by_id.get(id) is some(first_line) { fail RepeatedId { id: agreement.id, first_line } }
 
-  @lines_by_id[agreement.id] = @line_number
+  @lines_by_id[id] = @line_number
   @reports.add(agreement, migration.migrate(agreement, @changeover))
 }
 
 // The line is an agreement with a new id, and the reports have gained its outcome.
 spec fn Batch.has_migrated(self, before: Batch, line: [u8]) -> Bool {
   json.decode_strict<Agreement>(line) returns agreement
-    and not before.lines_by_id.has(agreement.id)
-    and @lines_by_id.has(agreement.id)
+    and not before.lines_by_id.has(as_read(agreement.id))
+    and @lines_by_id.has(as_read(agreement.id))
     and migration.migrate(agreement, before.changeover) returns outcome
     and @reports.has_added(before.reports, outcome)
 }
