@@ -95,7 +95,7 @@ test "the list of approvals says why each is needed, and by when" with scenarios
     expect read_file("out/approvals.csv") == """
       agreement,merchant,customer,approve_by,reason,detail
       sooner,gym,ada,2027-03-31,earlier,Pays 310000 kobo by 2027-04-01 in place of 300000.
-      paused,gym,ada,2027-03-31,more,The charge of 0 kobo for the cycle from 2027-04-30 becomes 10000.
+      paused,gym,ada,2027-03-31,earlier and more,Pays 10000 kobo by 2027-05-01 in place of 0. The charge of 0 kobo for the cycle from 2027-04-30 becomes 10000.
       both,gym,ada,2027-03-31,earlier and more,Pays 160000 kobo by 2027-04-01 in place of 150000. The charge of 150000 kobo for the cycle from 2027-03-31 becomes 155000.
 
       """
