@@ -14,6 +14,10 @@ pub fn Concerns.need_approval(self) -> Bool { @is_earlier or @dearer_cycle is no
 pub fn concerns(translation: Translation) -> Concerns {
   claim if not result.need_approval() { is_harmless(translation) }
 
+  // No reason is left out, since a customer can only approve what they're told.
+  claim if not result.is_earlier { is_never_ahead(translation) }
+  claim if result.dearer_cycle is none { is_never_dearer(translation) }
+
   // Nobody is held without cause.
   claim if result.is_earlier {
     every count: Size {
@@ -35,15 +39,22 @@ pub fn concerns(translation: Translation) -> Concerns {
   }
 }
 
-// No charge is larger than the one that it replaces, and there's no day by which the customer has
-// paid more in all than they would have.
 pub spec fn is_harmless(translation: Translation) -> Bool {
-  (every cycle: Size {
+  is_never_dearer(translation) and is_never_ahead(translation)
+}
+
+// No charge is larger than the one that it replaces.
+spec fn is_never_dearer(translation: Translation) -> Bool {
+  every cycle: Size {
     translation.after.prices.at(cycle) <= translation.before.prices.at(cycle)
-  })
-    and every count: Size, rank: Int {
-      if count > 0 { not is_ahead(translation, count, rank) }
-    }
+  }
+}
+
+// There's no day by which the customer has paid more in all than they would have.
+spec fn is_never_ahead(translation: Translation) -> Bool {
+  every count: Size, rank: Int {
+    if count > 0 { not is_ahead(translation, count, rank) }
+  }
 }
 
 pub proof fn a_concern_is_a_harm(translation: Translation) {

@@ -238,10 +238,7 @@ fn check_run(export: [Terms], run: Run) {
     expect (held.size == 1) == (is_earlier or is_more)
     for row in rows_of(files, "approvals.csv", id) {
       var reasons = List<Text>()
-      if paid_by(bills, cycles[0].from) > paid_by(before, cycles[0].from) {
-        reasons.push("earlier")
-      }
-
+      if is_earlier { reasons.push("earlier") }
       if is_more { reasons.push("more") }
       expect row[..5] == names + ["{before[0].from}", reasons.join(" and ")]
     }
