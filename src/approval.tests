@@ -1,6 +1,6 @@
 import ./samples { translated }
 
-const no_concerns = Concerns { is_earlier: false, dearer_cycle: none }
+const no_concerns = Concerns { earlier_cycle: none, dearer_cycle: none }
 const first_is_half = `"discounts":[{"from":"2027-04-01","through":"2027-04-30","percent":50}]`
 
 test "an agreement that keeps its dates needs no approval" {
@@ -8,18 +8,18 @@ test "an agreement that keeps its dates needs no approval" {
 }
 
 test "a paid bridge brings the next payment forward" {
-  expect concerns(translated("2027-04-21")) == Concerns { is_earlier: true, dearer_cycle: none }
+  expect concerns(translated("2027-04-21")) == Concerns { earlier_cycle: 0, dearer_cycle: none }
 }
 
 test "a cycle that reaches past a discount costs more than the one that it replaces" {
   expect concerns(translated("2027-04-21", first_is_half))
-    == Concerns { is_earlier: true, dearer_cycle: 0 }
+    == Concerns { earlier_cycle: 0, dearer_cycle: 0 }
 }
 
 test "a dearer cycle is found however far ahead it is" {
   pause = `"pauses":[{"from":"2027-04-01","through":"3027-03-31"}]`
   expect concerns(translated("2027-04-21", pause))
-    == Concerns { is_earlier: false, dearer_cycle: 11_999 }
+    == Concerns { earlier_cycle: 11_999, dearer_cycle: 11_999 }
 }
 
 test "a last cycle that's split in two charges nothing early" {

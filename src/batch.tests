@@ -233,15 +233,8 @@ fn check_run(export: [Terms], run: Run) {
 
     check_days(terms, run, written, before, bills)
     check_amounts(run, written, before, cycles)
-    is_earlier = bills.any(bill => paid_by(bills, bill.from) > paid_by(before, bill.from))
-    is_more = List.filled_by(cycles.size, at => cycles[at].kobo > before[at].kobo).has(true)
-    expect (held.size == 1) == (is_earlier or is_more)
-    for row in rows_of(files, "approvals.csv", id) {
-      var reasons = List<Text>()
-      if is_earlier { reasons.push("earlier") }
-      if is_more { reasons.push("more") }
-      expect row[..5] == names + ["{before[0].from}", reasons.join(" and ")]
-    }
+    approvals = approval_rows(names, before, bills, cycles)
+    expect rows_of(files, "approvals.csv", id) == approvals and held.size == approvals.size
 
     status = if held.is_empty() { "enrolled" } else { "held" }
     expect rows_of(files, "comparison.csv", id)
@@ -270,6 +263,24 @@ fn check_whole_files(files: [reports.File], summary: Str, agreements: Int) {
 
 fn ids_in(files: [reports.File], name: Str) -> List<Text> {
   csv.rows(text_of(files, name), ',')[1..].map(row => row[0])
+}
+
+fn approval_rows(names: [Text], before: [Bill], bills: [Bill], cycles: [Bill]) -> List<List<Text>> {
+  var reasons = List<Text>(), details = List<Text>()
+  days = bills.map(bill => bill.from)
+  if days.first_where(each => paid_by(bills, each) > paid_by(before, each)) is some(day) {
+    reasons.push("earlier")
+    details.push("Pays {paid_by(bills, day)} kobo by {day} in place of {paid_by(before, day)}.")
+  }
+
+  if List.filled_by(cycles.size, i => cycles[i].kobo > before[i].kobo).find(true) is some(at) {
+    old_charge = "{before[at].kobo} kobo for the cycle from {before[at].from}"
+    reasons.push("more")
+    details.push("The charge of {old_charge} becomes {cycles[at].kobo}.")
+  }
+
+  if reasons.is_empty() { return [] }
+  [names + ["{before[0].from}", reasons.join(" and "), details.join(" ")]]
 }
 
 fn comparison_rows(

@@ -102,6 +102,15 @@ test "the list of approvals says why each is needed, and by when" with scenarios
   })
 }
 
+test "a pause that ends just short of the calendar is held, with both reasons" with scenarios {
+  pause = `"pauses":[{"from":"2027-04-01","through":"9999-12-30"}]`
+  with_export([line("2026-12-29", pause)], () => {
+    expect run_command(usual).exit_code == 0
+    expect read_file("out/approvals.csv") is some(sheet)
+      and sheet.contains("earlier and more,Pays 329032 kobo by the year 10000 in place of 300000.")
+  })
+}
+
 test "a name can't run as a formula in a spreadsheet" with scenarios {
   with_export([line("2026-06-10", id: "=1+1")], () => {
     expect run_command(usual).exit_code == 0

@@ -52,6 +52,23 @@ pub spec fn total(prices: Prices, count: Size) -> Int {
   if count == 0 { 0 } else { total(prices, count - 1) + prices.at(count - 1) }
 }
 
+// It takes a step for each change of price, however many cycles there are.
+pub fn Prices.sum_first(self, count: Size) -> i128 {
+  claim result == total(self, count)
+
+  var sum: i128 = 0, first: Size = 0
+  while first < count {
+    invariant first <= count and sum == total(self, first)
+
+    end = min(@next_change(first) else count, count)
+    proof steady_total(self, first, end)
+    sum += i128(end - first) * @at(first)
+    first = end
+  }
+
+  sum
+}
+
 pub proof fn steady_total(prices: Prices, first: Size, end: Size) {
   require first <= end, every cycle in first..end { prices.at(cycle) == prices.at(first) }
   claim total(prices, end) == total(prices, first) + (end - first) * prices.at(first)

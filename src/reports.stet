@@ -4,6 +4,7 @@ import format
 import json
 import ./agreement { Agreement }
 import ./approval { Concerns }
+import ./calendar { PastCalendar }
 import ./comparison { Charge }
 import ./migration { Move, Outcome }
 import ./plan { Plan }
@@ -113,12 +114,11 @@ fn approval_row(move: Move, concerns: Concerns) -> List<Text> {
   before = move.translation.before
   after = move.translation.after
   var reasons = List<Text>(), details = List<Text>()
-  if concerns.is_earlier {
-    paid = move.translation.bridge_kobo + after.prices.at(0)
+  if concerns.earlier_cycle is some(cycle) {
+    paid = after.prices.sum_first(cycle + 1) + move.translation.bridge_kobo
+    day = ("{after.cadence.start(cycle)}") catch PastCalendar(_) { "the year 10000" }
     reasons.push("earlier")
-    details.push(
-      "Pays {paid} kobo by {enrollment.plan_starts_on} in place of {before.prices.at(0)}."
-    )
+    details.push("Pays {paid} kobo by {day} in place of {before.prices.sum_first(cycle + 1)}.")
   }
 
   if concerns.dearer_cycle is some(cycle) {

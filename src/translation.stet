@@ -26,6 +26,9 @@ pub type Translation {
       < @before.cadence.start_rank(cycle + 1)
   }
   claim if @before.cadence.start_rank(0) == @after.cadence.start_rank(0) { @bridge_kobo == 0 }
+  claim every count: Size {
+    @bridge_kobo + total(@after.prices, count) >= total(@before.prices, count)
+  }
 
 // The first part of a cycle. It's measured in cycle 0 and used for all of them, since a share that
 // followed the length of each month would leave no two cycles with the same price.
@@ -85,15 +88,15 @@ pub fn translate(before: Schedule, days: BillingDays, bridging: Bridging) -> Tra
   cadence = days.fit(before.cadence)
   share = first_part(before.cadence, cadence, bridging)
   after = Schedule { cadence, prices: realign(before.prices, share), cycles: before.cycles }
-  translation = Translation { before, bridge_kobo: share.of(before.prices.at(0)), after }
+  bridge_kobo = share.of(before.prices.at(0))
   prove every count: Size {
-    translation.bridge_kobo + total(translation.after.prices, count)
+    bridge_kobo + total(after.prices, count)
       == total(before.prices, count) + share.of(before.prices.at(count))
   } by {
-    parts_add_up(translation, share, count)
+    parts_add_up(before.prices, after.prices, share, count)
   }
 
-  translation
+  Translation { before, bridge_kobo, after }
 }
 
 pub spec fn is_split(translation: Translation, share: Share) -> Bool {
@@ -103,12 +106,12 @@ pub spec fn is_split(translation: Translation, share: Share) -> Bool {
     }
 }
 
-proof fn parts_add_up(translation: Translation, share: Share, count: Size) {
-  require is_split(translation, share)
-  claim translation.bridge_kobo + total(translation.after.prices, count)
-    == total(translation.before.prices, count) + share.of(translation.before.prices.at(count))
+proof fn parts_add_up(before: Prices, after: Prices, share: Share, count: Size) {
+  require every cycle in 0..count { after.at(cycle) == blend(before, share, cycle) }
+  claim share.of(before.at(0)) + total(after, count)
+    == total(before, count) + share.of(before.at(count))
 
-  if count > 0 { parts_add_up(translation, share, count - 1) }
+  if count > 0 { parts_add_up(before, after, share, count - 1) }
 }
 
 fn blend(prices: Prices, share: Share, cycle: Size) -> Int {
