@@ -78,6 +78,19 @@ test "the comparison has a row for each day on which either engine charges" with
   })
 }
 
+test "a long comparison stops where the calendar does" with scenarios {
+  with_export([line("9999-10-10")], () => {
+    expect run_command("{usual} --compare 120000").exit_code == 0
+    expect read_file("out/comparison.csv") == """
+      agreement,status,date,old_kobo,old_through,new_kobo,new_through,old_total_kobo,new_total_kobo
+      a,enrolled,9999-10-10,300000,9999-11-09,300000,9999-11-09,300000,300000
+      a,enrolled,9999-11-10,300000,9999-12-09,300000,9999-12-09,600000,600000
+      a,enrolled,9999-12-10,300000,,300000,,900000,900000
+
+      """
+  })
+}
+
 test "the list of approvals says why each is needed, and by when" with scenarios {
   lines = [
     line("2026-06-10", id: "fine"),
