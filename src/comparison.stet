@@ -12,6 +12,9 @@ pub data Row { date: Date, before: Charge?, after: Charge?, total_before: i128, 
 
 // Compares this many cycles of each schedule, and the bridge.
 pub fn compare(move: Move, cycles: Size) -> List<Row> {
+  // How far ahead someone looks has no say in whether an agreement is moved.
+  claim never fails
+
   var before = charges(move.translation.before, cycles, move.enrollment.ends_on)
   var after = charges(move.translation.after, cycles, move.enrollment.ends_on)
   if move.enrollment.bridge is some(bridge) {
