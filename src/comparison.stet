@@ -1,16 +1,21 @@
 // Sets an agreement's upcoming charges under the two engines side by side.
 import time { Date }
 import ./agreement { Kobo }
+import ./calendar { PastCalendar }
 import ./migration { Move }
 import ./projection { Schedule }
 
 // A charge is made on the first of the days that it covers. A free cycle is a charge of 0.
-pub data Charge { date: Date, through: Date, kobo: Kobo }
+pub data Charge {
+  date: Date,
+  through: Date?,  // none if the cycle outlasts the calendar
+  kobo: Kobo,
+}
 
 // A day on which either engine charges. The totals run from the cutover to the end of that day.
 pub data Row { date: Date, before: Charge?, after: Charge?, total_before: i128, total_after: i128 }
 
-// Compares this many cycles of each schedule, and the bridge.
+// Compares this many cycles of each schedule, or as many as the calendar has, and the bridge.
 pub fn compare(move: Move, cycles: Size) -> List<Row> {
   // How far ahead someone looks has no say in whether an agreement is moved.
   claim never fails
@@ -36,13 +41,14 @@ pub fn compare(move: Move, cycles: Size) -> List<Row> {
 fn charges(schedule: Schedule, cycles: Size, ends_on: Date?) -> Deque<Charge> {
   var upcoming = Deque<Charge>()
   for cycle in 0..min(cycles, schedule.cycles else cycles) {
-    is_last = schedule.cycles == cycle + 1
-    through = if is_last and ends_on is some(end) { end } else { schedule.cadence.last_day(cycle) }
-    upcoming.push_back(Charge {
-      date: schedule.cadence.start(cycle),
-      through,
-      kobo: schedule.prices.at(cycle),
-    })
+    date = schedule.cadence.start(cycle) catch PastCalendar(_) { break }
+    through = if schedule.cycles == cycle + 1 {
+      ends_on
+    } else {
+      some(schedule.cadence.last_day(cycle)) catch PastCalendar(_) { none }
+    }
+
+    upcoming.push_back(Charge { date, through, kobo: schedule.prices.at(cycle) })
   }
 
   upcoming

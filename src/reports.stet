@@ -4,7 +4,7 @@ import format
 import json
 import ./agreement { Agreement }
 import ./approval { Concerns }
-import ./calendar { PastCalendar }
+import ./calendar { Cadence, PastCalendar }
 import ./comparison { Charge }
 import ./migration { Move, Outcome }
 import ./plan { Plan }
@@ -52,6 +52,12 @@ pub fn Reports.add(edit self, agreement: Agreement, outcome: Outcome) {
   // Only an enrolled agreement gets into the file that's imported.
   claim if outcome is not :enrolled(_) { @enrollments == old @enrollments }
   claim if succeeds { @has_added(old self, outcome) }
+
+  // Only a clash of plan ids can keep an outcome out of the files.
+  claim fails
+    == (outcome.move() is some(move)
+      and (old @plans).get(move.enrollment.plan) is some(other)
+      and other != move.plan)
 
   // An enrollment's id leads to its own plan, whatever is added later.
   claim if succeeds and outcome.move() is some(move) {
@@ -116,13 +122,14 @@ fn approval_row(move: Move, concerns: Concerns) -> List<Text> {
   var reasons = List<Text>(), details = List<Text>()
   if concerns.earlier_cycle is some(cycle) {
     paid = after.prices.sum_first(cycle + 1) + move.translation.bridge_kobo
-    day = ("{after.cadence.start(cycle)}") catch PastCalendar(_) { "the year 10000" }
+    day = start_text(after.cadence, cycle)
     reasons.push("earlier")
     details.push("Pays {paid} kobo by {day} in place of {before.prices.sum_first(cycle + 1)}.")
   }
 
   if concerns.dearer_cycle is some(cycle) {
-    old_charge = "{before.prices.at(cycle)} kobo for the cycle from {before.cadence.start(cycle)}"
+    day = start_text(before.cadence, cycle)
+    old_charge = "{before.prices.at(cycle)} kobo for the cycle from {day}"
     reasons.push("more")
     details.push("The charge of {old_charge} becomes {after.prices.at(cycle)}.")
   }
@@ -135,6 +142,12 @@ fn approval_row(move: Move, concerns: Concerns) -> List<Text> {
     reasons.join(" and "),
     details.join(" "),
   ]
+}
+
+// A pause that ends in December 9999 can change a charge in the month after.
+fn start_text(cadence: Cadence, cycle: Size) -> Text {
+  start = cadence.start(cycle) catch PastCalendar(_) { return "the year 10000" }
+  "{start}"
 }
 
 fn write_comparison(edit writer: csv.Writer, move: Move, status: Str, cycles: Size) {
@@ -152,7 +165,7 @@ fn write_comparison(edit writer: csv.Writer, move: Move, status: Str, cycles: Si
 
 fn write_charge(edit writer: csv.Writer, charge: Charge?) {
   writer.write_cell(charge.map(due => "{due.kobo}") else "")
-  writer.write_cell(charge.map(due => "{due.through}") else "")
+  writer.write_cell((charge?.through).map(last => "{last}") else "")
 }
 
 data PlanLine is json.Json { id: Text, terms: format.Flat<Plan> }
