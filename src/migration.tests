@@ -53,6 +53,12 @@ test "a canceled agreement stays canceled, even if it's in its trial or its paus
   expect outcome(canceled) is :left_behind(:canceled)
 }
 
+test "a fixed term can end on the calendar's last day" {
+  expect enrolled("2027-01-01", `"cycles":95676`).ends_on == date("9999-12-31")
+  expect enrolled("9999-12-01", `"cycles":1`).ends_on == date("9999-12-31")
+  expect outcome(sample("9999-12-02", `"cycles":1`)) fails calendar.PastCalendar {}
+}
+
 test "an agreement whose dates leave the calendar fails" {
   expect outcome(sample("9999-12-31")) fails calendar.PastCalendar {}
   expect outcome(sample("2027-01-01", `"cycles":120000`)) fails calendar.PastCalendar {}
