@@ -25,6 +25,11 @@ pub spec fn Cadence.start_rank(self, cycle: Int) -> Int {
   month * 32 + min(@day, time.month_length(month / 12, month % 12 + 1))
 }
 
+// This many cycles are over by 9999-12-31, so the next starts by the first day of the year 10000.
+pub spec fn Cadence.fits_calendar(self, cycles: Int) -> Bool {
+  @start_rank(cycles) <= 10_000 * 12 * 32 + 1
+}
+
 pub fn month_number(date: Date) -> Int { date.year * 12 + date.month - 1 }
 
 pub fn Cadence.start(self, cycle: Size) -> Date {
