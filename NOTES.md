@@ -24,7 +24,7 @@ SPEC.md describes neither engine in detail. These are the guesses that move mone
 - One bad line stops the whole run, and an unknown field makes a line bad. So does a name that's blank, or has control characters or outer spaces. Blank lines are skipped.
 - Two ids are the same if they differ only in invisible marks, in the kind or number of spaces between words, or in how an accent is encoded. Case counts. Every name is written out as it came, and merchants are compared byte for byte.
 - An amount has at most 15 digits, and a percentage at most two decimal places. Discounts never take a price below 0.
-- A `through` of 9999-12-31 means no end. An agreement is refused if its fixed term, or else its next cycle, doesn't end before that. The comparison stops at that date, and leaves a later last day blank.
+- A `through` of 9999-12-31 means no end. An agreement is refused if its fixed term, or else its next cycle, ends after that. The comparison stops at that date, and leaves a later last day blank.
 - A pause with no end becomes a free phase with no end. Resuming it takes a new plan.
 - The bridge's share of a price is rounded down, and the rest goes in the next charge.
 - With a free bridge, pauses and discounts move later along with the cycles, and a fixed term's shorter last cycle keeps its full price.

@@ -103,7 +103,7 @@ pub fn Discount.amount_off(self, price: Kobo) -> Kobo {
 pub fn Span.last_day(self) -> Date? {
   claim result == if @through is some(last) and last.plus_days(1) is none { none } else { @through }
 
-  if @through == (Date { year: 9999, month: 12, day: 31 }) { none } else { @through }
+  if @through == calendar.last_date { none } else { @through }
 }
 
 pub spec fn Span.covers(self, rank: Int) -> Bool {

@@ -11,11 +11,18 @@ pub data Cadence {
   day: time.Day,
 } where first_month >= 0
 
+pub const last_date = Date { year: 9999, month: 12, day: 31 }
+
 // A date that's needed is after 9999-12-31.
 pub data PastCalendar {}
 
 // A number that puts dates in order. It lets claims speak of dates beyond the year 9999.
 pub spec fn rank(date: Date) -> Int { (date.year * 12 + date.month - 1) * 32 + date.day }
+
+// The rank of the next day, which may be the first of the year 10000.
+pub spec fn rank_after(date: Date) -> Int {
+  if date.plus_days(1) is some(next) { rank(next) } else { 10_000 * 12 * 32 + 1 }
+}
 
 pub proof fn rank_orders_dates(a: Date, b: Date) { claim (rank(a) < rank(b)) == (a < b) }
 
@@ -25,16 +32,16 @@ pub spec fn Cadence.start_rank(self, cycle: Int) -> Int {
   month * 32 + min(@day, time.month_length(month / 12, month % 12 + 1))
 }
 
-// This many cycles are over by 9999-12-31, so the next starts by the first day of the year 10000.
+// This many cycles are over by 9999-12-31.
 pub spec fn Cadence.fits_calendar(self, cycles: Int) -> Bool {
-  @start_rank(cycles) <= 10_000 * 12 * 32 + 1
+  @start_rank(cycles) <= rank_after(last_date)
 }
 
 pub fn month_number(date: Date) -> Int { date.year * 12 + date.month - 1 }
 
 pub fn Cadence.start(self, cycle: Size) -> Date {
   claim if succeeds { rank(result) == @start_rank(cycle) }
-  claim fails == (@start_rank(cycle) > rank(Date { year: 9999, month: 12, day: 31 }))
+  claim fails == (@start_rank(cycle) > rank(last_date))
 
   month = @first_month + cycle * @every_months
   first_day = Date.of(month / 12, month % 12 + 1, 1) else fail PastCalendar {}
@@ -42,7 +49,14 @@ pub fn Cadence.start(self, cycle: Size) -> Date {
 }
 
 // The day before the next cycle starts.
-pub fn Cadence.last_day(self, cycle: Size) -> Date { day_before(@start(cycle + 1)) }
+pub fn Cadence.last_day(self, cycle: Size) -> Date {
+  claim succeeds == @fits_calendar(cycle + 1)
+  claim if succeeds { rank_after(result) == @start_rank(cycle + 1) }
+
+  next_month = @first_month + (cycle + 1) * @every_months
+  if @day == 1 and next_month == month_number(last_date) + 1 { return last_date }
+  day_before(@start(cycle + 1))
+}
 
 pub fn day_before(date: Date) -> Date {
   claim time.epoch_day(result) == time.epoch_day(date) - 1

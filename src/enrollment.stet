@@ -3,7 +3,7 @@
 import json { Json }
 import time { Date, epoch_day }
 import ./agreement { Agreement, Kobo, Name }
-import ./calendar { day_before, rank }
+import ./calendar { day_before, rank, rank_after }
 import ./translation { Translation }
 
 pub data Trial { from: Date, through: Date }
@@ -34,7 +34,7 @@ pub fn Enrollment.new(
 
   claim if succeeds { is_trial_left(result.trial, agreement, cutover) }
   claim if agreement.cadence() succeeds
-      and translation.before.cadence.start(translation.before.cycles else 1) succeeds {
+      and translation.before.cadence.fits_calendar(translation.before.cycles else 1) {
     succeeds
   }
 
@@ -87,7 +87,7 @@ pub spec fn Enrollment.takes_over(self, translation: Translation) -> Bool {
     })
     and (@ends_on is none) == (before.cycles is none)
     and if before.cycles is some(term) and @ends_on is some(last) {
-      last.plus_days(1) is some(next) and rank(next) == before.cadence.start_rank(term)
+      rank_after(last) == before.cadence.start_rank(term)
     }
 }
 

@@ -43,7 +43,7 @@ pub fn Share.of(self, price: Kobo) -> Kobo {
 pub fn first_part(before: Cadence, after: Cadence, bridging: Bridging) -> Share {
   claim if succeeds and (bridging == :free or before == after) { result.days == 0 }
   claim if succeeds {
-    result.cycle_days == epoch_day(before.start(1)) - epoch_day(before.start(0))
+    result.cycle_days == epoch_day(before.last_day(0)) - epoch_day(before.start(0)) + 1
       and if bridging == :prorated {
         result.days == epoch_day(after.start(0)) - epoch_day(before.start(0))
       }
@@ -55,11 +55,11 @@ pub fn first_part(before: Cadence, after: Cadence, bridging: Bridging) -> Share 
     :free => 0
   }
 
-  Share { days, cycle_days: time.days_between(start, before.start(1)) }
+  Share { days, cycle_days: time.days_between(start, before.last_day(0)) + 1 }
 }
 
 pub fn translate(before: Schedule, days: BillingDays, bridging: Bridging) -> Translation {
-  claim if before.cadence.start(1) succeeds { succeeds }
+  claim if before.cadence.fits_calendar(1) { succeeds }
   claim if succeeds {
     result.before == before
       and result.after.cadence == days.fit(before.cadence)
