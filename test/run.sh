@@ -42,6 +42,11 @@ done
 expect_exit 3 "$PROGRAM" in --cutover 2027-03-01 --out results
 expect_exit 3 "$PROGRAM" in --cutover 2027-03-01 --out in
 
+# The exit code says whether the results were saved, even if the summary can't be printed.
+expect_exit 0 sh -c '"$PROGRAM" in --cutover 2027-03-01 --out unprinted >&-'
+expect_text err "the results were saved, but the summary couldn't be printed"
+expect_text unprinted/enrollments.jsonl '"agreement":"a"'
+
 cat in in > twice
 expect_exit 1 "$PROGRAM" - --cutover 2027-03-01 --out refused < twice
 expect_text err 'line 3: the id "a" is also on line 1'
