@@ -71,6 +71,9 @@ fn main() -> u8 {
     return io.report(3, "rebill: couldn't save the results: {e}")
   }
 
-  Console.print(summary)
+  io.write_stdout("{summary}\n") catch e {
+    return io.report(0, "rebill: the results were saved, but the summary couldn't be printed: {e}")
+  }
+
   0
 }
