@@ -271,6 +271,14 @@ test "a bad command line or a missing export exits with 2" with scenarios {
   })
 }
 
+test "an option that's given twice is refused" with scenarios {
+  again = each("--cutover 2027-04-01", "--billing-days 1 --billing-days 15")
+  with_export(mixed_export(), () => {
+    expect run_command("{usual} {again}").exit_code == 2
+    expect read_file("out/plans.jsonl") is none
+  })
+}
+
 test "an export can be empty, or come from standard input" with scenarios {
   with_export([], () => {
     expect run_command(usual).stdout == "0 enrolled, 0 held for approval, 0 left behind, 0 plans\n"
