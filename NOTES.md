@@ -28,6 +28,7 @@ SPEC.md describes neither engine in detail. These are the guesses that move mone
 - A pause with no end becomes a free phase with no end. Resuming it takes a new plan.
 - The bridge's share of a price is rounded down, and the rest goes in the next charge.
 - With a free bridge, pauses and discounts move later along with the cycles, and a fixed term's shorter last cycle keeps its full price.
+- An option that's given twice is refused.
 - `--billing-days 28` by itself is refused, since a bridge from January 31 would cover a whole cycle.
 - A plan's id comes from its merchant and its terms, so it's the same in every run. If two different plans in one export had the same id, the later one's line would be bad.
 - approvals.csv says "earlier" if the customer has paid more in all by any day, and "more" if any cycle costs more than the one that it replaces. Its detail gives the first such day, and the first such cycle.

@@ -58,7 +58,7 @@ fn report_problems(problems: [batch.Problem]) -> u8 {
 }
 
 fn main() -> u8 {
-  options = cli.read<Options>("rebill") catch e { return cli.report(e) }
+  options = cli.read<Options>("rebill", reject_repeats: true) catch e { return cli.report(e) }
   results = read_export(options) catch e {
     return match e {
       batch.InvalidExport(invalid) => report_problems(invalid.problems)
