@@ -148,6 +148,21 @@ fn names_in(sheet: Str) -> List<Text> {
   copy csv.rows(read_file(sheet) else panic("the sheet is written"), ',')[1][..3]
 }
 
+test "the sheets are marked as UTF-8, and the files that are imported aren't" with scenarios {
+  with_export(mixed_export().map(text => text.replace("ada", "Adébáyọ̀")), () => {
+    expect run_command(usual).exit_code == 0
+    for name in ["approvals", "comparison", "left_behind"] {
+      expect read_file("out/{name}.csv") is some(sheet) and sheet.starts_with("\u{feff}agreement,")
+    }
+
+    for name in ["plans", "enrollments", "held"] {
+      expect read_file("out/{name}.jsonl") is some(lines) and lines.starts_with("\{")
+    }
+
+    expect names_in("out/approvals.csv") == ["month-end", "gym", "Adébáyọ̀"]
+  })
+}
+
 test "an export from Windows gives the same results" with scenarios {
   with_export(mixed_export(), () => {
     input = "\u{feff}{mixed_export().join("\r\n")}\r\n"
