@@ -45,7 +45,7 @@ test "each agreement is in one file, and equal terms share a plan" with scenario
 
       """
     expect read_file("out/left_behind.csv")
-      == "agreement,merchant,customer,reason\ngone,gym,ada,canceled\ndone,gym,ada,finished\n"
+      == "\u{feff}agreement,merchant,customer,reason\ngone,gym,ada,canceled\ndone,gym,ada,finished\n"
   })
 }
 
@@ -65,7 +65,7 @@ test "the comparison has a row for each day on which either engine charges" with
   with_export(lines, () => {
     expect run_command("{usual} --compare 3").exit_code == 0
     expect read_file("out/comparison.csv") == """
-      agreement,status,date,old_kobo,old_through,new_kobo,new_through,old_total_kobo,new_total_kobo
+      \u{feff}agreement,status,date,old_kobo,old_through,new_kobo,new_through,old_total_kobo,new_total_kobo
       stays,enrolled,2027-03-10,300000,2027-04-09,300000,2027-04-09,300000,300000
       stays,enrolled,2027-04-10,300000,2027-05-09,300000,2027-05-09,600000,600000
       stays,enrolled,2027-05-10,300000,2027-06-09,300000,2027-06-09,900000,900000
@@ -82,7 +82,7 @@ test "a long comparison stops where the calendar does" with scenarios {
   with_export([line("9999-10-10")], () => {
     expect run_command("{usual} --compare 120000").exit_code == 0
     expect read_file("out/comparison.csv") == """
-      agreement,status,date,old_kobo,old_through,new_kobo,new_through,old_total_kobo,new_total_kobo
+      \u{feff}agreement,status,date,old_kobo,old_through,new_kobo,new_through,old_total_kobo,new_total_kobo
       a,enrolled,9999-10-10,300000,9999-11-09,300000,9999-11-09,300000,300000
       a,enrolled,9999-11-10,300000,9999-12-09,300000,9999-12-09,600000,600000
       a,enrolled,9999-12-10,300000,,300000,,900000,900000
@@ -106,7 +106,7 @@ test "the list of approvals says why each is needed, and by when" with scenarios
   with_export(lines, () => {
     expect run_command(usual).exit_code == 0
     expect read_file("out/approvals.csv") == """
-      agreement,merchant,customer,approve_by,reason,detail
+      \u{feff}agreement,merchant,customer,approve_by,reason,detail
       sooner,gym,ada,2027-03-31,earlier,Pays 310000 kobo by 2027-04-01 in place of 300000.
       paused,gym,ada,2027-03-31,earlier and more,Pays 10000 kobo by 2027-05-01 in place of 0. The charge of 0 kobo for the cycle from 2027-04-30 becomes 10000.
       both,gym,ada,2027-03-31,earlier and more,Pays 160000 kobo by 2027-04-01 in place of 150000. The charge of 150000 kobo for the cycle from 2027-03-31 becomes 155000.

@@ -48,6 +48,13 @@ fn sheet(header: Str, names: Size) -> csv.Writer {
   writer
 }
 
+// Without a byte-order mark, Excel garbles a name such as Adébáyọ̀.
+fn sheet_text(edit writer: csv.Writer) -> Text {
+  var text = writer.take_text()
+  text.insert(0, "\u{feff}")
+  text
+}
+
 pub fn Reports.add(edit self, agreement: Agreement, outcome: Outcome) {
   // Only an enrolled agreement gets into the file that's imported.
   claim if outcome is not :enrolled(_) { @enrollments == old @enrollments }
@@ -188,8 +195,8 @@ pub fn Reports.into_files(take self) -> List<File> {
     File { name: "plans.jsonl", text: plans },
     File { name: "enrollments.jsonl", text: take @enrollments },
     File { name: "held.jsonl", text: take @held_enrollments },
-    File { name: "approvals.csv", text: @approvals.take_text() },
-    File { name: "comparison.csv", text: @comparison.take_text() },
-    File { name: "left_behind.csv", text: @left_behind.take_text() },
+    File { name: "approvals.csv", text: sheet_text(edit @approvals) },
+    File { name: "comparison.csv", text: sheet_text(edit @comparison) },
+    File { name: "left_behind.csv", text: sheet_text(edit @left_behind) },
   ]
 }
