@@ -60,6 +60,21 @@ test "the options choose the billing days and the bridge's price" with scenarios
   })
 }
 
+test "the cutover is taken to the day" with scenarios {
+  with_export([line("2026-06-16"), line("2026-06-17", id: "b")], () => {
+    expect run_command("in --cutover 2028-11-17 --out out --compare 1").exit_code == 0
+    expect read_file("out/comparison.csv") is some(sheet)
+      and csv.rows(sheet, ',').map(row => row[2]) == ["date", "2028-12-16", "2028-11-17"]
+  })
+}
+
+test "a file with nothing to import is still written" with scenarios {
+  with_export([canceled("a")], () => {
+    expect run_command(usual).exit_code == 0
+    for name in ["plans", "enrollments", "held"] { expect read_file("out/{name}.jsonl") == "" }
+  })
+}
+
 test "the comparison has a row for each day on which either engine charges" with scenarios {
   lines = [line("2026-06-10", id: "stays"), line("2026-12-31", `"cycles":5`, id: "moves")]
   with_export(lines, () => {

@@ -49,6 +49,14 @@ test "plans that differ in any one term have different ids" {
   expect other.id() != usual.id()
 }
 
+test "every phase of a long plan counts toward its id" {
+  phases = List.filled_by(200, at => Phase { cycles: 1, price_kobo: at })
+  long = Plan { merchant: "gym", every_months: 1, phases }
+  var other = copy long
+  other.phases[each(0..200)].price_kobo = 999
+  expect other.id() != long.id()
+}
+
 // Held enrollments are imported long after their plans, so an id has to outlast a release. This one
 // was worked out with sha256sum.
 test "an id is the start of the hash of the plan's JSON" {
