@@ -33,6 +33,9 @@ pub fn Batch.add_line(edit self, line: [u8]) {
     @problems.size > old @problems.size or @has_migrated(old self, line)
   }
 
+  // No line is refused without cause.
+  claim if line.trim().is_empty() or (old self).is_sound(line) { @problems == old @problems }
+
   @line_number += 1
   if line.trim().is_empty() { return }
   @add_agreement(line) catch e {
@@ -51,6 +54,7 @@ pub fn Batch.add_line(edit self, line: [u8]) {
 
 fn Batch.add_agreement(edit self, line: [u8]) {
   claim if succeeds { @has_migrated(old self, line) }
+  claim if (old self).is_sound(line) { succeeds }
 
   // An unknown field may be a term that affects the price, so it isn't skipped.
   agreement = json.decode_strict<Agreement>(line)
@@ -61,6 +65,13 @@ fn Batch.add_agreement(edit self, line: [u8]) {
 
   @lines_by_id[id] = @line_number
   @reports.add(agreement, migration.migrate(agreement, @changeover))
+}
+
+spec fn Batch.is_sound(self, line: [u8]) -> Bool {
+  json.decode_strict<Agreement>(line) returns agreement
+    and not @lines_by_id.has(as_read(agreement.id))
+    and migration.migrate(agreement, @changeover) returns outcome
+    and not @reports.clashes_with(outcome)
 }
 
 // The line is an agreement with a new id, and the reports have gained its outcome.

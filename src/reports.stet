@@ -61,10 +61,7 @@ pub fn Reports.add(edit self, agreement: Agreement, outcome: Outcome) {
   claim if succeeds { @has_added(old self, outcome) }
 
   // Only a clash of plan ids can keep an outcome out of the files.
-  claim fails
-    == (outcome.move() is some(move)
-      and (old @plans).get(move.enrollment.plan) is some(other)
-      and other != move.plan)
+  claim fails == (old self).clashes_with(outcome)
 
   // An enrollment's id leads to its own plan, whatever is added later.
   claim if succeeds and outcome.move() is some(move) {
@@ -104,6 +101,13 @@ pub spec fn Reports.has_added(self, before: Reports, outcome: Outcome) -> Bool {
     and @counts.enrolled == before.counts.enrolled + (if outcome is :enrolled(_) { 1 } else { 0 })
     and @counts.held == before.counts.held + (if outcome is :held(_, _) { 1 } else { 0 })
     and @size() == before.size() + 1
+}
+
+// A different plan already has the id of the outcome's plan.
+pub spec fn Reports.clashes_with(self, outcome: Outcome) -> Bool {
+  outcome.move() is some(move)
+    and @plans.get(move.enrollment.plan) is some(other)
+    and other != move.plan
 }
 
 // How many agreements are accounted for.
