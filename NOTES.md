@@ -3,12 +3,16 @@
 ## Open questions
 SPEC.md describes neither engine in detail. These are the guesses that move money, for the owner to confirm.
 
-1. **Does a paid bridge count as charging earlier?** We say yes. Both engines charge in advance, so after a paid bridge the first full charge falls before the old engine's second one, and for a while the customer has paid more than they would have. So nearly every agreement whose day moves is held. `--bridge free` avoids that: each charge keeps its amount and comes later, at the merchant's cost. It isn't the default, as it could be read as leaving the bridge's days out.
-2. **What happens to a held agreement that isn't approved in time?** We enroll nothing, and give the date by which approval is needed. After that date, nobody bills it.
+1. **Does a paid bridge count as charging earlier?** We say yes. Both engines charge in advance, so after a paid bridge the first full charge falls before the old engine's second one, and for a while the customer has paid more than they would have. So nearly every agreement whose day moves is held. `--bridge free` avoids that: each charge keeps its amount and comes later, at the merchant's cost. It isn't the default, as it could be read as leaving the bridge's days out. It also asks nobody, though a full price can then cover a last cycle of one day, or days that were paused. The alternative is to hold those too.
+2. **What happens to a held agreement that isn't approved in time?** We enroll nothing, and give the date by which approval is needed. That can be the cutover itself. After that date, nobody bills it, and a second run with a later cutover takes the missed cycles as paid. The alternative is to keep it on the old engine until it's approved.
 3. **Has the old engine made every charge that was due before the cutover, and will it make none from that day on?** We assume both. Arrears and failed payments aren't moved.
 4. **Which billing days does the new platform have?** We assume the 1st to the 28th, unless `--billing-days` gives fewer.
 5. **How did the old engine apply pauses and discounts?** We assume that they cover whole cycles, that a pause moves no dates, and that overlapping discounts add up and are rounded in the customer's favor.
 6. **Did it have weekly or daily agreements?** We assume that every cycle is 1 to 12 months long.
+7. **Is the export complete, and does nothing change after it's made?** We assume both. One that's empty, or cut off between lines, is accepted, so compare the summary with the old engine's count. An agreement that's canceled after the export would restart if its line were imported, and a held line may wait for weeks. The alternatives are an expected count, and a check of each status at import.
+8. **Can a customer have two agreements with the same merchant and terms?** We say yes if their ids differ, and enroll both. The alternative is to refuse the second as a copy.
+9. **Does the new platform decide who gets service?** We assume that it only bills. It isn't told of days that are already paid for, so an agreement in its last cycle is left behind as finished, with up to a year still to run. The alternative is a free enrollment for those days.
+10. **Does the new platform charge a phase's whole price when `ends_on` cuts its cycle short?** We assume so. If it prorates that cycle itself, the merchant would be underpaid.
 
 ## Rules that must always hold
 1. No day of service is billed twice or left out. The new platform starts on the day after the old engine's last billed day, and a fixed term ends on the day that it always would have.

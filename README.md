@@ -14,12 +14,12 @@ That prints `3 enrolled, 1 held for approval, 1 left behind, 2 plans`.
 | Option | Meaning |
 |-|-|
 | `--cutover DATE` | The first day on which the old engine makes no charges. |
-| `--out FOLDER` | A new or empty folder. The results appear in it all at once. |
+| `--out FOLDER` | A new or empty folder, in one that exists. It can't be `.` or a link. The results appear in it all at once. |
 | `--billing-days 1,15` | The new platform's billing days. The default is 1 to 28. |
 | `--bridge prorated` or `free` | What a bridge costs. The default is `prorated`. |
 | `--compare 12` | How many upcoming cycles to compare. |
 
-Name `-` as the export to read standard input. The exit code is 0 if the results were saved, even with some agreements held. It's 1 if the export has bad lines, which are all listed, 2 for a wrong command line or an export that can't be read, and 3 if the results can't be saved. A million agreements take about 10 seconds and 1 GB of memory.
+Name `-` as the export to read standard input. The exit code is 0 if the results were saved, even with some agreements held. It's 1 if the export has bad lines, which are all listed, 2 for a wrong command line or an export that can't be read, and 3 if the results can't be saved. A million agreements take about 10 seconds and 1 GB of memory. One agreement's time grows with the square of its price changes: 2,000 separate discounts take 0.1 seconds, and 32,000 take 30.
 
 ## The export
 Each line is a JSON object. Dates are written as 2027-03-01, and each cycle is charged on its first day.
@@ -61,18 +61,19 @@ These are proved of the plan and the enrollment that any agreement gets, held or
 - The trial has just the free days that were left at the cutover, and billing starts on the day after it.
 - The plan starts on the nearest allowed billing day. If the old day is allowed, no charge's date or amount changes. With a free bridge, no amount changes. In both cases nobody is held.
 - No kobo is added or lost. The bridge and any number of the plan's cycles cost what as many old cycles did, after pauses and discounts, plus a share of the next one, rounded down. That share is the bridge's part of the first cycle, in days, or nothing with a free bridge. So a fixed term costs exactly what was left to pay.
-- An agreement is held if, and only if, a cycle costs more than the one that it replaces, or there's a day by which the customer has paid more in all than before.
+- An agreement is held if, and only if, a cycle costs more than the one that it replaces, or there's a day by which the customer has paid more in all than before. Each of those two is given as a reason just when it's true.
 
 These are proved of each line and its outcome:
 - A canceled agreement is always left behind. Any other is left behind only if its last cycle started before the cutover.
 - An agreement gets an outcome if its `billing_day` fits, and its fixed term, or else its next cycle, ends by 9999-12-31. Only a clash of plan ids can then keep it out of the files.
-- A line that isn't blank either has an id that no accepted line had, and is counted once, or else stops the whole run.
+- A line that isn't blank either has an id that no accepted line had, and is counted once, or else stops the whole run. It only stops the run if it can't be read as an agreement, repeats an id, gets no outcome or has a clash of plan ids.
 - An enrolled agreement adds one line to enrollments.jsonl, and a held one adds one to held.jsonl. That line is its enrollment in JSON, and nothing else is added to either file.
-- A plan's id is a hash of its merchant and all of its terms, and the plan that's kept under an enrollment's id is its own. That two different plans don't get the same hash is checked on every line.
+- A plan's id is made from a text that has its merchant and all of its terms, and the plan that's kept under an enrollment's id is its own. That two different plans don't get the same hash is checked on every line.
 
 The proofs stop at these, which are only tested:
-- Reading the command line, splitting the export into lines, and which lines count as bad.
-- The text of plans.jsonl and of the CSV files, including the comparison's charges, the reasons for approval and the row for an agreement that's left behind.
+- Reading the command line, splitting the export into lines, which lines can be read as agreements, and which spellings count as the same id.
+- The hash that turns a plan's text into its id.
+- The text of plans.jsonl and of the CSV files, including the comparison's charges, the wording and figures of the approvals, and the row for an agreement that's left behind.
 - That agreements with the same terms get the same phases, and so share a plan.
 - Saving the files, who can read them, and that a crash leaves all of the results or none.
 - That no input makes the program panic. The ranges of amounts and shares are checked at run time.
