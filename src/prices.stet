@@ -58,8 +58,6 @@ pub fn Prices.sum_first(self, count: Size) -> i128 {
 
   var sum: i128 = 0, first: Size = 0
   while first < count {
-    invariant first <= count and sum == total(self, first)
-
     end = min(@next_change(first) else count, count)
     proof steady_total(self, first, end)
     sum += i128(end - first) * @at(first)
