@@ -104,6 +104,12 @@ fn walk_cycles(first: Date, billing_day: Int, every_months: Int) -> List<Bill> {
   cycles
 }
 
+// The end of a fixed term, if its last cycle starts before the horizon.
+fn Terms.last_day(self) -> Date? {
+  term = try @cycles
+  walk_cycles(@first_charge(), @old_day(), @every_months).get(term - 1)?.through
+}
+
 fn old_bills(terms: Terms, cutover: Date) -> List<Bill> {
   var bills = walk_cycles(terms.first_charge(), terms.old_day(), terms.every_months)
   for edit bill in bills {
@@ -312,8 +318,8 @@ fn check_days(terms: Terms, run: Run, written: Written, before: [Bill], bills: [
   expect bills[0].from == before[0].from
   for at in 1..bills.size { expect bills[at].from == after(bills[at - 1].through, 1) }
   expect (written.ends_on is none) == (terms.cycles is none)
-  if terms.cycles is not none and before.last() is some(last) and last.through < horizon() {
-    expect bills.last()?.through == last.through
+  if terms.last_day() is some(last) and last < horizon() {
+    expect bills.last()?.through == last
     expect bills.sum(bill => bill.kobo) == before.sum(bill => bill.kobo)
   }
 
@@ -371,6 +377,15 @@ test "every late billing day agrees with the model, whichever month it starts in
     ],
     run,
   )
+}
+
+test "a term that ends at the horizon, or a cycle later, agrees with the model" {
+  terms = Terms { start: 398, trial_days: 29, every_months: 5, cycles: each(12, 13) }
+  check_run([terms, Terms { ..terms, price: 0 }], Run {
+    cutover: 0,
+    platform: :late,
+    is_free: false,
+  })
 }
 
 test "agreements that differ in one term each get their own prices" {
