@@ -65,7 +65,7 @@ These are proved of the plan and the enrollment that any agreement gets, held or
 
 These are proved of each line and its outcome:
 - A canceled agreement is always left behind. Any other is left behind only if its last cycle started before the cutover.
-- An agreement gets an outcome if its `billing_day` fits, and its fixed term, or else its next cycle, ends by 9999-12-31. Only a clash of plan ids can then keep it out of the files.
+- An agreement gets an outcome if its `billing_day` fits, and its fixed term, or else its next cycle, ends by 9999-12-31.
 - A line that isn't blank either has an id that no accepted line had, and is counted once, or else stops the whole run. It only stops the run if it can't be read as an agreement, repeats an id, gets no outcome or has a clash of plan ids.
 - An enrolled agreement adds one line to enrollments.jsonl, and a held one adds one to held.jsonl. That line is its enrollment in JSON, and nothing else is added to either file.
 - A plan's id is made from a text that has its merchant and all of its terms, and the plan that's kept under an enrollment's id is its own. That two different plans don't get the same hash is checked on every line.

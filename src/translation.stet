@@ -26,6 +26,7 @@ pub type Translation {
       < @before.cadence.start_rank(cycle + 1)
   }
   claim if @before.cadence.start_rank(0) == @after.cadence.start_rank(0) { @bridge_kobo == 0 }
+  // No new cycle starts with the customer behind what they would have paid.
   claim every count: Size {
     @bridge_kobo + total(@after.prices, count) >= total(@before.prices, count)
   }
