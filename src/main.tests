@@ -279,6 +279,24 @@ test "an id can't come back in a spelling that looks the same" with scenarios {
   })
 }
 
+test "a cutover that would leave days out, or bill them twice, is refused" with scenarios {
+  (cutover, expected) = each(("2027-05-01", "2027-05-30"), ("2027-02-28", "2027-02-27"))
+  with_export([line("2026-12-31", `"billed_through":"2027-03-30"`)], () => {
+    expect run_command("in --cutover {cutover} --out out") == CommandResult {
+      exit_code: 1,
+      stderr: """
+        rebill: line 1: billed_through is 2027-03-30, but at this cutover it should be {expected}
+        rebill: nothing was written
+
+        """,
+    }
+
+    expect read_file("out/plans.jsonl") is none
+    expect run_command(usual)
+      == CommandResult { stdout: "0 enrolled, 1 held for approval, 0 left behind, 1 plan\n" }
+  })
+}
+
 test "an earlier run's results are never replaced" with scenarios {
   with_export(mixed_export(), () => {
     expect run_command(usual).exit_code == 0
