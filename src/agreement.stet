@@ -40,6 +40,7 @@ pub data Agreement {
   cycles: Cycles? = none,  // the length of a fixed term, after the trial
   pauses: List<Span> = [],
   discounts: List<Discount> = [],
+  billed_through: Date? = none,  // the last day that the old engine has covered, paid for or free
 }
 
 // Both dates are included. With no `through`, it never ends.

@@ -48,6 +48,16 @@ pub fn migrate(agreement: Agreement, changeover: Changeover) -> Outcome {
     move.carries_on(agreement, agreement.cadence(), changeover)
   }
 
+  // Whatever the cutover, no day that the old engine covered is billed again, and none is left out.
+  claim if succeeds and agreement.status == :active and agreement.billed_through is some(last) {
+    if result.move() is some(move) {
+      epoch_day(move.enrollment.first_day()) == epoch_day(last) + 1
+    } else {
+      agreement.cycles is some(term)
+        and agreement.cadence().start_rank(term) == calendar.rank_after(last)
+    }
+  }
+
   // No kobo is added or lost, and the bridge is the kind that was asked for.
   claim if succeeds and result.move() is some(move) {
     move.adds_up(
