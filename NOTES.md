@@ -22,6 +22,7 @@ SPEC.md describes neither engine in detail. These are the guesses that move mone
 5. Nobody is charged earlier or more than before without being asked. Such an agreement is held, and isn't among the enrollments.
 6. Every agreement is accounted for exactly once: enrolled, held or left behind.
 7. Agreements share a plan only if its merchant and all of its terms are the same.
+8. If an active agreement has `billed_through` and the run saves its results, the new platform's first billed day is the very next day, or else the agreement's term ended on that day.
 
 ## Other rules
 - `"canceled"` means that nothing more is charged. A cancellation that's set for later has to be exported as an active agreement with `cycles`.
@@ -29,6 +30,7 @@ SPEC.md describes neither engine in detail. These are the guesses that move mone
 - Two ids are the same if they differ only in invisible marks, in the kind or number of spaces between words, or in how an accent is encoded. Case counts. Every name is written out as it came, and merchants are compared byte for byte.
 - An amount has at most 15 digits, and a percentage at most two decimal places. Discounts never take a price below 0.
 - A `through` of 9999-12-31 means no end. An agreement is refused if its fixed term, or else its next cycle, ends after that. The comparison stops at that date, and leaves a later last day blank.
+- If the right `billed_through` would be outside the years 0 to 9999, any that's given is refused, and the message says so in place of a date.
 - A pause with no end becomes a free phase with no end. Resuming it takes a new plan.
 - The bridge's share of a price is rounded down, and the rest goes in the next charge.
 - With a free bridge, pauses and discounts move later along with the cycles, and a fixed term's shorter last cycle keeps its full price.

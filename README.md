@@ -36,6 +36,11 @@ Each line is a JSON object. Dates are written as 2027-03-01, and each cycle is c
 | `cycles` (optional) | The length of a fixed term, counted from the first charge, with any paused cycles. |
 | `pauses` (optional) | A list of `{"from", "through"}`. A cycle that starts in a pause is free. With no `through`, it never ends. |
 | `discounts` (optional) | The same, with either `"percent"` or `"kobo"` off each cycle that starts in it. |
+| `billed_through` (optional) | The last day that the old engine has covered, counting the whole trial and any free cycles that began before it stopped. |
+
+An active agreement's `billed_through` has to be the day before the first cycle that starts on or after the cutover, even if its service hasn't begun. If a fixed term has no such cycle, it has to be the term's last day. Any other date makes the line bad. A canceled agreement's has to be a real date, but isn't compared.
+
+**If `billed_through` is missing or `null`, nothing is checked.** Every cycle before the cutover is then taken as billed, and no later one, so a wrong cutover leaves days unbilled, or bills them twice, with no warning.
 
 ## The results
 | File | What it holds |

@@ -3,6 +3,7 @@ import json
 import ./agreement { Agreement, WrongBillingDay, as_read }
 import ./calendar { PastCalendar }
 import ./migration { Changeover }
+import ./projection { WrongBilledThrough }
 import ./reports { PlanIdClash, Reports }
 
 pub data Problem { line: Int, message: Text }
@@ -44,6 +45,10 @@ pub fn Batch.add_line(edit self, line: [u8]) {
       json.Error(error) => "{error}".replace("line 1: ", "")
       RepeatedId(repeat) => "the id {json.quote(repeat.id)} is also on line {repeat.first_line}"
       WrongBillingDay(wrong) => "billing_day doesn't fit the first charge, on {wrong.first_charge}"
+      WrongBilledThrough(wrong) => {
+        expected = wrong.expected.map(day => "{day}") else "a day outside the years 0 to 9999"
+        "billed_through is {wrong.given}, but at this cutover it should be {expected}"
+      }
       PastCalendar(_) => "its dates run past the year 9999"
       PlanIdClash(clash) => "its plan has the id {clash.id}, and so does a different plan"
     }

@@ -53,9 +53,17 @@ pub fn Cadence.last_day(self, cycle: Size) -> Date {
   claim succeeds == @fits_calendar(cycle + 1)
   claim if succeeds { rank_after(result) == @start_rank(cycle + 1) }
 
-  next_month = @first_month + (cycle + 1) * @every_months
-  if @day == 1 and next_month == month_number(last_date) + 1 { return last_date }
-  day_before(@start(cycle + 1))
+  @day_before_cycle(cycle + 1) else fail PastCalendar {}
+}
+
+// This is none if that day is outside the calendar, at either end.
+pub fn Cadence.day_before_cycle(self, cycle: Size) -> Date? {
+  claim every date: Date { (result == date) == (rank_after(date) == @start_rank(cycle)) }
+
+  month = @first_month + cycle * @every_months
+  if @day == 1 and month == month_number(last_date) + 1 { return last_date }
+  start = @start(cycle) catch PastCalendar(_) { return none }
+  start.plus_days(-1)
 }
 
 pub fn day_before(date: Date) -> Date {

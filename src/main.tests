@@ -297,6 +297,43 @@ test "a cutover that would leave days out, or bill them twice, is refused" with 
   })
 }
 
+test "each billed_through that's wrong, or isn't a date, is reported" with scenarios {
+  lines = [
+    line("2026-06-10", `"billed_through":"2027-04-09"`),
+    line("2026-03-01", `"cycles":12,"billed_through":"2027-01-31"`, id: "b"),
+    line("2026-06-01", `"billed_through":20878`, id: "c"),
+    canceled("d").replace("}", `,"billed_through":"2026-02-30"}`),
+  ]
+
+  with_export(lines, () => {
+    expect run_command(usual) == CommandResult {
+      exit_code: 1,
+      stderr: """
+        rebill: line 1: billed_through is 2027-04-09, but at this cutover it should be 2027-03-09
+        rebill: line 2: billed_through is 2027-01-31, but at this cutover it should be 2027-02-28
+        rebill: line 3: "billed_through": must be a string
+        rebill: line 4: "billed_through": must be a date, such as 2026-01-02
+        rebill: nothing was written
+
+        """,
+    }
+  })
+}
+
+test "no billed_through will do if the right day is outside the calendar" with scenarios {
+  (starts_on, day) = each(("0000-01-01", "0000-01-01"), ("9999-12-02", "9999-12-31"))
+  with_export([line(starts_on, "\"cycles\":1,\"billed_through\":\"{day}\"")], () => {
+    expect run_command("in --cutover {day} --out out") == CommandResult {
+      exit_code: 1,
+      stderr: """
+        rebill: line 1: billed_through is {day}, but at this cutover it should be a day outside the years 0 to 9999
+        rebill: nothing was written
+
+        """,
+    }
+  })
+}
+
 test "an earlier run's results are never replaced" with scenarios {
   with_export(mixed_export(), () => {
     expect run_command(usual).exit_code == 0

@@ -33,7 +33,8 @@ pub spec fn Outcome.move(self) -> Move? {
 pub fn migrate(agreement: Agreement, changeover: Changeover) -> Outcome {
   // Sound terms get a result, unless the fixed term, or else the next cycle, leaves the calendar.
   claim if agreement.cadence() returns whole {
-    if whole.fits_calendar(agreement.cycles else whole.first_from(changeover.cutover) + 1) {
+    if projection.is_in_step(agreement, whole, changeover.cutover)
+        and whole.fits_calendar(agreement.cycles else whole.first_from(changeover.cutover) + 1) {
       succeeds
     }
   }

@@ -1,7 +1,7 @@
 // Works out all that the old engine would still have charged, had it not been retired.
 import time { Date }
 import ./agreement { Agreement, Cycles, Kobo, Span, total_off }
-import ./calendar { Cadence, rank }
+import ./calendar { Cadence, rank, rank_after }
 import ./prices { Prices, is_before, total }
 
 // Each cycle is charged on its first day. Any after the end of a fixed term have a price of 0.
@@ -10,9 +10,14 @@ pub data Schedule { cadence: Cadence, prices: Prices, cycles: Cycles? }
 pub type Ended = canceled | finished
 pub type Outlook = ended(Ended) | running(Schedule)
 
+// `expected` is none if that day is outside the calendar.
+pub data WrongBilledThrough { given: Date, expected: Date? }
+
 // The old engine charges for the cycles that start before the cutover. The schedule has the rest.
 pub fn project(agreement: Agreement, cutover: Date) -> Outlook {
-  claim succeeds == (agreement.status == :canceled or agreement.cadence() succeeds)
+  claim succeeds
+    == (agreement.status == :canceled
+      or (agreement.cadence() returns whole and is_in_step(agreement, whole, cutover)))
   claim if succeeds {
     (result is :ended(:canceled)) == (agreement.status == :canceled)
   }
@@ -33,6 +38,13 @@ pub fn project(agreement: Agreement, cutover: Date) -> Outlook {
   if agreement.status == :canceled { return :ended(:canceled) }
   whole = agreement.cadence()
   billed = whole.first_from(cutover)
+
+  // If the old engine stopped on any other day, some days would be billed twice or not at all.
+  if agreement.billed_through is some(given) {
+    expected = whole.day_before_cycle(min(billed, agreement.cycles else billed))
+    if expected != given { fail WrongBilledThrough { given, expected } }
+  }
+
   var cycles: Cycles? = none
   if agreement.cycles is some(term) {
     if term <= billed { return :ended(:finished) }
@@ -43,6 +55,17 @@ pub fn project(agreement: Agreement, cutover: Date) -> Outlook {
   schedule = Schedule { cadence, prices: cut(agreement, cadence, cycles), cycles }
   proof rest_is_unbilled(schedule, agreement, whole, cutover, agreement.cycles else 0)
   :running(schedule)
+}
+
+// Any `billed_through` is the day before the first cycle that starts from the cutover on, or else
+// the last day of a fixed term that has no such cycle.
+pub spec fn is_in_step(agreement: Agreement, whole: Cadence, cutover: Date) -> Bool {
+  last = agreement.billed_through else return true
+  if agreement.cycles is some(term) and whole.start_rank(term - 1) < rank(cutover) {
+    rank_after(last) == whole.start_rank(term)
+  } else {
+    rank_after(last) == whole.start_rank(whole.first_from(cutover))
+  }
 }
 
 // The schedule has just those of the agreement's cycles that start from the cutover on, with the

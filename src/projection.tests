@@ -24,6 +24,31 @@ test "a canceled or finished agreement has nothing left" {
   expect first_prices("2026-12-31", `"cycles":4`) == [300_000, 0, 0, 0, 0]
 }
 
+test "billed_through has to be the last day that the old engine covers, and not one either side" {
+  (starts_on, fields, last) = each(
+    ("2026-06-10", "", "2027-03-09"),
+    ("2026-06-01", "", "2027-02-28"),
+    ("2027-06-05", "", "2027-06-04"),
+    ("2027-02-20", `"trial_days":14`, "2027-03-05"),
+    ("2026-06-10", `"pauses":[{"from":"2027-02-01"}]`, "2027-03-09"),
+    ("2026-03-01", `"cycles":6`, "2026-08-31"),
+    ("2026-03-01", `"cycles":12`, "2027-02-28"),
+    ("2026-12-31", `"cycles":3`, "2027-03-30"),
+  )
+
+  agreement = sample(starts_on, fields)
+  expect outlook(Agreement { ..agreement, billed_through: date(last) }) == outlook(agreement)
+
+  given = date(last).plus_days(each(-1, 1)) else panic("it's in the calendar")
+  expect outlook(Agreement { ..agreement, billed_through: given }) fails WrongBilledThrough(wrong)
+    and wrong == WrongBilledThrough { given, expected: date(last) }
+}
+
+test "a term can be billed through the calendar's last day" {
+  agreement = sample("9999-12-01", `"cycles":1,"billed_through":"9999-12-31"`)
+  expect project(agreement, date("9999-12-02")) == :ended(:finished)
+}
+
 test "a pause covers the cycles that start in it" {
   expect first_prices("2026-01-10", `"pauses":[{"from":"2027-04-10","through":"2027-05-10"}]`)
     == [300_000, 0, 0, 300_000, 300_000]
