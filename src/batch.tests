@@ -134,6 +134,13 @@ fn old_bills(terms: Terms, cutover: Date) -> List<Bill> {
   bills.filter(bill => bill.from >= cutover)
 }
 
+// The old engine covers the trial, and each of the term's cycles that starts before the cutover.
+fn Terms.billed_through(self, cutover: Date) -> Date {
+  var cycles = walk_cycles(@first_charge(), @old_day(), @every_months)
+  if @cycles is some(count) { cycles.truncate(count) }
+  cycles.last_where(cycle => cycle.from < cutover)?.through else after(@first_charge(), -1)
+}
+
 data Days { from: Date, through: Date, price_kobo: Int? }
 data WrittenPhase { cycles: Int?, price_kobo: Int }
 
@@ -191,13 +198,18 @@ fn rows_of(files: [reports.File], name: Str, id: Str) -> List<List<Text>> {
 
 const compared = 2
 
-fn check_run(export: [Terms], run: Run) {
+fn run_batch(lines: [Text], run: Run) -> Reports {
   cutover = after(base(), run.cutover)
   billing_days = BillingDays.read(run.platform.days) else panic("those are billing days")
   bridging: translation.Bridging = if run.is_free { :free } else { :prorated }
   var pending = Batch(Changeover { cutover, billing_days, bridging }, Reports(compared))
-  for number, terms in export { pending.add_line(export_line(number, terms)) }
-  results = pending.finish()
+  for line in lines { pending.add_line(line) }
+  pending.finish()
+}
+
+fn check_run(export: [Terms], run: Run) {
+  cutover = after(base(), run.cutover)
+  results = run_batch(List.filled_by(export.size, at => export_line(at, export[at])), run)
   summary = results.summary()
   files = results.into_files()
   check_whole_files(files, summary, export.size)
@@ -401,6 +413,24 @@ test "agreements that differ in one term each get their own prices" {
     ],
     Run { cutover: 0, platform: :most, is_free: false },
   )
+}
+
+test "billed_through changes nothing, unless the old engine stopped in another cycle" (
+  terms: Terms,
+  run: Run,
+  other_stop: Offset,
+) {
+  last = terms.billed_through(after(base(), each(run.cutover, other_stop)))
+  plain = export_line(0, terms)
+  dated = "{plain.trim_suffix("}")},\"billed_through\":\"{last}\"}"
+  if terms.is_canceled or last == terms.billed_through(after(base(), run.cutover)) {
+    checked = run_batch([dated], run)
+    unchecked = run_batch([plain], run)
+    expect checked.summary() == unchecked.summary()
+    expect checked.into_files() == unchecked.into_files()
+  } else {
+    expect run_batch([dated], run) fails InvalidExport { .. }
+  }
 }
 
 // A part of an id, with ways to write it that a reader can't tell apart.
