@@ -364,11 +364,34 @@ test "an option that's given twice is refused" with scenarios {
   })
 }
 
-test "an export can be empty, or come from standard input" with scenarios {
+test "an export can come from standard input" with scenarios {
   with_export([], () => {
-    expect run_command(usual).stdout == "0 enrolled, 0 held for approval, 0 left behind, 0 plans\n"
     expect run_command("- --cutover 2027-03-01 --out piped", input: line("2026-01-05")).stdout
       == "1 enrolled, 0 held for approval, 0 left behind, 1 plan\n"
+  })
+}
+
+test "an export that's empty or all blank is refused" with scenarios {
+  input = each("", "\n\n", "\u{feff}", "\u{feff} \t\r\n")
+  with_export([input], () => {
+    expect run_command("{each("in", "-")} --cutover 2027-03-01 --out out", input: input)
+      == CommandResult {
+        exit_code: 1,
+        stderr: "rebill: the export has no agreements\nrebill: nothing was written\n",
+      }
+
+    expect read_file("out/plans.jsonl") is none
+  })
+}
+
+test "an export that's cut short is refused" with scenarios {
+  with_export(mixed_export()[..4], () => {
+    expect run_command("{usual} --expect 5") == CommandResult {
+      exit_code: 1,
+      stderr: "rebill: --expect is 5, but the export has 3 agreements\nrebill: nothing was written\n",
+    }
+
+    expect read_file("out/plans.jsonl") is none
   })
 }
 
