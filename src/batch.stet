@@ -6,6 +6,8 @@ import ./migration { Changeover }
 import ./projection { WrongBilledThrough }
 import ./reports { PlanIdClash, Reports }
 
+pub type Count = Int where it >= 1
+
 pub data Problem { line: Int, message: Text }
 pub data InvalidExport { problems: List<Problem> }
 

@@ -16,6 +16,7 @@ data Options {
   agreements: cli.FileOrDash,  // the old engine's export, with one JSON object on each line
   cutover: time.Date,  // the first day on which the old engine makes no charges
   out: cli.File,  // a new or empty folder for the results
+  expected_count: batch.Count?,  // the old engine's count of agreements, even canceled and finished
   billing_days: BillingDays?,  // the new platform's billing days, such as 1,15 (default: 1 to 28)
   bridge: Bridging = :prorated,  // what the days before a new billing day cost
   compare: agreement.Cycles = 12,  // how many upcoming cycles to compare
@@ -25,6 +26,7 @@ Options is cli.Cli {
   agreements as "AGREEMENTS",
   cutover as "--cutover DATE",
   out as "--out FOLDER",
+  expected_count as "--expect N",
   billing_days as "--billing-days DAYS",
   bridge as "--bridge"
 }
@@ -58,6 +60,17 @@ fn report_problems(problems: [batch.Problem]) -> u8 {
 }
 
 fn main() -> u8 {
+  // What's saved accounts for somebody, and for just as many agreements as the old engine has.
+  claim before save(_, saved) {
+    any Reports.into_files(results) returned files {
+      saved == files
+        and results.size() > 0
+        and any cli.read<Options>(_, _, _, _, _) returned options {
+          if options.expected_count is some(count) { results.size() == count }
+        }
+    }
+  }
+
   options = cli.read<Options>("rebill", reject_repeats: true) catch e { return cli.report(e) }
   results = read_export(options) catch e {
     return match e {
