@@ -23,6 +23,8 @@ SPEC.md describes neither engine in detail. These are the guesses that move mone
 6. Every agreement is accounted for exactly once: enrolled, held or left behind.
 7. Agreements share a plan only if its merchant and all of its terms are the same.
 8. If an active agreement has `billed_through` and the run saves its results, the new platform's first billed day is the very next day, or else the agreement's term ended on that day.
+9. A run that saves its results has accounted for at least one agreement, and with `--expect N`, for exactly N.
+10. An export that passes the checks of `billed_through` and `--expect` gives the same files and summary as it would without them.
 
 ## Other rules
 - `"canceled"` means that nothing more is charged. A cancellation that's set for later has to be exported as an active agreement with `cycles`.

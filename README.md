@@ -7,7 +7,7 @@ NOTES.md starts with the assumptions about both engines. Confirm them before a r
 ## Running it
 
     stet release -o out/rebill
-    out/rebill sample/agreements.jsonl --cutover 2027-03-01 --out out/results
+    out/rebill sample/agreements.jsonl --cutover 2027-03-01 --expect 5 --out out/results
 
 That prints `3 enrolled, 1 held for approval, 1 left behind, 2 plans`.
 
@@ -15,11 +15,12 @@ That prints `3 enrolled, 1 held for approval, 1 left behind, 2 plans`.
 |-|-|
 | `--cutover DATE` | The first day on which the old engine makes no charges. |
 | `--out FOLDER` | A new or empty folder, in one that exists. It can't be `.` or a link. The results appear in it all at once. |
+| `--expect N` | The old engine's own count of agreements, from 1 up, including canceled and finished ones. An export with more or fewer is refused. Every line that isn't blank counts, even a bad one. Without it, an export that's cut off between lines passes for a whole one. |
 | `--billing-days 1,15` | The new platform's billing days. The default is 1 to 28. |
 | `--bridge prorated` or `free` | What a bridge costs. The default is `prorated`. |
 | `--compare 12` | How many upcoming cycles to compare. |
 
-Name `-` as the export to read standard input. The exit code is 0 if the results were saved, even with some agreements held. It's 1 if the export has bad lines, which are all listed, 2 for a wrong command line or an export that can't be read, and 3 if the results can't be saved. A million agreements take about 10 seconds and 1 GB of memory. One agreement's time grows with the square of its price changes: 2,000 separate discounts take 0.1 seconds, and 32,000 take 30.
+Name `-` as the export to read standard input. The exit code is 0 if the results were saved, even with some agreements held. It's 1, and nothing is written, if the export has bad lines, which are all listed, has no agreements, or doesn't match `--expect`. It's 2 for a wrong command line or an export that can't be read, and 3 if the results can't be saved. A million agreements take about 10 seconds and 1 GB of memory. One agreement's time grows with the square of its price changes: 2,000 separate discounts take 0.1 seconds, and 32,000 take 30.
 
 ## The export
 Each line is a JSON object. Dates are written as 2027-03-01, and each cycle is charged on its first day.

@@ -8,7 +8,8 @@ import ./reports { PlanIdClash, Reports }
 
 pub type Count = Int where it >= 1
 
-pub data Problem { line: Int, message: Text }
+// A problem with no line is about the whole export.
+pub data Problem { line: Int?, message: Text }
 pub data InvalidExport { problems: List<Problem> }
 
 pub type Batch {
@@ -25,6 +26,9 @@ pub fn Batch.new(changeover: Changeover, take reports: Reports) -> Batch {
   Batch { changeover, reports }
 }
 
+// How many agreements have been read, good or bad.
+fn Batch.size(self) -> Int { @reports.size() + @problems.size }
+
 pub fn Batch.add_line(edit self, line: [u8]) {
   // No line is passed over, and no problem or id is forgotten.
   claim @changeover == old @changeover
@@ -35,6 +39,9 @@ pub fn Batch.add_line(edit self, line: [u8]) {
   } else {
     @problems.size > old @problems.size or @has_migrated(old self, line)
   }
+
+  // Every line that isn't blank counts once, even a bad one.
+  claim @size() == (old self).size() + if line.trim().is_empty() { 0 } else { 1 }
 
   // No line is refused without cause.
   claim if line.trim().is_empty() or (old self).is_sound(line) { @problems == old @problems }
@@ -90,10 +97,23 @@ spec fn Batch.has_migrated(self, before: Batch, line: [u8]) -> Bool {
     and @reports.has_added(before.reports, outcome)
 }
 
-// One bad line spoils the batch, since its agreement would otherwise go unbilled.
-pub fn Batch.finish(take self) -> Reports {
-  claim succeeds == (old @problems).is_empty()
+// One bad or missing line spoils the batch, since its agreement would otherwise go unbilled.
+pub fn Batch.finish(take self, expected_count: Count?) -> Reports {
+  claim succeeds
+    == ((old @problems).is_empty()
+      and (old @reports).size() > 0
+      and if expected_count is some(count) { (old @reports).size() == count })
   claim if succeeds { identical(result, old @reports) }
+
+  size = @size()
+  if size < 1 {
+    @problems.push(Problem { line: none, message: "the export has no agreements" })
+  }
+
+  if expected_count is some(count) and size != count {
+    message = "--expect is {count}, but the export has {size}"
+    @problems.push(Problem { line: none, message })
+  }
 
   if not @problems.is_empty() { fail InvalidExport { problems: take @problems } }
   take @reports

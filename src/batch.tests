@@ -204,7 +204,7 @@ fn run_batch(lines: [Text], run: Run) -> Reports {
   bridging: translation.Bridging = if run.is_free { :free } else { :prorated }
   var pending = Batch(Changeover { cutover, billing_days, bridging }, Reports(compared))
   for line in lines { pending.add_line(line) }
-  pending.finish()
+  pending.finish(lines.size)
 }
 
 fn check_run(export: [Terms], run: Run) {

@@ -16,7 +16,7 @@ data Options {
   agreements: cli.FileOrDash,  // the old engine's export, with one JSON object on each line
   cutover: time.Date,  // the first day on which the old engine makes no charges
   out: cli.File,  // a new or empty folder for the results
-  expected_count: batch.Count?,  // the old engine's count of agreements, even canceled and finished
+  expected_count: batch.Count?,  // the old engine's count of all its agreements, ended or not
   billing_days: BillingDays?,  // the new platform's billing days, such as 1,15 (default: 1 to 28)
   bridge: Bridging = :prorated,  // what the days before a new billing day cost
   compare: agreement.Cycles = 12,  // how many upcoming cycles to compare
@@ -40,7 +40,7 @@ fn read_export(options: Options) -> Reports {
 
   var pending = Batch(changeover, Reports(options.compare))
   io.reader_or_stdin(options.agreements.path()).each_line(line => pending.add_line(line))
-  pending.finish()
+  pending.finish(options.expected_count)
 }
 
 // The folder appears whole or not at all, so nobody imports half a run, or a mix of two.
@@ -53,7 +53,8 @@ fn save(folder: Path, files: [reports.File]) {
 
 fn report_problems(problems: [batch.Problem]) -> u8 {
   for problem in problems {
-    _ = io.report(1, "rebill: line {problem.line}: {system.unquoted_line(problem.message)}")
+    place = problem.line.map(line => "line {line}: ") else ""
+    _ = io.report(1, "rebill: {system.unquoted_line(place + problem.message)}")
   }
 
   io.report(1, "rebill: nothing was written")

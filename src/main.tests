@@ -388,10 +388,56 @@ test "an export that's cut short is refused" with scenarios {
   with_export(mixed_export()[..4], () => {
     expect run_command("{usual} --expect 5") == CommandResult {
       exit_code: 1,
-      stderr: "rebill: --expect is 5, but the export has 3 agreements\nrebill: nothing was written\n",
+      stderr: "rebill: --expect is 5, but the export has 3\nrebill: nothing was written\n",
     }
 
     expect read_file("out/plans.jsonl") is none
+  })
+}
+
+test "with --expect, an empty export gets both messages" with scenarios {
+  with_export([], () => {
+    expect run_command("{usual} --expect 5") == CommandResult {
+      exit_code: 1,
+      stderr: """
+        rebill: the export has no agreements
+        rebill: --expect is 5, but the export has 0
+        rebill: nothing was written
+
+        """,
+    }
+  })
+}
+
+test "a bad line counts, and is listed whether the count is right or not" with scenarios {
+  count = each(5, 6, 7)
+  miscount = if count == 6 { "" } else { "rebill: --expect is {count}, but the export has 6\n" }
+
+  with_export(mixed_export() + ["\{"], () => {
+    expect run_command("{usual} --expect {count}") == CommandResult {
+      exit_code: 1,
+      stderr: "rebill: line 7: must be JSON, but ends too soon\n{miscount}rebill: nothing was written\n",
+    }
+  })
+}
+
+test "the right count changes nothing, and one either side is refused" with scenarios {
+  with_export(mixed_export(), () => {
+    for count in [4, 6] {
+      expect run_command("{usual} --expect {count}").exit_code == 1
+    }
+
+    expect run_command("in --cutover 2027-03-01 --out counted --expect 5") == run_command(usual)
+    for file in Reports(1).into_files() {
+      expect read_file("out/{file.name}") is some(text) and read_file("counted/{file.name}") == text
+    }
+  })
+}
+
+test "--expect takes one whole number from 1 up" with scenarios {
+  with_export(mixed_export(), () => {
+    refusal = run_command("{usual} --expect {each("0", "-5", "5.0", "five", "", "5 --expect 5")}")
+    expect refusal.exit_code == 2 and refusal.stderr.contains("--expect")
   })
 }
 

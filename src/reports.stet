@@ -111,7 +111,7 @@ pub spec fn Reports.clashes_with(self, outcome: Outcome) -> Bool {
 }
 
 // How many agreements are accounted for.
-pub spec fn Reports.size(self) -> Int { @counts.enrolled + @counts.held + @counts.left_behind }
+pub fn Reports.size(self) -> Int { @counts.enrolled + @counts.held + @counts.left_behind }
 
 // An id is a short hash, so it's very unlikely that two plans have the same one, but not
 // impossible.

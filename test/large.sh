@@ -8,6 +8,7 @@ awk -v count="$count" 'BEGIN {
     printf "{\"id\":\"a%d\",\"merchant\":\"m%d\",\"customer\":\"c%d\",", i, i % 200, i
     printf "\"status\":\"%s\",", i % 10 ? "active" : "canceled"
     printf "\"starts_on\":\"2026-12-%02d\",\"price_kobo\":%d,", i % 31 + 1, (i % 3 + 1) * 150000
+    printf "\"billed_through\":\"2027-%s\",", i % 31 ? sprintf("03-%02d", i % 31) : "02-28"
     printf "\"every_months\":1,\"pauses\":[{\"from\":\"2027-06-01\",\"through\":\"2027-07-31\"}],"
     printf "\"discounts\":[{\"from\":\"2027-01-01\",\"through\":\"2027-04-30\",\"percent\":15}]}\n"
   }
@@ -20,11 +21,18 @@ expect_lines() {
 
 # Only the active agreements on the 29th, 30th and 31st have to move.
 held=$(grep active many | grep -cE '2026-12-(29|30|31)')
-"$PROGRAM" many --cutover 2027-03-01 --out out
+"$PROGRAM" many --cutover 2027-03-01 --out out --expect "$count"
 expect_lines out/held.jsonl "$held"
 expect_lines out/approvals.csv $((held + 1))
 expect_lines out/enrollments.jsonl $((count - count / 10 - held))
 expect_lines out/left_behind.csv $((count / 10 + 1))
+
+# A pipe that loses just the last line is refused.
+code=0
+sed '$d' many | "$PROGRAM" - --cutover 2027-03-01 --out short --expect "$count" 2> err || code=$?
+test "$code" -eq 1
+test ! -e short
+grep -qxF "rebill: --expect is $count, but the export has $((count - 1))" err
 
 # The highest price, for nearly the whole calendar, with 2,000 discounts.
 awk 'BEGIN {
