@@ -102,6 +102,13 @@ pub fn migrate(agreement: Agreement, changeover: Changeover) -> Outcome {
     plan_has_every_charge(plan, translated, share, count)
   }
 
+  // This keeps the proof of a fixed term's cost quick.
+  prove if schedule.cycles is some(left) {
+    cost(plan.phases) == plan.total(left)
+      and schedule.prices.at(left) == 0
+      and enrollment.bridge_kobo() + plan.total(left) == total(schedule.prices, left)
+  }
+
   // These two steps keep the proof of the last claim quick.
   prove agreement.cadence() succeeds and schedule.cadence.day == agreement.cadence().day
   prove if changeover.billing_days.days.any(day => day == agreement.cadence().day) {
