@@ -1,18 +1,23 @@
 # Notes
 
 ## Open questions
-SPEC.md describes neither engine in detail. These are the guesses that move money, for the owner to confirm.
+**Does the new platform accept an enrollment whose dates have passed, and make the charges that it missed?** We assume so. A bridge can be one day long, so an agreement that's moved after its deadline (answer 2) may have a plan that has already started. If the platform skips those charges, the move has to be made by the deadline.
 
-1. **Does a paid bridge count as charging earlier?** We say yes. Both engines charge in advance, so after a paid bridge the first full charge falls before the old engine's second one, and for a while the customer has paid more than they would have. So nearly every agreement whose day moves is held. `--bridge free` avoids that: each charge keeps its amount and comes later, at the merchant's cost. It isn't the default, as it could be read as leaving the bridge's days out. It also asks nobody, though a full price can then cover a last cycle of one day, or days that were paused. The alternative is to hold those too.
-2. **What happens to a held agreement that isn't approved in time?** We enroll nothing, and give the date by which approval is needed. That can be the cutover itself. After that date, nobody bills it, and a second run with a later cutover takes the missed cycles as paid. The alternative is to keep it on the old engine until it's approved.
-3. **Has the old engine made every charge that was due before the cutover, and will it make none from that day on?** We assume both. Arrears and failed payments aren't moved.
-4. **Which billing days does the new platform have?** We assume the 1st to the 28th, unless `--billing-days` gives fewer.
-5. **How did the old engine apply pauses and discounts?** We assume that they cover whole cycles, that a pause moves no dates, and that overlapping discounts add up and are rounded in the customer's favor.
-6. **Did it have weekly or daily agreements?** We assume that every cycle is 1 to 12 months long.
-7. **Is the export complete, and does nothing change after it's made?** We assume both. One that's empty, or cut off between lines, is accepted, so compare the summary with the old engine's count. An agreement that's canceled after the export would restart if its line were imported, and a held line may wait for weeks. The alternatives are an expected count, and a check of each status at import.
-8. **Can a customer have two agreements with the same merchant and terms?** We say yes if their ids differ, and enroll both. The alternative is to refuse the second as a copy.
-9. **Does the new platform decide who gets service?** We assume that it only bills. It isn't told of days that are already paid for, so an agreement in its last cycle is left behind as finished, with up to a year still to run. The alternative is a free enrollment for those days.
-10. **Does the new platform charge a phase's whole price when `ends_on` cuts its cycle short?** We assume so. If it prorates that cycle itself, the merchant would be underpaid.
+## Settled questions
+SPEC.md describes neither engine in detail. These are the owner's answers.
+
+1. **A paid bridge counts as charging earlier.** Both engines charge in advance, so after a paid bridge the customer has for a while paid more than they would have, and nearly every agreement whose day moves is held. A free bridge isn't the default. It asks nobody, since no charge grows or comes sooner, even where a full price then covers a last cycle of one day, or days that were paused.
+2. **The old engine stops at the cutover for held agreements too,** so a second run must keep the first one's cutover. The date by which approval is needed can be the cutover itself. An agreement that isn't approved by its date is moved with `--bridge free`, in a run of its own. README.md has the steps.
+3. **The old engine has made every charge that was due before the cutover, and makes none from that day on.** Arrears and failed payments aren't moved.
+4. **The new platform bills on the 1st to the 28th,** unless `--billing-days` gives fewer.
+5. **Pauses and discounts cover whole cycles.** A pause moves no dates. Overlapping discounts add up, and are rounded in the customer's favor.
+6. **Every cycle is 1 to 12 months long.** There are no weekly or daily agreements.
+7. **One export can't show a cancellation that came after it.** So an approved line is taken from a run on a fresh export, just before it's imported. That run also lists the enrollments that were imported already, which mustn't be imported again. README.md has the steps.
+8. **A customer can have two agreements with the same merchant and terms.** If their ids differ, both are enrolled.
+9. **The new platform only bills, and doesn't decide who gets service.** It isn't told of days that are already paid for, so an agreement in its last cycle is left behind as finished, with up to a year still to run.
+10. **The new platform charges a phase's whole price when `ends_on` cuts its cycle short.**
+
+The owner has also accepted the review's seven fixes, and the rules below for "earlier" and for repeated ids.
 
 ## Rules that must always hold
 1. No day of service is billed twice or left out. The new platform starts on the day after the old engine's last billed day, and a fixed term ends on the day that it always would have.
@@ -36,7 +41,8 @@ SPEC.md describes neither engine in detail. These are the guesses that move mone
 - A pause with no end becomes a free phase with no end. Resuming it takes a new plan.
 - The bridge's share of a price is rounded down, and the rest goes in the next charge.
 - With a free bridge, pauses and discounts move later along with the cycles, and a fixed term's shorter last cycle keeps its full price.
-- An option that's given twice is refused.
+- An option that's given twice is refused. So is an `--expect` that's too large for a 64-bit integer.
+- With `--expect`, an export that has no agreements gets both messages.
 - `--billing-days 28` by itself is refused, since a bridge from January 31 would cover a whole cycle.
 - A plan's id comes from its merchant and its terms, so it's the same in every run. If two different plans in one export had the same id, the later one's line would be bad.
 - approvals.csv says "earlier" if the customer has paid more in all by any day, and "more" if any cycle costs more than the one that it replaces. Its detail gives the first such day, and the first such cycle.

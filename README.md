@@ -2,7 +2,7 @@
 
 Moves recurring billing agreements from an engine with custom terms to one with shared plans of fixed-price phases. It works out what each agreement would still have charged, cuts that into phases, shares identical plans, and adds a short bridge where a billing day has to move. An agreement that would charge earlier or more than before is held for its customer's approval.
 
-NOTES.md starts with the assumptions about both engines. Confirm them before a real migration.
+NOTES.md says how both engines work, as the owner has settled it.
 
 ## Running it
 
@@ -47,8 +47,8 @@ An active agreement's `billed_through` has to be the day before the first cycle 
 | File | What it holds |
 |-|-|
 | plans.jsonl | Each plan once, including those of held agreements. A phase with no `cycles` lasts forever. |
-| enrollments.jsonl | The enrollments to import now. Each has a plan and its start, and any trial, bridge and last day. |
-| held.jsonl | The same for held agreements. Import a line only when its customer has approved. |
+| enrollments.jsonl | The enrollments to import now, and only once. Each has a plan and its start, and any trial, bridge and last day. |
+| held.jsonl | The same for held agreements. Import a line only when its customer has approved, and from a fresh run (see below). |
 | approvals.csv | Whom to ask, by when, and why. |
 | comparison.csv | Upcoming charges under both engines, with the last day that each covers, and running totals. |
 | left_behind.csv | Canceled and finished agreements. |
@@ -59,6 +59,29 @@ It moves forward to the nearest billing day. Chidi, in the sample, pays ₦15,00
 The same share of each later cycle's price moves to the charge before it. So a steady price stays the same, a cycle that straddles the edge of a pause or a discount gets a price between the two, and a fixed term's last cycle is shorter and cheaper.
 
 With `--bridge free`, the bridge costs nothing and each charge keeps its amount but comes later, so nobody is held.
+
+## After the first run
+The old engine stops at the cutover for held agreements too. So **every later run must keep the first one's `--cutover`,** whatever the date is by then. Keep its `--billing-days` too. A plan has the same id in every run, so import a plan only if the platform doesn't have it yet.
+
+### When a customer approves
+The agreement may have been canceled since the first export, and its old line would restart it. So just before you import it:
+1. Take a fresh export, and the old engine's count.
+2. Run it into a new folder, with that count and the first run's other options.
+
+       out/rebill fresh.jsonl --cutover 2027-03-01 --expect 5 --out out/approved
+
+3. Import just that agreement's line from the new held.jsonl, with its plan. If it's now in left_behind.csv, import nothing.
+
+**Don't import this run's enrollments.jsonl.** It lists the enrollments that were imported already.
+
+### When a customer hasn't approved by their date
+That date is `approve_by` in approvals.csv. Nobody bills the agreement until it's moved, and its plan may start the very next day.
+1. From a fresh export, copy just the lines of the agreements that are overdue into a file of their own.
+2. Run that file into a new folder, with `--bridge free`. Here `--expect` is the number of agreements that you're moving.
+
+       out/rebill overdue.jsonl --cutover 2027-03-01 --expect 1 --bridge free --out out/overdue
+
+3. Import this run's enrollments.jsonl, with its plans. Never import a held line for these agreements, even if an approval comes later.
 
 ## What's proved, and what's tested
 These are proved of the plan and the enrollment that any agreement gets, held or not, over its whole life:
@@ -71,17 +94,24 @@ These are proved of the plan and the enrollment that any agreement gets, held or
 
 These are proved of each line and its outcome:
 - A canceled agreement is always left behind. Any other is left behind only if its last cycle started before the cutover.
-- An agreement gets an outcome if its `billing_day` fits, and its fixed term, or else its next cycle, ends by 9999-12-31.
+- If an active agreement has `billed_through` and gets an outcome, its bridge or else its plan starts on the very next day. If it's left behind instead, its term ended on that day.
+- An agreement gets an outcome if its `billing_day` fits, any `billed_through` is the date described above, and its fixed term, or else its next cycle, ends by 9999-12-31.
 - A line that isn't blank either has an id that no accepted line had, and is counted once, or else stops the whole run. It only stops the run if it can't be read as an agreement, repeats an id, gets no outcome or has a clash of plan ids.
+- Each line that isn't blank counts once toward `--expect`, even a bad one, and a blank line doesn't count.
 - An enrolled agreement adds one line to enrollments.jsonl, and a held one adds one to held.jsonl. That line is its enrollment in JSON, and nothing else is added to either file.
 - A plan's id is made from a text that has its merchant and all of its terms, and the plan that's kept under an enrollment's id is its own. That two different plans don't get the same hash is checked on every line.
 
+These are proved of a whole run:
+- Results are saved only if at least one agreement was enrolled, held or left behind. With `--expect N`, those come to exactly N.
+- An export with no bad lines is refused only if it has no agreements, or a different number from `--expect`.
+
 The proofs stop at these, which are only tested:
 - Reading the command line, splitting the export into lines, which lines can be read as agreements, and which spellings count as the same id.
+- That `billed_through` and `--expect` change no file and no summary when they pass, and the messages and exit code when they don't.
 - The hash that turns a plan's text into its id.
 - The text of plans.jsonl and of the CSV files, including the comparison's charges, the wording and figures of the approvals, and the row for an agreement that's left behind.
 - That agreements with the same terms get the same phases, and so share a plan.
 - Saving the files, who can read them, and that a crash leaves all of the results or none.
 - That no input makes the program panic. The ranges of amounts and shares are checked at run time.
 
-src/batch.tests compares whole runs with a day-by-day model of both engines. The proofs and the model both take the old engine to work as NOTES.md assumes.
+src/batch.tests compares whole runs with a day-by-day model of both engines. The proofs and the model both take the old engine to work as NOTES.md says. Without `billed_through`, they also take it to have stopped at the cutover.
