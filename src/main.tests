@@ -297,6 +297,24 @@ test "a cutover that would leave days out, or bill them twice, is refused" with 
   })
 }
 
+test "billed_through passes if it's right, is null or is on a canceled agreement" with scenarios {
+  pause = `"pauses":[{"from":"2027-02-01","through":"2027-02-28"}]`
+  lines = [
+    line("2026-06-10", `"billed_through":null`),
+    line("2027-02-20", `"trial_days":14,"billed_through":"2027-03-05"`, id: "trial"),
+    "",
+    canceled("gone").replace("}", `,"billed_through":"2026-07-19"}`),
+    line("2026-03-01", `"cycles":6,"billed_through":"2026-08-31"`, id: "done"),
+    line("2026-06-01", `"billed_through":"2027-02-28"`, id: "due"),
+    line("2026-06-10", pause + `,"billed_through":"2027-03-09"`, id: "paused"),
+  ]
+
+  with_export(lines, () => {
+    expect run_command("{usual} --expect 6")
+      == CommandResult { stdout: "4 enrolled, 0 held for approval, 2 left behind, 1 plan\n" }
+  })
+}
+
 test "each billed_through that's wrong, or isn't a date, is reported" with scenarios {
   lines = [
     line("2026-06-10", `"billed_through":"2027-04-09"`),
