@@ -101,9 +101,7 @@ These are proved of each line and its outcome:
 - An enrolled agreement adds one line to enrollments.jsonl, and a held one adds one to held.jsonl. That line is its enrollment in JSON, and nothing else is added to either file.
 - A plan's id is made from a text that has its merchant and all of its terms, and the plan that's kept under an enrollment's id is its own. That two different plans don't get the same hash is checked on every line.
 
-These are proved of a whole run:
-- Results are saved only if at least one agreement was enrolled, held or left behind. With `--expect N`, those come to exactly N.
-- An export with no bad lines is refused only if it has no agreements, or a different number from `--expect`.
+A whole run is proved to save its results only if at least one agreement was enrolled, held or left behind, and with `--expect N`, only if those come to exactly N. That it does save a sound export's results is only tested.
 
 The proofs stop at these, which are only tested:
 - Reading the command line, splitting the export into lines, which lines can be read as agreements, and which spellings count as the same id.
