@@ -1,21 +1,24 @@
 # Notes
 
 ## Open questions
-**Does the new platform accept an enrollment whose dates have passed, and make the charges that it missed?** We assume so. A bridge can be one day long, so an agreement that's moved after its deadline (answer 2) may have a plan that has already started. If the platform skips those charges, the move has to be made by the deadline.
+**Can a finished agreement be given a longer term between runs?** We assume so. Each run goes by its own export, so one that now has cycles left isn't finished, and is enrolled or held like any other. If days went unbilled in between, only `billed_through` shows that, and stops the run. If a longer term can only be a mistake, it should be refused, as a canceled agreement that's active again is.
+
+**Should to_check.csv list a decline that comes after its agreement was enrolled as approved?** We assume not. The agreement is moved before, and its answers have no effect, so its customer keeps the paid bridge.
 
 ## Settled questions
 SPEC.md describes neither engine in detail. These are the owner's answers.
 
 1. **A paid bridge counts as charging earlier.** Both engines charge in advance, so after a paid bridge the customer has for a while paid more than they would have, and nearly every agreement whose day moves is held. A free bridge isn't the default. It asks nobody, since no charge grows or comes sooner, even where a full price then covers a last cycle of one day, or days that were paused.
-2. **The old engine stops at the cutover for held agreements too,** so a second run must keep the first one's cutover. The date by which approval is needed can be the cutover itself. An agreement that isn't approved by its date is moved with `--bridge free`, in a run of its own. README.md has the steps.
+2. **The old engine stops at the cutover for held agreements too,** so a follow-up must keep the first run's cutover. The date by which approval is needed can be the cutover itself. A follow-up moves an agreement that isn't approved by its date with a free bridge.
 3. **The old engine has made every charge that was due before the cutover, and makes none from that day on.** Arrears and failed payments aren't moved.
 4. **The new platform bills on the 1st to the 28th,** unless `--billing-days` gives fewer.
 5. **Pauses and discounts cover whole cycles.** A pause moves no dates. Overlapping discounts add up, and are rounded in the customer's favor.
 6. **Every cycle is 1 to 12 months long.** There are no weekly or daily agreements.
-7. **One export can't show a cancellation that came after it.** So an approved line is taken from a run on a fresh export, just before it's imported. That run also lists the enrollments that were imported already, which mustn't be imported again. README.md has the steps.
+7. **One export can't show a cancellation that came after it.** So an approved agreement is enrolled by a follow-up, on a fresh export.
 8. **A customer can have two agreements with the same merchant and terms.** If their ids differ, both are enrolled.
 9. **The new platform only bills, and doesn't decide who gets service.** It isn't told of days that are already paid for, so an agreement in its last cycle is left behind as finished, with up to a year still to run.
 10. **The new platform charges a phase's whole price when `ends_on` cuts its cycle short.**
+11. **The new platform accepts dates that have passed, and makes the missed charges.**
 
 The owner has also accepted the review's seven fixes, and the rules below for "earlier" and for repeated ids.
 
@@ -24,12 +27,13 @@ The owner has also accepted the review's seven fixes, and the rules below for "e
 2. Amounts are whole kobo, and moving a date neither adds a kobo nor loses one.
 3. A customer keeps the trial, pauses and discounts that they were promised.
 4. A canceled or finished agreement never restarts.
-5. Nobody is charged earlier or more than before without being asked. Such an agreement is held, and isn't among the enrollments.
-6. Every agreement is accounted for exactly once: enrolled, held or left behind.
+5. Nobody is enrolled to pay earlier or more than before, unless they approved just those terms in time.
+6. Each run accounts for every agreement exactly once: enrolled, held, left behind or moved before.
 7. Agreements share a plan only if its merchant and all of its terms are the same.
 8. If an active agreement has `billed_through` and the run saves its results, the new platform's first billed day is the very next day, or else the agreement's term ended on that day.
 9. A run that saves its results has accounted for at least one agreement, and with `--expect N`, for exactly N.
 10. An export that passes the checks of `billed_through` and `--expect` gives the same files and summary as it would without them.
+11. Along a chain of runs, no agreement is enrolled twice.
 
 ## Other rules
 - `"canceled"` means that nothing more is charged. A cancellation that's set for later has to be exported as an active agreement with `cycles`.
@@ -48,3 +52,13 @@ The owner has also accepted the review's seven fixes, and the rules below for "e
 - approvals.csv says "earlier" if the customer has paid more in all by any day, and "more" if any cycle costs more than the one that it replaces. Its detail gives the first such day, and the first such cycle.
 - Results are in the export's order, and only their owner can read the files.
 - The CSV files start with a byte-order mark, for Excel. In them, a name that a spreadsheet would run or change, such as =1+1 or 007, has a ' before it.
+
+### In a follow-up
+- The answers are read like the export. Blank lines are skipped, and an unknown field, or an id that the export couldn't have, makes a line bad.
+- A run goes by its own file of answers. The record keeps no answers, but only the date up to which approvals no longer count.
+- Billing days are the same if they're the same days, in any order.
+- An id that's spelled another way, but is still the same id, doesn't make an enrollment a different one. Any change to the customer's name does.
+- An agreement that was moved before is compared with what it was enrolled with, so it's in to_check.csv in every run until the export agrees again. If it's now finished, it's `changed`. Its line still has to be a good one.
+- An agreement that was canceled after it was moved can't be active again either.
+- An id on a bad line isn't also reported as missing, so long as the line is JSON and has an `id`.
+- A plan's id can't be that of a different plan in an earlier run either.
