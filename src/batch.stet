@@ -2,8 +2,9 @@
 import json
 import ./agreement { Agreement, WrongBillingDay, as_read }
 import ./calendar { PastCalendar }
-import ./migration { Changeover }
+import ./migration
 import ./projection { WrongBilledThrough }
+import ./record { Entry, Standing }
 import ./reports { PlanIdClash, Reports }
 
 pub type Count = Int where it >= 1
@@ -13,7 +14,6 @@ pub data Problem { line: Int?, message: Text }
 pub data InvalidExport { problems: List<Problem> }
 
 pub type Batch {
-  changeover: Changeover,
   reports: Reports,
   line_number: Int = 0,
   lines_by_id: Map<Text, Int> = Map(),
@@ -22,16 +22,14 @@ pub type Batch {
 
 data RepeatedId { id: Text, first_line: Int }
 
-pub fn Batch.new(changeover: Changeover, take reports: Reports) -> Batch {
-  Batch { changeover, reports }
-}
+pub fn Batch.new(take reports: Reports) -> Batch { Batch { reports } }
 
 // How many agreements have been read, good or bad.
 fn Batch.size(self) -> Int { @reports.size() + @problems.size }
 
 pub fn Batch.add_line(edit self, line: [u8]) {
   // No line is passed over, and no problem or id is forgotten.
-  claim @changeover == old @changeover
+  claim @reports.record.changeover == old @reports.record.changeover
   claim (old @problems).is_prefix_of(@problems)
   claim every id, _ in old @lines_by_id { @lines_by_id.has(id) }
   claim if line.trim().is_empty() {
@@ -78,13 +76,16 @@ fn Batch.add_agreement(edit self, line: [u8]) {
   if @lines_by_id.get(id) is some(first_line) { fail RepeatedId { id: agreement.id, first_line } }
 
   @lines_by_id[id] = @line_number
-  @reports.add(agreement, migration.migrate(agreement, @changeover))
+  outcome = migration.migrate(agreement, @reports.record.changeover)
+  standing = Standing.of(outcome, @reports.record.changeover.bridging, none)
+  @reports.add(agreement, outcome)
+  @reports.remember(id, Entry(agreement, standing))
 }
 
 spec fn Batch.is_sound(self, line: [u8]) -> Bool {
   json.decode_strict<Agreement>(line) returns agreement
     and not @lines_by_id.has(as_read(agreement.id))
-    and migration.migrate(agreement, @changeover) returns outcome
+    and migration.migrate(agreement, @reports.record.changeover) returns outcome
     and not @reports.clashes_with(outcome)
 }
 
@@ -93,7 +94,7 @@ spec fn Batch.has_migrated(self, before: Batch, line: [u8]) -> Bool {
   json.decode_strict<Agreement>(line) returns agreement
     and not before.lines_by_id.has(as_read(agreement.id))
     and @lines_by_id.has(as_read(agreement.id))
-    and migration.migrate(agreement, before.changeover) returns outcome
+    and migration.migrate(agreement, before.reports.record.changeover) returns outcome
     and @reports.has_added(before.reports, outcome)
 }
 

@@ -5,6 +5,8 @@ import time { Date }
 import ./calendar
 import ./translation
 import ./billing_days { BillingDays }
+import ./migration { Changeover }
+import ./record { Record }
 import ./samples { date }
 
 // Every pause and discount starts and stops well before the horizon.
@@ -185,7 +187,8 @@ fn paid_by(bills: [Bill], day: Date) -> Int {
 }
 
 fn text_of(files: [reports.File], name: Str) -> Text {
-  files.first_where(file => file.name == name)?.text else panic("every file is written")
+  file = files.first_where(each => each.name == name) else panic("every file is written")
+  file.contents.utf8() else panic("it's text")
 }
 
 fn records<T: json.Json + Owned>(text: Str) -> List<T> {
@@ -202,7 +205,8 @@ fn run_batch(lines: [Text], run: Run) -> Reports {
   cutover = after(base(), run.cutover)
   billing_days = BillingDays.read(run.platform.days) else panic("those are billing days")
   bridging: translation.Bridging = if run.is_free { :free } else { :prorated }
-  var pending = Batch(Changeover { cutover, billing_days, bridging }, Reports(compared))
+  changeover = Changeover { cutover, billing_days, bridging }
+  var pending = Batch(Reports(Record { changeover }, compared))
   for line in lines { pending.add_line(line) }
   pending.finish(lines.size)
 }
@@ -453,7 +457,7 @@ test "two ids clash if, and only if, they read the same" (
   first = List.filled_by(3, at => symbols[at].spellings[spellings[at]]).join("")
   second = List.filled_by(3, at => others[at].spellings[spellings[at + 3]]).join("")
   changeover = Changeover { cutover: base(), billing_days: BillingDays.all(), bridging: :free }
-  var pending = Batch(changeover, Reports(1))
+  var pending = Batch(Reports(Record { changeover }, 1))
   pending.add_line(samples.line("2027-01-05", id: first))
   pending.add_line(samples.line("2027-01-05", id: second + each("", " \u{200b}")))
   expect pending.problems.map(problem => problem.line) == if others == symbols { [2] } else { [] }

@@ -8,6 +8,7 @@ import ./agreement
 import ./batch { Batch }
 import ./billing_days { BillingDays }
 import ./migration { Changeover }
+import ./record { Record }
 import ./reports { Reports }
 import ./translation { Bridging }
 
@@ -38,7 +39,7 @@ fn read_export(options: Options) -> Reports {
     bridging: options.bridge,
   }
 
-  var pending = Batch(changeover, Reports(options.compare))
+  var pending = Batch(Reports(Record { changeover }, options.compare))
   io.reader_or_stdin(options.agreements.path()).each_line(line => pending.add_line(line))
   pending.finish(options.expected_count)
 }
@@ -47,7 +48,7 @@ fn read_export(options: Options) -> Reports {
 fn save(folder: Path, files: [reports.File]) {
   options = system.TreeOptions { max_total_bytes: Size.largest(), allow_empty_target: true }
   file_trees.save_tree_with(folder, options, (edit tree) => {
-    for file in files { tree.add_file(file.name, add => add(file.text)) }
+    for file in files { tree.add_file(file.name, add => add(file.contents)) }
   })
 }
 

@@ -2,9 +2,9 @@
 import csv
 import tasks
 import server/scenarios {
-  CommandResult, check_all_or_nothing, check_concurrent, read_file, run_command,
+  CommandResult, check_all_or_nothing, check_concurrent, read_file, read_file_bytes, run_command,
 }
-import ./samples { date, line }
+import ./samples { line, usual_changeover }
 
 const usual = "in --cutover 2027-03-01 --out out"
 
@@ -50,6 +50,18 @@ test "each agreement is in one file, and equal terms share a plan" with scenario
 }
 
 const plan_id = "plan_c4a52d93c8f2dfc925b33de2"
+
+test "a run leaves a record of its options, its plans and each agreement" with scenarios {
+  with_export(mixed_export(), () => {
+    expect run_command(usual).exit_code == 0
+    saved = Record.decode(read_file_bytes("out/record.bin") else []) else panic("it's whole")
+    expect saved.changeover == usual_changeover() and saved.plans.keys() == [plan_id]
+    expect saved.entries.keys() == ["plain", "trial", "month-end", "gone", "done"]
+    expect saved.entries["plain"].standing is :enrolled(_, :prorated)
+    expect saved.entries["month-end"].standing is :held(_, none)
+    expect saved.entries["gone"].is_canceled and not saved.entries["done"].is_canceled
+  })
+}
 
 test "the options choose the billing days and the bridge's price" with scenarios {
   with_export(mixed_export(), () => {
@@ -446,8 +458,9 @@ test "the right count changes nothing, and one either side is refused" with scen
     }
 
     expect run_command("in --cutover 2027-03-01 --out counted --expect 5") == run_command(usual)
-    for file in Reports(1).into_files() {
-      expect read_file("out/{file.name}") is some(text) and read_file("counted/{file.name}") == text
+    for file in Reports(Record { changeover: usual_changeover() }, 1).into_files() {
+      expect read_file_bytes("out/{file.name}") is some(contents)
+        and read_file_bytes("counted/{file.name}") == contents
     }
   })
 }
@@ -476,13 +489,7 @@ test "a damaged line doesn't hang or panic" (position: u16, new_byte: u8?) {
   index = Int(position) % input.size
   if new_byte is some(byte) { input[index] = byte } else { input.truncate(index) }
   _ = tasks.isolated(limits: tasks.Limits { cpu: :total(1s), memory: 1 << 28 }, () => {
-    changeover = Changeover {
-      cutover: date("2027-03-01"),
-      billing_days: BillingDays.all(),
-      bridging: :prorated,
-    }
-
-    var pending = Batch(changeover, Reports(12))
+    var pending = Batch(Reports(Record { changeover: usual_changeover() }, 12))
     pending.add_line(input)
     true
   })

@@ -1,4 +1,5 @@
 import ./enrollment { Bridge, Trial }
+import ./record { Record }
 import ./reports
 import ./samples { date, sample }
 
@@ -65,7 +66,7 @@ test "an agreement whose dates leave the calendar fails" {
 }
 
 test "no terms or dates make it panic" (agreement: Agreement, changeover: Changeover) {
-  var results = reports.Reports(3)
+  var results = reports.Reports(Record { changeover }, 3)
   active = Agreement {
     ..agreement,
     status: :active,

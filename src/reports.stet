@@ -8,10 +8,11 @@ import ./calendar { Cadence, PastCalendar }
 import ./comparison { Charge }
 import ./migration { Move, Outcome }
 import ./plan { Plan }
+import ./record { Entry, Record }
 
 pub type Reports {
   compared_cycles: Size,
-  plans: Map<Text, Plan> = Map(),  // by id
+  pub readonly record: Record,
   enrollments: Text = "",
   held_enrollments: Text = "",
   approvals: csv.Writer,
@@ -22,7 +23,7 @@ pub type Reports {
 
 data Counts { enrolled: Int = 0, held: Int = 0, left_behind: Int = 0 }
 
-pub data File { name: Text, text: Text }
+pub data File { name: Text, contents: List<u8> }
 
 // Two different plans have this id.
 pub data PlanIdClash { id: Text }
@@ -30,11 +31,12 @@ pub data PlanIdClash { id: Text }
 const comparison_header =
   "agreement,status,date,old_kobo,old_through,new_kobo,new_through,old_total_kobo,new_total_kobo"
 
-pub fn Reports.new(compared_cycles: Size) -> Reports {
+pub fn Reports.new(take record: Record, compared_cycles: Size) -> Reports {
   claim result.enrollments == "" and result.held_enrollments == "" and result.size() == 0
 
   Reports {
     compared_cycles,
+    record,
     approvals: sheet("agreement,merchant,customer,approve_by,reason,detail", names: 3),
     comparison: sheet(comparison_header, names: 1),
     left_behind: sheet("agreement,merchant,customer,reason", names: 3),
@@ -49,10 +51,10 @@ fn sheet(header: Str, names: Size) -> csv.Writer {
 }
 
 // Without a byte-order mark, Excel garbles a name such as Adébáyọ̀.
-fn sheet_text(edit writer: csv.Writer) -> Text {
+fn sheet_contents(edit writer: csv.Writer) -> List<u8> {
   var text = writer.take_text()
   text.insert(0, "\u{feff}")
-  text
+  text.into_bytes()
 }
 
 pub fn Reports.add(edit self, agreement: Agreement, outcome: Outcome) {
@@ -65,10 +67,10 @@ pub fn Reports.add(edit self, agreement: Agreement, outcome: Outcome) {
 
   // An enrollment's id leads to its own plan, whatever is added later.
   claim if succeeds and outcome.move() is some(move) {
-    @plans.get(move.enrollment.plan) == move.plan
+    @record.plans.get(move.enrollment.plan) == move.plan
   }
 
-  claim every id, plan in old @plans { @plans.get(id) == plan }
+  claim every id, plan in old @record.plans { @record.plans.get(id) == plan }
 
   match outcome {
     :enrolled(move) => {
@@ -91,6 +93,8 @@ pub fn Reports.add(edit self, agreement: Agreement, outcome: Outcome) {
   }
 }
 
+pub fn Reports.remember(edit self, id: Str, take entry: Entry) { @record.entries[id] = entry }
+
 // The outcome is counted once, and its enrollment is a new line in just the file that it belongs
 // in.
 pub spec fn Reports.has_added(self, before: Reports, outcome: Outcome) -> Bool {
@@ -106,7 +110,7 @@ pub spec fn Reports.has_added(self, before: Reports, outcome: Outcome) -> Bool {
 // A different plan already has the id of the outcome's plan.
 pub spec fn Reports.clashes_with(self, outcome: Outcome) -> Bool {
   outcome.move() is some(move)
-    and @plans.get(move.enrollment.plan) is some(other)
+    and @record.plans.get(move.enrollment.plan) is some(other)
     and other != move.plan
 }
 
@@ -117,7 +121,7 @@ pub fn Reports.size(self) -> Int { @counts.enrolled + @counts.held + @counts.lef
 // impossible.
 fn Reports.add_plan(edit self, move: Move) {
   id = move.enrollment.plan
-  if @plans.get_or_insert_by(id, () => move.plan) != move.plan { fail PlanIdClash { id } }
+  if @record.plans.get_or_insert_by(id, () => move.plan) != move.plan { fail PlanIdClash { id } }
 }
 
 fn enrollment_line(move: Move) -> Text {
@@ -183,24 +187,29 @@ data PlanLine is json.Json { id: Text, terms: format.Flat<Plan> }
 
 pub fn Reports.summary(self) -> Text {
   "{@counts.enrolled} enrolled, {@counts.held} held for approval, {@counts.left_behind} left behind, "
-    + @plans.size.with_noun("plan", "plans")
+    + @record.plans.size.with_noun("plan", "plans")
 }
 
 pub fn Reports.into_files(take self) -> List<File> {
-  claim result.has(File { name: "enrollments.jsonl", text: old @enrollments })
-  claim result.has(File { name: "held.jsonl", text: old @held_enrollments })
+  claim has_file(result, "enrollments.jsonl", (old @enrollments).bytes)
+  claim has_file(result, "held.jsonl", (old @held_enrollments).bytes)
 
   var plans = ""
-  for id, plan in @plans {
+  for id, plan in @record.plans {
     plans.add("{json.encode(PlanLine { id, terms: format.Flat { value: plan } })}\n")
   }
 
   [
-    File { name: "plans.jsonl", text: plans },
-    File { name: "enrollments.jsonl", text: take @enrollments },
-    File { name: "held.jsonl", text: take @held_enrollments },
-    File { name: "approvals.csv", text: sheet_text(edit @approvals) },
-    File { name: "comparison.csv", text: sheet_text(edit @comparison) },
-    File { name: "left_behind.csv", text: sheet_text(edit @left_behind) },
+    File { name: "plans.jsonl", contents: plans.into_bytes() },
+    File { name: "enrollments.jsonl", contents: (take @enrollments).into_bytes() },
+    File { name: "held.jsonl", contents: (take @held_enrollments).into_bytes() },
+    File { name: "approvals.csv", contents: sheet_contents(edit @approvals) },
+    File { name: "comparison.csv", contents: sheet_contents(edit @comparison) },
+    File { name: "left_behind.csv", contents: sheet_contents(edit @left_behind) },
+    File { name: record.file_name, contents: @record.encode() },
   ]
+}
+
+spec fn has_file(files: [File], name: Str, contents: [u8]) -> Bool {
+  files.any(file => file.name == name and file.contents == contents)
 }

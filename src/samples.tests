@@ -3,6 +3,7 @@ import json
 import time { Date }
 import ./agreement { Agreement }
 import ./billing_days { BillingDays }
+import ./migration { Changeover }
 import ./projection
 import ./translation { Bridging, Translation }
 
@@ -17,6 +18,10 @@ pub fn line(starts_on: Str, fields: Str = "", id: Str = "a") -> Text {
 
 pub fn sample(starts_on: Str, fields: Str = "") -> Agreement {
   json.decode_strict<Agreement>(line(starts_on, fields)) catch e { panic("a bad sample: {e}") }
+}
+
+pub fn usual_changeover() -> Changeover {
+  Changeover { cutover: date("2027-03-01"), billing_days: BillingDays.all(), bridging: :prorated }
 }
 
 // The sample after a cutover on 2027-03-01, to a platform that bills on the 1st and the 15th.

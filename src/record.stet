@@ -1,0 +1,57 @@
+// What one run leaves for the next: its options, every plan so far, and where each agreement
+// stands.
+import bytes { Bytes }
+import sha256
+import time { Date }
+import ./agreement { Agreement }
+import ./enrollment { Enrollment }
+import ./migration { Changeover, Outcome }
+import ./plan { Plan }
+import ./translation { Bridging }
+
+pub const file_name = "record.bin"
+
+pub data Record {
+  changeover: Changeover,
+  today: Date? = none,                // Only a follow-up has one.
+  plans: Map<Text, Plan> = Map(),     // by id, in the order that they were listed
+  entries: Map<Text, Entry> = Map(),  // by the agreement's id, as it's read
+}
+
+Record is Bytes { is_saved = true }
+
+pub data Entry { id: Text, is_canceled: Bool, standing: Standing }
+
+// An enrollment has its plan's id, so it stands for the plan too.
+pub type Standing =
+  | enrolled(Enrollment, Bridging)
+  | held(Enrollment, void_through: Date?)  // Approvals up to that date were for other terms.
+  | left_behind
+
+pub fn Entry.new(agreement: Agreement, take standing: Standing) -> Entry {
+  Entry { id: agreement.id, is_canceled: agreement.status == :canceled, standing }
+}
+
+pub fn Standing.of(outcome: Outcome, bridging: Bridging, void_through: Date?) -> Standing {
+  match outcome {
+    :enrolled(move) => :enrolled(move.enrollment, bridging)
+    :held(move, _) => :held(move.enrollment, void_through)
+    :left_behind(_) => :left_behind
+  }
+}
+
+const checksum_size = 32
+
+// One wrong byte could enroll somebody twice, so the file ends with a checksum.
+pub fn Record.encode(self) -> List<u8> {
+  var contents = bytes.encode(self)
+  contents.extend(sha256.sha256(contents))
+  contents
+}
+
+// This is none if the file is damaged.
+pub fn Record.decode(contents: [u8]) -> Record? {
+  end = try Size.of(contents.size - checksum_size)
+  if sha256.sha256(contents[..end]) != contents[end..] { return none }
+  bytes.try_decode<Record>(contents[..end])
+}
