@@ -58,6 +58,9 @@ pub data Discount {
 
 pub Agreement is Json
 
+// The decoder sees one line at a time, so its own line number would mislead.
+pub fn decoding_problem(error: json.Error) -> Text { "{error}".replace("line 1: ", "") }
+
 fn is_in_order(from: Date, through: Date?) -> Bool { from <= (through else from) }
 
 pub data WrongBillingDay { first_charge: Date }

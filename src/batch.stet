@@ -48,8 +48,7 @@ pub fn Batch.add_line(edit self, line: [u8]) {
   if line.trim().is_empty() { return }
   @add_agreement(line) catch e {
     message = match e {
-      // The decoder sees one line at a time, so its own line number would mislead.
-      json.Error(error) => "{error}".replace("line 1: ", "")
+      json.Error(error) => agreement.decoding_problem(error)
       RepeatedId(repeat) => "the id {json.quote(repeat.id)} is also on line {repeat.first_line}"
       WrongBillingDay(wrong) => "billing_day doesn't fit the first charge, on {wrong.first_charge}"
       WrongBilledThrough(wrong) => {

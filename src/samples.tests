@@ -30,3 +30,8 @@ pub fn translated(starts_on: Str, fields: Str = "", bridging: Bridging = :prorat
   :running(schedule) = outlook else panic("the sample is running")
   translation.translate(schedule, BillingDays { days: [1, 15] }, bridging)
 }
+
+// A line of the answers, for a day in March 2027.
+pub fn answer_line(id: Str, choice: Str, day: Int) -> Text {
+  "\{\"agreement\":\"{id}\",\"answer\":\"{choice}\",\"on\":\"2027-03-{day.zero_pad(2)}\"}"
+}
