@@ -70,6 +70,11 @@ pub fn Enrollment.first_day(self) -> Date {
   @bridge?.from else @plan_starts_on
 }
 
+// For two enrollments of one agreement, whose id each export may spell its own way.
+pub fn Enrollment.has_terms_of(self, other: Enrollment) -> Bool {
+  Enrollment { ..self, agreement: other.agreement } == other
+}
+
 pub spec fn Enrollment.is_for(self, agreement: Agreement) -> Bool {
   @agreement == agreement.id and @merchant == agreement.merchant and @customer == agreement.customer
 }
