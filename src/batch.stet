@@ -1,10 +1,11 @@
 // Takes an export a line at a time, and gathers the results or else every problem.
 import json
 import ./agreement { Agreement, WrongBillingDay, as_read }
+import ./answers { Answers }
 import ./calendar { PastCalendar }
+import ./decision { Decision, decide }
 import ./migration
 import ./projection { WrongBilledThrough }
-import ./record { Entry, Standing }
 import ./reports { PlanIdClash, Reports }
 
 pub type Count = Int where it >= 1
@@ -15,6 +16,7 @@ pub data InvalidExport { problems: List<Problem> }
 
 pub type Batch {
   reports: Reports,
+  answers: Answers,
   line_number: Int = 0,
   lines_by_id: Map<Text, Int> = Map(),
   problems: List<Problem> = [],
@@ -22,7 +24,9 @@ pub type Batch {
 
 data RepeatedId { id: Text, first_line: Int }
 
-pub fn Batch.new(take reports: Reports) -> Batch { Batch { reports } }
+pub fn Batch.new(take reports: Reports, take answers: Answers = Answers()) -> Batch {
+  Batch { reports, answers }
+}
 
 // How many agreements have been read, good or bad.
 fn Batch.size(self) -> Int { @reports.size() + @problems.size }
@@ -75,10 +79,13 @@ fn Batch.add_agreement(edit self, line: [u8]) {
   if @lines_by_id.get(id) is some(first_line) { fail RepeatedId { id: agreement.id, first_line } }
 
   @lines_by_id[id] = @line_number
-  outcome = migration.migrate(agreement, @reports.record.changeover)
-  standing = Standing.of(outcome, @reports.record.changeover.bridging, none)
-  @reports.add(agreement, outcome)
-  @reports.remember(id, Entry(agreement, standing))
+  @reports.add(id, agreement, @decision_for(id, agreement))
+}
+
+fn Batch.decision_for(self, id: Str, agreement: Agreement) -> Decision {
+  record = @reports.record
+  earlier = record.entries.get(id)
+  decide(agreement, record.changeover, record.today, earlier?.standing, @answers.about(id))
 }
 
 spec fn Batch.is_sound(self, line: [u8]) -> Bool {

@@ -8,7 +8,7 @@ pub data BillingDays { days: List<BillingDay> } where days.any(day => day < 28)
 
 pub fn BillingDays.all() -> BillingDays { BillingDays { days: List.filled_by(28, at => at + 1) } }
 
-BillingDays is Shown {
+pub BillingDays is Shown {
   fn text(self) -> Text { @days.map(day => "{day}").join(",") }
 }
 

@@ -5,6 +5,7 @@ import io
 import system
 import time
 import ./agreement
+import ./answers { Answers }
 import ./batch { Batch }
 import ./billing_days { BillingDays }
 import ./migration { Changeover }
@@ -21,7 +22,12 @@ data Options {
   billing_days: BillingDays?,  // the new platform's billing days, such as 1,15 (default: 1 to 28)
   bridge: Bridging = :prorated,  // what the days before a new billing day cost
   compare: agreement.Cycles = 12,  // how many upcoming cycles to compare
+  after: cli.File?,  // for a follow-up, the latest run's results
+  answers: cli.File?,  // for a follow-up, customers' answers, with one JSON object on each line
+  today: time.Date?,  // for a follow-up, the day by which answers and deadlines are judged
 }
+  where (after is none) == (answers is none) and (after is none) == (today is none),
+    "--after, --answers and --today go together"
 
 Options is cli.Cli {
   agreements as "AGREEMENTS",
@@ -29,17 +35,34 @@ Options is cli.Cli {
   out as "--out FOLDER",
   expected_count as "--expect N",
   billing_days as "--billing-days DAYS",
-  bridge as "--bridge"
+  bridge as "--bridge",
+  after as "--after FOLDER",
+  answers as "--answers FILE",
+  today as "--today DATE"
 }
 
-fn read_export(options: Options) -> Reports {
+data DamagedRecord {}
+
+fn start_batch(options: Options) -> Batch {
   changeover = Changeover {
     cutover: options.cutover,
     billing_days: options.billing_days else BillingDays.all(),
     bridging: options.bridge,
   }
 
-  var pending = Batch(Reports(Record { changeover }, options.compare))
+  after = options.after else return Batch(Reports(Record { changeover }, options.compare))
+  today = options.today else never
+  contents = io.read("{after.path()}/{record.file_name}")
+  earlier = Record.decode(contents) else fail DamagedRecord {}
+  results = Reports(earlier.follow(changeover, today), options.compare)
+
+  var given = Answers()
+  io.reader((options.answers else never).path()).each_line(line => given.add_line(line, today))
+  Batch(results, given)
+}
+
+fn read_export(options: Options) -> Reports {
+  var pending = start_batch(options)
   io.reader_or_stdin(options.agreements.path()).each_line(line => pending.add_line(line))
   pending.finish(options.expected_count)
 }
@@ -61,6 +84,21 @@ fn report_problems(problems: [batch.Problem]) -> u8 {
   io.report(1, "rebill: nothing was written")
 }
 
+fn report_mismatches(mismatches: [record.Mismatch]) -> u8 {
+  for mismatch in mismatches {
+    message = match mismatch {
+      :cutover(day) => "--cutover has to be {day}"
+      :billing_days(days) => "--billing-days has to be {days}"
+      :bridge(bridging) => "--bridge has to be {bridging.name}"
+      :today(day) => "--today has to be {day} or later"
+    }
+
+    _ = io.report(2, "rebill: to follow that run, {system.unquoted_line(message)}")
+  }
+
+  2
+}
+
 fn main() -> u8 {
   // What's saved accounts for somebody, and for just as many agreements as the old engine has.
   claim before save(_, saved) {
@@ -77,6 +115,8 @@ fn main() -> u8 {
   results = read_export(options) catch e {
     return match e {
       batch.InvalidExport(invalid) => report_problems(invalid.problems)
+      record.WrongOptions(wrong) => report_mismatches(wrong.mismatches)
+      DamagedRecord(_) => io.report(2, "rebill: the record in the --after folder is damaged")
       io.Error(reason) => io.report(2, "rebill: {reason}")
     }
   }

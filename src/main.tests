@@ -2,9 +2,10 @@
 import csv
 import tasks
 import server/scenarios {
-  CommandResult, check_all_or_nothing, check_concurrent, read_file, read_file_bytes, run_command,
+  CommandResult, check_all_or_nothing, check_concurrent, read_file, read_file_bytes, remove_file,
+  run_command, write_file,
 }
-import ./samples { line, usual_changeover }
+import ./samples { answer_line, line, usual_changeover }
 
 const usual = "in --cutover 2027-03-01 --out out"
 
@@ -492,5 +493,214 @@ test "a damaged line doesn't hang or panic" (position: u16, new_byte: u8?) {
     var pending = Batch(Reports(Record { changeover: usual_changeover() }, 12))
     pending.add_line(input)
     true
+  })
+}
+
+// Follow-up runs, on a gym's book in which all but Ada and Dayo need approval.
+
+fn member(number: Int, customer: Str, starts_on: Str, fields: Str = "") -> Text {
+  line(starts_on, fields, id: "gym-{number}")
+    .replace(`"gym"`, `"Lekki Fitness"`)
+    .replace("ada", customer)
+    .replace("300000", "1500000")
+}
+
+// The export as it was for each of four runs.
+fn gym_export(run: Int) -> List<Text> {
+  var lines: List<Text> = [
+    member(1, "Ada", "2026-06-10"),
+    member(3, "Chidi", "2026-12-31"),
+    member(4, "Dayo", "2026-01-05").replace("active", "canceled"),
+    member(5, "Femi", "2026-10-30"),
+    member(6, "Gozie", "2026-10-29", `"cycles":12`),
+    member(7, "Halima", "2026-10-29"),
+    member(8, "Ify", "2026-10-30"),
+  ]
+
+  if run >= 2 {
+    lines[3] = lines[3].replace("1500000", "1800000")
+    lines[6] = lines[6].replace("active", "canceled")
+  }
+
+  if run >= 3 { lines[0] = lines[0].replace("active", "canceled") }
+  if run >= 4 {
+    lines[1] = lines[1].replace("1500000", "1600000")
+    lines.push(member(9, "Jide", "2027-02-05"))
+  }
+
+  lines
+}
+
+fn gym_answers(run: Int) -> List<Text> {
+  early: List<Text> = [
+    answer_line("gym-3", "declined", 2),
+    answer_line("gym-3", "approved", 4),
+    answer_line("gym-5", "approved", 5),
+    answer_line("gym-6", "declined", 6),
+    answer_line("gym-6", "approved", 6),
+    answer_line("gym-8", "approved", 7),
+  ]
+
+  if run < 4 { return early }
+  early + [answer_line("gym-5", "approved", 30), answer_line("gym-7", "approved", 30)]
+}
+
+fn follow_up(run: Int, export: [Text], answers: [Text], options: Str) -> CommandResult {
+  write_file("answers", answers.join("\n"))
+  run_command(
+    "- --cutover 2027-03-01 --out run{run} --after run{run - 1} --answers answers {options}",
+    input: export.join("\n"),
+  )
+}
+
+table gym_options(run: Int) -> Str {
+  2    => "--expect 7 --today 2027-03-10"
+  3    => "--expect 7 --today 2027-03-29"
+  else => "--expect 8 --today 2027-03-31"
+}
+
+table gym_summary(run: Int) -> [Str; 2] {
+  2    => [
+    "2 enrolled, 2 held for approval, 2 left behind, 2 plans",
+    "1 approved, 1 declined, 0 overdue, 1 moved before, 1 to check",
+  ]
+  3    => [
+    "0 enrolled, 2 held for approval, 2 left behind, 0 plans",
+    "0 approved, 0 declined, 0 overdue, 3 moved before, 1 to check",
+  ]
+  else => [
+    "3 enrolled, 0 held for approval, 2 left behind, 0 plans",
+    "1 approved, 0 declined, 1 overdue, 3 moved before, 2 to check",
+  ]
+}
+
+// Makes the gym's runs, up to this one, in the folders run1, run2 and so on.
+fn after_gym_run(last: Int, scene: fn()) {
+  with_export(gym_export(1), () => {
+    expect run_command("in --cutover 2027-03-01 --expect 7 --out run1")
+      == CommandResult { stdout: "1 enrolled, 5 held for approval, 1 left behind, 2 plans\n" }
+    for run in 2..=last {
+      expect follow_up(run, gym_export(run), gym_answers(run), gym_options(run))
+        == CommandResult { stdout: "{gym_summary(run).join("\n")}\n" }
+    }
+
+    scene()
+  })
+}
+
+fn lines_in(path: Str) -> List<Text> {
+  (read_file(path) else panic("the file is written")).lines().map(text => "{text}")
+}
+
+test "a follow-up enrolls what's approved as it was held, and lists the rest" with scenarios {
+  after_gym_run(2, () => {
+    expect read_file("run1/waived.csv") is none and read_file("run1/to_check.csv") is none
+    expect lines_in("run2/enrollments.jsonl")[0] == lines_in("run1/held.jsonl")[0]
+    expect read_file("run2/waived.csv")
+      == "\u{feff}agreement,merchant,customer,reason,waived_kobo\ngym-6,Lekki Fitness,Gozie,declined,0\n"
+    expect read_file("run2/to_check.csv")
+      == "\u{feff}agreement,merchant,customer,reason\ngym-5,Lekki Fitness,Femi,ask\n"
+  })
+}
+
+test "a later follow-up waives what's overdue, and lists what has changed" with scenarios {
+  after_gym_run(4, () => {
+    expect lines_in("run4/waived.csv")[1..] == ["gym-7,Lekki Fitness,Halima,overdue,145161"]
+    expect lines_in("run4/to_check.csv")[1..]
+      == ["gym-1,Lekki Fitness,Ada,canceled", "gym-3,Lekki Fitness,Chidi,changed"]
+    expect lines_in("run4/left_behind.csv")[1..]
+      == ["gym-4,Lekki Fitness,Dayo,canceled", "gym-8,Lekki Fitness,Ify,canceled"]
+    expect read_file("run4/plans.jsonl") == ""
+  })
+}
+
+test "no name in a follow-up's sheets is run or changed" with scenarios {
+  export = [line("2026-12-31", id: "=a"), line("2026-12-31", id: "=b")].map(
+    text => text.replace("gym", "007").replace("ada", "@ada, jr")
+  )
+  with_export(export[..1], () => {
+    expect run_command("in --cutover 2027-03-01 --out run1").exit_code == 0
+    expect follow_up(2, export, [answer_line("=a", "declined", 1)], "--today 2027-03-01").exit_code
+      == 0
+    expect names_in("run2/waived.csv") == ["'=a", "'007", "'@ada, jr"]
+    expect names_in("run2/to_check.csv") == ["'=b", "'007", "'@ada, jr"]
+  })
+}
+
+test "a follow-up's three options go together" with scenarios {
+  options = ["--after run1", "--answers in", "--today 2027-03-10"]
+  first = each(0..3)
+  given = options[first] + each("", " {options[(first + 1) % 3]}")
+  after_gym_run(1, () => {
+    refusal = run_command("{usual} {given}")
+    expect refusal.exit_code == 2 and refusal.stderr.contains("go together")
+  })
+}
+
+test "each option that doesn't fit the run before is named" with scenarios {
+  after_gym_run(4, () => {
+    refusal = follow_up(5, gym_export(4), gym_answers(4), "--today 2027-04-01 --billing-days 1,15")
+    expect refusal.exit_code == 2 and refusal.stderr.contains("--billing-days has to be 1,2,3,")
+    expect run_command(
+      "in --cutover 2027-03-02 --bridge free --out run5 --after run4 --answers answers --today 2027-03-30"
+    )
+      == CommandResult {
+        exit_code: 2,
+        stderr: """
+          rebill: to follow that run, --cutover has to be 2027-03-01
+          rebill: to follow that run, --bridge has to be prorated
+          rebill: to follow that run, --today has to be 2027-03-31 or later
+
+          """,
+      }
+
+    expect read_file("run5/plans.jsonl") is none
+  })
+}
+
+test "the same billing days can come in any order, and today can stay the same" with scenarios {
+  with_export(mixed_export(), () => {
+    expect run_command("in --cutover 2027-03-01 --out run1 --billing-days 1,15").exit_code == 0
+    for run, days in ["15,1", "1,15,1"] {
+      expect follow_up(
+        run + 2,
+        mixed_export(),
+        [],
+        "--today 2027-02-01 --billing-days {days}",
+      ).exit_code == 0
+    }
+  })
+}
+
+test "a record that's missing or damaged, or unreadable answers, exit with 2" with scenarios {
+  after_gym_run(1, () => {
+    expect run_command("{usual} --after run1 --answers x --today 2027-03-10")
+      == CommandResult { exit_code: 2, stderr: "rebill: \"x\": no such file or folder\n" }
+
+    write_file("run1/record.bin", (read_file_bytes("run1/record.bin") else [])[1..])
+    expect follow_up(2, gym_export(1), [], "--today 2027-03-10") == CommandResult {
+      exit_code: 2,
+      stderr: "rebill: the record in the --after folder is damaged\n",
+    }
+
+    remove_file("run1/record.bin")
+    expect follow_up(2, gym_export(1), [], "--today 2027-03-10") == CommandResult {
+      exit_code: 2,
+      stderr: "rebill: \"run1/record.bin\": no such file or folder\n",
+    }
+  })
+}
+
+test "whatever fails, a follow-up's results are all there or all missing" with scenarios {
+  after_gym_run(2, () => {
+    write_file("in", gym_export(2).join("\n"))
+    check_all_or_nothing("{usual} --after run1 --answers answers --today 2027-03-10")
+  })
+}
+
+test "two follow-ups into one folder act as if one ran after the other" with scenarios {
+  after_gym_run(2, () => {
+    command = "{usual} --after run1 --answers answers --today"
+    check_concurrent("{command} 2027-03-10", "{command} 2027-04-01", busy: ["in progress"])
   })
 }

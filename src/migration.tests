@@ -1,3 +1,4 @@
+import ./decision { decide }
 import ./enrollment { Bridge, Trial }
 import ./record { Record }
 import ./reports
@@ -74,6 +75,6 @@ test "no terms or dates make it panic" (agreement: Agreement, changeover: Change
     trial_days: agreement.trial_days % 400,
   }
 
-  _ = results.add(agreement, migrate(agreement, changeover)) catch _ {}
-  _ = results.add(active, migrate(active, changeover)) catch _ {}
+  _ = results.add("a", agreement, decide(agreement, changeover, none, none, [])) catch _ {}
+  _ = results.add("b", active, decide(active, changeover, none, none, [])) catch _ {}
 }

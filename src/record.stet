@@ -4,6 +4,7 @@ import bytes { Bytes }
 import sha256
 import time { Date }
 import ./agreement { Agreement }
+import ./billing_days { BillingDays }
 import ./enrollment { Enrollment }
 import ./migration { Changeover, Outcome }
 import ./plan { Plan }
@@ -38,6 +39,28 @@ pub fn Standing.of(outcome: Outcome, bridging: Bridging, void_through: Date?) ->
     :held(move, _) => :held(move.enrollment, void_through)
     :left_behind(_) => :left_behind
   }
+}
+
+pub fn Record.is_follow_up(self) -> Bool { @today is not none }
+
+// An option that doesn't fit the run before, with the value that it had then.
+pub type Mismatch = cutover(Date) | billing_days(BillingDays) | bridge(Bridging) | today(Date)
+pub data WrongOptions { mismatches: List<Mismatch> }
+
+// The record that a follow-up of this run starts with.
+pub fn Record.follow(take self, changeover: Changeover, today: Date) -> Record {
+  earlier = @changeover
+  var mismatches = List<Mismatch>()
+  if changeover.cutover != earlier.cutover { mismatches.push(:cutover(earlier.cutover)) }
+  if Set.of(changeover.billing_days.days) != Set.of(earlier.billing_days.days) {
+    mismatches.push(:billing_days(earlier.billing_days))
+  }
+
+  if changeover.bridging != earlier.bridging { mismatches.push(:bridge(earlier.bridging)) }
+  if @today is some(day) and today < day { mismatches.push(:today(day)) }
+  if not mismatches.is_empty() { fail WrongOptions { mismatches } }
+  @today = today
+  self
 }
 
 const checksum_size = 32

@@ -6,22 +6,28 @@ import ./agreement { Agreement }
 import ./approval { Concerns }
 import ./calendar { Cadence, PastCalendar }
 import ./comparison { Charge }
+import ./decision { Decision, Remark }
 import ./migration { Move, Outcome }
 import ./plan { Plan }
 import ./record { Entry, Record }
 
 pub type Reports {
   compared_cycles: Size,
-  pub readonly record: Record,
+  pub readonly record: Record,  // the run before's, which is brought up to date as this one goes
+  earlier_plans: Size,          // how many of the record's plans an earlier run listed
   enrollments: Text = "",
   held_enrollments: Text = "",
   approvals: csv.Writer,
   comparison: csv.Writer,
   left_behind: csv.Writer,
+  waived: csv.Writer,
+  to_check: csv.Writer,
   counts: Counts = Counts {},
+  remarks: RemarkCounts = RemarkCounts {},
 }
 
-data Counts { enrolled: Int = 0, held: Int = 0, left_behind: Int = 0 }
+data Counts { enrolled: Int = 0, held: Int = 0, left_behind: Int = 0, moved_before: Int = 0 }
+data RemarkCounts { approved: Int = 0, declined: Int = 0, overdue: Int = 0, to_check: Int = 0 }
 
 pub data File { name: Text, contents: List<u8> }
 
@@ -36,10 +42,13 @@ pub fn Reports.new(take record: Record, compared_cycles: Size) -> Reports {
 
   Reports {
     compared_cycles,
+    earlier_plans: record.plans.size,
     record,
     approvals: sheet("agreement,merchant,customer,approve_by,reason,detail", names: 3),
     comparison: sheet(comparison_header, names: 1),
     left_behind: sheet("agreement,merchant,customer,reason", names: 3),
+    waived: sheet("agreement,merchant,customer,reason,waived_kobo", names: 3),
+    to_check: sheet("agreement,merchant,customer,reason", names: 3),
   }
 }
 
@@ -57,7 +66,18 @@ fn sheet_contents(edit writer: csv.Writer) -> List<u8> {
   text.into_bytes()
 }
 
-pub fn Reports.add(edit self, agreement: Agreement, outcome: Outcome) {
+// `id` is the agreement's id as it's read.
+pub fn Reports.add(edit self, id: Str, agreement: Agreement, take decision: Decision) {
+  match decision.outcome {
+    some(outcome) => @add_outcome(agreement, outcome)
+    none => @counts.moved_before += 1
+  }
+
+  if decision.remark is some(remark) { @add_remark(agreement, remark) }
+  @record.entries[id] = Entry(agreement, take decision.standing)
+}
+
+fn Reports.add_outcome(edit self, agreement: Agreement, outcome: Outcome) {
   // Only an enrolled agreement gets into the file that's imported.
   claim if outcome is not :enrolled(_) { @enrollments == old @enrollments }
   claim if succeeds { @has_added(old self, outcome) }
@@ -93,7 +113,22 @@ pub fn Reports.add(edit self, agreement: Agreement, outcome: Outcome) {
   }
 }
 
-pub fn Reports.remember(edit self, id: Str, take entry: Entry) { @record.entries[id] = entry }
+fn Reports.add_remark(edit self, agreement: Agreement, remark: Remark) {
+  match remark {
+    :approved => @remarks.approved += 1
+    :waived(why, kobo) => {
+      @waived.write_row([agreement.id, agreement.merchant, agreement.customer, why.name, "{kobo}"])
+      match why {
+        :declined => @remarks.declined += 1
+        :overdue => @remarks.overdue += 1
+      }
+    }
+    :to_check(why) => {
+      @to_check.write_row([agreement.id, agreement.merchant, agreement.customer, why.name])
+      @remarks.to_check += 1
+    }
+  }
+}
 
 // The outcome is counted once, and its enrollment is a new line in just the file that it belongs
 // in.
@@ -115,7 +150,9 @@ pub spec fn Reports.clashes_with(self, outcome: Outcome) -> Bool {
 }
 
 // How many agreements are accounted for.
-pub fn Reports.size(self) -> Int { @counts.enrolled + @counts.held + @counts.left_behind }
+pub fn Reports.size(self) -> Int {
+  @counts.enrolled + @counts.held + @counts.left_behind + @counts.moved_before
+}
 
 // An id is a short hash, so it's very unlikely that two plans have the same one, but not
 // impossible.
@@ -186,8 +223,12 @@ fn write_charge(edit writer: csv.Writer, charge: Charge?) {
 data PlanLine is json.Json { id: Text, terms: format.Flat<Plan> }
 
 pub fn Reports.summary(self) -> Text {
-  "{@counts.enrolled} enrolled, {@counts.held} held for approval, {@counts.left_behind} left behind, "
-    + @record.plans.size.with_noun("plan", "plans")
+  plans = (@record.plans.size - @earlier_plans).with_noun("plan", "plans")
+  first_line = "{@counts.enrolled} enrolled, {@counts.held} held for approval, "
+    + "{@counts.left_behind} left behind, {plans}"
+  if not @record.is_follow_up() { return first_line }
+  "{first_line}\n{@remarks.approved} approved, {@remarks.declined} declined, "
+    + "{@remarks.overdue} overdue, {@counts.moved_before} moved before, {@remarks.to_check} to check"
 }
 
 pub fn Reports.into_files(take self) -> List<File> {
@@ -195,11 +236,11 @@ pub fn Reports.into_files(take self) -> List<File> {
   claim has_file(result, "held.jsonl", (old @held_enrollments).bytes)
 
   var plans = ""
-  for id, plan in @record.plans {
+  for MapEntry { key: id, value: plan } in @record.plans.entry_list()[@earlier_plans..] {
     plans.add("{json.encode(PlanLine { id, terms: format.Flat { value: plan } })}\n")
   }
 
-  [
+  var files: List<File> = [
     File { name: "plans.jsonl", contents: plans.into_bytes() },
     File { name: "enrollments.jsonl", contents: (take @enrollments).into_bytes() },
     File { name: "held.jsonl", contents: (take @held_enrollments).into_bytes() },
@@ -208,6 +249,13 @@ pub fn Reports.into_files(take self) -> List<File> {
     File { name: "left_behind.csv", contents: sheet_contents(edit @left_behind) },
     File { name: record.file_name, contents: @record.encode() },
   ]
+
+  if @record.is_follow_up() {
+    files.push(File { name: "waived.csv", contents: sheet_contents(edit @waived) })
+    files.push(File { name: "to_check.csv", contents: sheet_contents(edit @to_check) })
+  }
+
+  files
 }
 
 spec fn has_file(files: [File], name: Str, contents: [u8]) -> Bool {
