@@ -10,7 +10,7 @@ import ./reports { PlanIdClash, Reports }
 
 pub type Count = Int where it >= 1
 
-// A problem with no line is about the whole export.
+// A problem with no line isn't about one of the export's lines.
 pub data Problem { line: Int?, message: Text }
 pub data InvalidExport { problems: List<Problem> }
 
@@ -19,10 +19,13 @@ pub type Batch {
   answers: Answers,
   line_number: Int = 0,
   lines_by_id: Map<Text, Int> = Map(),
+  unread_ids: Set<Text> = Set(),  // of the lines that couldn't be read as agreements
   problems: List<Problem> = [],
 }
 
 data RepeatedId { id: Text, first_line: Int }
+data ActiveAgain { id: Text }
+data JustId is json.Json { id: Text }
 
 pub fn Batch.new(take reports: Reports, take answers: Answers = Answers()) -> Batch {
   Batch { reports, answers }
@@ -52,8 +55,15 @@ pub fn Batch.add_line(edit self, line: [u8]) {
   if line.trim().is_empty() { return }
   @add_agreement(line) catch e {
     message = match e {
-      json.Error(error) => agreement.decoding_problem(error)
+      json.Error(error) => {
+        if json.try_decode<JustId>(line.utf8_lossy()) is some(named) {
+          @unread_ids.add(as_read(named.id))
+        }
+
+        agreement.decoding_problem(error)
+      }
       RepeatedId(repeat) => "the id {json.quote(repeat.id)} is also on line {repeat.first_line}"
+      ActiveAgain(again) => "the id {json.quote(again.id)} was canceled, and is active again"
       WrongBillingDay(wrong) => "billing_day doesn't fit the first charge, on {wrong.first_charge}"
       WrongBilledThrough(wrong) => {
         expected = wrong.expected.map(day => "{day}") else "a day outside the years 0 to 9999"
@@ -79,6 +89,10 @@ fn Batch.add_agreement(edit self, line: [u8]) {
   if @lines_by_id.get(id) is some(first_line) { fail RepeatedId { id: agreement.id, first_line } }
 
   @lines_by_id[id] = @line_number
+  if @reports.record.was_canceled(id) and agreement.status == :active {
+    fail ActiveAgain { id: agreement.id }
+  }
+
   @reports.add(id, agreement, @decision_for(id, agreement))
 }
 
@@ -104,6 +118,25 @@ spec fn Batch.has_migrated(self, before: Batch, line: [u8]) -> Bool {
     and @reports.has_added(before.reports, outcome)
 }
 
+// An id on a bad line counts, so that its line isn't also taken for a missing one.
+fn Batch.has_seen(self, id: Str) -> Bool { @lines_by_id.has(id) or @unread_ids.has(id) }
+
+// Each earlier agreement that the export lacks, and then each bad answer.
+fn Batch.follow_up_problems(self) -> List<Problem> {
+  var problems = List<Problem>()
+  for id, entry in @reports.record.entries {
+    if @has_seen(id) { continue }
+    message = "the id {json.quote(entry.id)} was in an earlier run, but is missing from the export"
+    problems.push(Problem { line: none, message })
+  }
+
+  for bad in @answers.problems(id => @has_seen(id)) {
+    problems.push(Problem { line: none, message: "answers, line {bad.line}: {bad.message}" })
+  }
+
+  problems
+}
+
 // One bad or missing line spoils the batch, since its agreement would otherwise go unbilled.
 pub fn Batch.finish(take self, expected_count: Count?) -> Reports {
   claim succeeds
@@ -122,6 +155,7 @@ pub fn Batch.finish(take self, expected_count: Count?) -> Reports {
     @problems.push(Problem { line: none, message })
   }
 
+  @problems.append(@follow_up_problems())
   if not @problems.is_empty() { fail InvalidExport { problems: take @problems } }
   take @reports
 }

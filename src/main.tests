@@ -627,6 +627,69 @@ test "no name in a follow-up's sheets is run or changed" with scenarios {
   })
 }
 
+// Expects the gym's fifth run to write nothing, and list just these problems.
+fn expect_refusal(export: [Text], answers: [Text], problems: [Str]) {
+  stderr = problems.map(problem => "rebill: {problem}\n").join("") + "rebill: nothing was written\n"
+  expect follow_up(5, export, answers, "--today 2027-04-01")
+    == CommandResult { exit_code: 1, stderr }
+  expect read_file("run5/plans.jsonl") is none
+}
+
+test "an earlier run's agreement can't be missing, whatever became of it" with scenarios {
+  id = each("gym-1", "gym-4", "gym-7")
+  after_gym_run(
+    4,
+    () => expect_refusal(
+      gym_export(4).filter(text => not text.contains(id)),
+      [],
+      ["the id \"{id}\" was in an earlier run, but is missing from the export"],
+    ),
+  )
+}
+
+test "a canceled agreement can't be active again, even if it was moved before" with scenarios {
+  export = gym_export(4).map(text => text.replace("canceled", "active"))
+  after_gym_run(4, () => expect_refusal(export, gym_answers(4), [
+    `line 1: the id "gym-1" was canceled, and is active again`,
+    `line 3: the id "gym-4" was canceled, and is active again`,
+    `line 7: the id "gym-8" was canceled, and is active again`,
+  ]))
+}
+
+test "an answer can't be dated after today" with scenarios {
+  answer = `{"agreement":"gym-3","answer":"approved","on":"2027-04-02"}`
+  after_gym_run(
+    4,
+    () => expect_refusal(
+      gym_export(4),
+      [answer],
+      ["answers, line 1: it's dated 2027-04-02, which is after today"],
+    ),
+  )
+}
+
+test "a follow-up lists all its problems, and a bad line isn't also missing" with scenarios {
+  var export = gym_export(4)
+  export[1] = export[1].replace("1600000", "-1")
+  export.remove(3)
+  after_gym_run(4, () => expect_refusal(export, gym_answers(3) + ["\{"], [
+    `line 2: "price_kobo": must be 0 to 999999999999999`,
+    `the id "gym-5" was in an earlier run, but is missing from the export`,
+    `answers, line 3: the export has no agreement with the id "gym-5"`,
+    "answers, line 7: must be JSON, but ends too soon",
+  ]))
+}
+
+test "a finished term that's made longer carries on, unless days went unbilled" with scenarios {
+  (cycles, last_day, exit_code) = each((12, "2027-03-09", 0), (6, "2026-09-09", 1))
+  dated = "\"billed_through\":\"{last_day}\""
+  with_export([line("2026-03-10", "\"cycles\":{cycles},{dated}")], () => {
+    expect run_command("in --cutover 2027-03-01 --out run1").stdout.contains("1 left behind")
+    longer = follow_up(2, [line("2026-03-10", "\"cycles\":24,{dated}")], [], "--today 2027-03-02")
+    expect longer.exit_code == exit_code and longer.stdout.starts_with("1 ") == (exit_code == 0)
+  })
+}
+
 test "a follow-up's three options go together" with scenarios {
   options = ["--after run1", "--answers in", "--today 2027-03-10"]
   first = each(0..3)

@@ -43,6 +43,10 @@ pub fn Standing.of(outcome: Outcome, bridging: Bridging, void_through: Date?) ->
 
 pub fn Record.is_follow_up(self) -> Bool { @today is not none }
 
+pub fn Record.was_canceled(self, id: Str) -> Bool {
+  @entries.get(id) is some(entry) and entry.is_canceled
+}
+
 // An option that doesn't fit the run before, with the value that it had then.
 pub type Mismatch = cutover(Date) | billing_days(BillingDays) | bridge(Bridging) | today(Date)
 pub data WrongOptions { mismatches: List<Mismatch> }
