@@ -42,7 +42,7 @@ test "each answer that's malformed, from the future or for nobody is listed, by 
     " ",
     answer_line("a", "declined", 11),
     answer_line("a", "yes", 10),
-    answer_line("a", "approved", 32),
+    answer_line("a", "approved", 10).replace("03-10", "02-30"),
     answer_line("a ", "approved", 10),
     answer_line("a", "approved", 10).replace("}", `,"if":"cheaper"}`),
     `{"agreement":"a","answer":"approved"}`,

@@ -1,12 +1,8 @@
 import ./answers { Choice }
-import ./samples { date, sample, usual_changeover }
+import ./samples { march, sample, usual_changeover }
 
 // Its bridge costs 10,000 kobo, and needs approval by March 31.
 fn month_end(fields: Str = "") -> Agreement { sample("2026-12-31", fields) }
-
-fn march(day: Int) -> Date {
-  date("2027-02-28").plus_days(day) else panic("it's in the calendar")
-}
 
 fn first_run(agreement: Agreement) -> Decision {
   decide(agreement, usual_changeover(), none, none, [])

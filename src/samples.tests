@@ -31,7 +31,12 @@ pub fn translated(starts_on: Str, fields: Str = "", bridging: Bridging = :prorat
   translation.translate(schedule, BillingDays { days: [1, 15] }, bridging)
 }
 
-// A line of the answers, for a day in March 2027.
+// The days go on past the month's end, so the 32nd is April 1.
+pub fn march(day: Int) -> Date {
+  date("2027-02-28").plus_days(day) else panic("it's in the calendar")
+}
+
+// A line of the answers, for a day in March.
 pub fn answer_line(id: Str, choice: Str, day: Int) -> Text {
-  "\{\"agreement\":\"{id}\",\"answer\":\"{choice}\",\"on\":\"2027-03-{day.zero_pad(2)}\"}"
+  "\{\"agreement\":\"{id}\",\"answer\":\"{choice}\",\"on\":\"{march(day)}\"}"
 }

@@ -1,0 +1,245 @@
+// A slow model of a chain of runs. It looks back over the whole history, and has no record. For an
+// agreement's terms it asks a first run on just that line, which batch.tests has its own model of.
+import csv
+import json
+import time { Date }
+import ./answers { Answers, Choice }
+import ./batch { Batch }
+import ./migration { Changeover }
+import ./record { Record }
+import ./reports { Reports }
+import ./samples { answer_line, date, line, march, usual_changeover }
+
+// What an export says of an agreement. Those that need approval need it by March 29, 30 or 31.
+table Version | starts_on: Str | fields: Str = "" {
+  month_end   | "2026-12-31"
+  sooner      | "2026-12-29"
+  fixed_term  | "2026-12-30"   | `"cycles":12`
+  discounted  | "2026-12-31"   | `"discounts":[{"from":"2027-01-01","percent":10}]`
+  mid_month   | "2026-12-10"
+  finished    | "2026-12-31"   | `"cycles":2`
+  canceled    | "2026-12-31"
+}
+
+fn Version.line(self, id: Str) -> Text {
+  line(@starts_on, @fields, id)
+    .replace("active", if self == :canceled { "canceled" } else { "active" })
+}
+
+const ids = ["a", "b", "c"]
+
+type Who = Int where 0 <= it <= 2
+type Days = Int where 0 <= it <= 2
+data Reply { who: Who, choice: Choice, days_ago: Days }
+type Replies = List<Reply> where it.size <= 3
+
+// What happens between two runs. The last agreement isn't in the export until it has a change.
+data Step { days: Days, change: (Who, Version)?, replies: Replies, repeats_answers: Bool }
+
+data Results { summary: List<Text>, files: Map<Text, Text>, record: List<u8> }
+
+fn run(take start: Record, export: [Text], given: [Text] = []) -> Results {
+  var answers = Answers()
+  for text in given {
+    answers.add_line(text, start.today else panic("it's a follow-up"))
+  }
+
+  var pending = Batch(Reports(start, 2), answers)
+  for text in export { pending.add_line(text) }
+  reports = pending.finish(export.size)
+  summary = reports.summary().lines().map(text => "{text}")
+  var results = Results { summary, files: Map(), record: [] }
+  for file in reports.into_files() {
+    if file.name == "record.bin" {
+      results.record = file.contents
+    } else {
+      results.files[file.name] = file.contents.utf8_lossy()
+    }
+  }
+
+  results
+}
+
+// A file's lines, without a sheet's header.
+fn Results.rows(self, name: Str) -> List<Text> {
+  lines = @files[name].lines().map(text => "{text}")
+  if name.ends_with(".csv") { copy lines[1..] } else { lines }
+}
+
+// The plan and the enrollment, or nothing if the agreement is left behind.
+fn Results.terms(self) -> List<Text> {
+  @rows("plans.jsonl") + @rows("enrollments.jsonl") + @rows("held.jsonl")
+}
+
+fn alone(text: Text, is_free: Bool) -> Results {
+  bridging = if is_free { :free } else { usual_changeover().bridging }
+  run(Record { changeover: Changeover { ..usual_changeover(), bridging } }, [text])
+}
+
+type Fate = absent | enrolled(List<Text>, is_free: Bool) | held(List<Text>) | other
+
+// One agreement's part in a run. Only a follow-up has a `today`.
+data Past { today: Date?, fate: Fate }
+data Said { id: Text, choice: Choice, day: Int }
+
+// An approval is spoiled by any follow-up, from its date on, whose run before didn't ask for this.
+fn is_spoiled(on: Date, terms: [Text], history: [Past], today: Date) -> Bool {
+  List.filled_by(history.size, at => at).any(at => {
+    next_run = history.get(at + 1)?.today else today
+    on <= next_run and history[at].fate != :held(copy terms)
+  })
+}
+
+data Expected { rows: Map<Text, List<Text>> = Map(), tally: List<Text> = [] }
+
+fn Expected.add(edit self, name: Str, rows: [Text]) { @rows.get_or_insert(name, []).extend(rows) }
+
+const usual_files = [
+  "plans.jsonl", "enrollments.jsonl", "held.jsonl", "approvals.csv", "comparison.csv",
+  "left_behind.csv",
+]
+
+// The ticket's six cases, in order.
+fn Expected.follow(
+  edit self,
+  id: Str,
+  version: Version,
+  history: [Past],
+  said: [Said],
+  today: Date,
+) -> Fate {
+  text = version.line(id)
+  for past in history {
+    :enrolled(terms, was_free) = past.fate else continue
+    @tally.push("moved before")
+    if version == :canceled {
+      @add("to_check.csv", ["{id},gym,ada,canceled"])
+    } else if alone(text, was_free).terms() != terms {
+      @add("to_check.csv", ["{id},gym,ada,changed"])
+    }
+
+    return :other
+  }
+
+  var results = alone(text, false), is_free = false
+  if csv.rows(results.files["approvals.csv"], ',') is [_, asked] {
+    approve_by = date(asked[3])
+    terms = results.terms()
+    counted = said.filter(each => each.id == id).filter(each => {
+      on = march(each.day)
+      each.choice == :declined or (on <= approve_by and not is_spoiled(on, terms, history, today))
+    })
+
+    latest = counted.filter(each => counted.all(other => other.day <= each.day))
+    is_declined = latest.any(each => each.choice == :declined)
+    if not latest.is_empty() and not is_declined {
+      @tally.push("approved")
+      results.files["enrollments.jsonl"] = replace(edit results.files["held.jsonl"], "")
+      results.files["approvals.csv"] = "header"
+      results.files["comparison.csv"] = results.files["comparison.csv"].replace("held", "enrolled")
+    } else if is_declined or today > approve_by {
+      reason = if is_declined { "declined" } else { "overdue" }
+      price = json.parse(terms[1]).at("bridge").at("price_kobo").int()
+      @tally.push(reason)
+      @add("waived.csv", ["{id},gym,ada,{reason},{if version == :fixed_term { 0 } else { price }}"])
+      results = alone(text, true)
+      is_free = true
+    } else if history.last()?.fate != :held(terms) {
+      @add("to_check.csv", ["{id},gym,ada,ask"])
+    }
+  }
+
+  for name in usual_files { @add(name, results.rows(name)) }
+  results.fate(is_free)
+}
+
+fn Results.fate(self, is_free: Bool) -> Fate {
+  if not @rows("enrollments.jsonl").is_empty() { return :enrolled(@terms(), is_free) }
+  if @rows("held.jsonl").is_empty() { :other } else { :held(@terms()) }
+}
+
+fn check_results(results: Results, take expected: Expected, edit listed: List<Text>) {
+  earlier_plans = listed.size
+  for plan in expected.rows.get_or_insert("plans.jsonl", []) { _ = listed.push_unique(plan) }
+  expected.rows["plans.jsonl"] = listed[earlier_plans..]
+  for name, _ in results.files {
+    expect results.rows(name) == expected.rows.get_or_insert(name, [])
+  }
+
+  counts = results.summary.flat_map(text => text.words().filter_map(word => word.to_int()))
+  expect counts
+    == ["enrollments.jsonl", "held.jsonl", "left_behind.csv", "plans.jsonl"].map(
+      name => expected.rows[name].size
+    )
+      + ["approved", "declined", "overdue", "moved before"].map(
+        word => expected.tally.count(each => each == word)
+      )
+      + [expected.rows["to_check.csv"].size]
+}
+
+fn export_of(versions: [Version]) -> List<Text> {
+  List.filled_by(versions.size, at => versions[at].line(ids[at]))
+}
+
+fn check_chain(first: [Version; 2], steps: [Step]) {
+  var versions = copy first[..], said = List<Said>(), day = 26
+  var latest = run(Record { changeover: usual_changeover() }, export_of(versions))
+  var listed = latest.rows("plans.jsonl")
+  var histories: List<List<Past>> =
+    export_of(versions).map(text => [Past { today: none, fate: alone(text, false).fate(false) }])
+  histories.push([Past { today: none, fate: :absent }])
+
+  for step in steps {
+    day += step.days
+    earlier = Record.decode(latest.record) else panic("the record is whole")
+    start = earlier.follow(usual_changeover(), march(day))
+    if step.change is some((who, version)) {
+      var changed = copy versions
+      if who < changed.size { changed[who] = version } else { changed.push(version) }
+      if versions.get(who) == :canceled and version != :canceled {
+        expect run(start, export_of(changed)) fails batch.InvalidExport { .. }
+      } else {
+        versions = changed
+      }
+    }
+
+    if not step.repeats_answers { said.clear() }
+    for reply in step.replies {
+      id = ids[reply.who % versions.size]
+      said.push(Said { id, choice: reply.choice, day: day - reply.days_ago })
+    }
+
+    var expected = Expected {}
+    for who, edit history in histories {
+      fate = if versions.get(who) is some(version) {
+        expected.follow(ids[who], version, history, said, march(day))
+      } else {
+        :absent
+      }
+
+      history.push(Past { today: march(day), fate })
+    }
+
+    given = said.map(each => answer_line(each.id, each.choice.name, each.day))
+    latest = run(start, export_of(versions), given)
+    check_results(latest, expected, edit listed)
+  }
+}
+
+test "generated chains agree with the model" (first: [Version; 2], steps: [Step; 5]) {
+  check_chain(first, steps)
+}
+
+test "every change of terms agrees with the model, with an approval before or after it" {
+  approval = Reply { who: 0, choice: :approved, days_ago: each(0, 1) }
+  quiet = Step { days: 2, change: none, replies: [], repeats_answers: true }
+  check_chain(
+    [each(Version.all), :month_end],
+    [
+      Step { ..quiet, change: (0, each(Version.all)), replies: [approval] },
+      Step { ..quiet, days: 1, replies: [approval] },
+      Step { ..quiet, change: (0, :canceled), days: 2 },
+      quiet,
+    ],
+  )
+}
