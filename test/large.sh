@@ -1,5 +1,6 @@
 #!/bin/sh
-# Runs a large export through the built program, $PROGRAM, and then the largest terms.
+# Runs a large export through the built program, $PROGRAM, then its follow-ups, and then the largest
+# terms.
 set -eu
 
 count=${AGREEMENTS:-100000}
@@ -26,6 +27,29 @@ expect_lines out/held.jsonl "$held"
 expect_lines out/approvals.csv $((held + 1))
 expect_lines out/enrollments.jsonl $((count - count / 10 - held))
 expect_lines out/left_behind.csv $((count / 10 + 1))
+
+# Everybody answers. Those on the 29th decline, those on the 30th approve, and the rest are too late.
+awk -v count="$count" 'BEGIN {
+  for (i = 0; i < count; i++) {
+    printf "{\"agreement\":\"a%d\",\"answer\":\"%s\",", i, i % 31 == 28 ? "declined" : "approved"
+    printf "\"on\":\"2027-%s\"}\n", i % 31 == 30 ? "04-01" : "03-10"
+  }
+}' > answers
+follow_up() {
+  "$PROGRAM" many --cutover 2027-03-01 --expect "$count" --answers answers --today 2027-04-01 "$@"
+}
+
+approved=$(grep active many | grep -c 2026-12-30)
+follow_up --after out --out second
+expect_lines second/enrollments.jsonl "$held"
+expect_lines second/waived.csv $((held - approved + 1))
+expect_lines second/held.jsonl 0
+expect_lines second/to_check.csv 1
+
+follow_up --after second --out third
+expect_lines third/enrollments.jsonl 0
+expect_lines third/plans.jsonl 0
+expect_lines third/to_check.csv 1
 
 # A pipe that loses just the last line is refused.
 code=0

@@ -29,6 +29,20 @@ expect_text out '1 enrolled, 1 held for approval, 0 left behind, 1 plan'
 expect_text results/enrollments.jsonl '"agreement":"a"'
 expect_text results/held.jsonl '"agreement":"b"'
 
+# A follow-up only reads the run before, and needs nothing of it but its record.
+echo '{"agreement":"b","answer":"approved","on":"2027-03-10"}' > answers
+follow_up() { "$PROGRAM" in --cutover 2027-03-01 --today 2027-03-10 "$@"; }
+mkdir first
+cp results/record.bin first
+expect_exit 0 follow_up --after first/ --answers answers --out second
+expect_text out '1 approved, 0 declined, 0 overdue, 1 moved before, 0 to check'
+cmp results/held.jsonl second/enrollments.jsonl
+expect_exit 3 follow_up --after first --answers answers --out first
+expect_exit 2 follow_up --after first --answers first --out refused
+expect_exit 2 follow_up --after nowhere --answers answers --out refused
+cmp results/record.bin first/record.bin
+test "$(ls -A first)" = record.bin
+
 # Only their owner can read the results, whatever the umask.
 (umask 000 && expect_exit 0 "$PROGRAM" in --cutover 2027-03-01 --out private)
 for file in private/*; do
