@@ -12,8 +12,8 @@ pub data BadAnswer { line: Int, message: Text }
 
 pub type Answers {
   line_number: Int = 0,
-  by_id: Map<Text, List<Answer>> = Map(),  // by the agreement's id, as it's read
-  bad: List<BadAnswer> = [],
+  pub readonly by_id: Map<Text, List<Answer>> = Map(),  // by the agreement's id, as it's read
+  pub readonly bad: List<BadAnswer> = [],
 }
 
 pub fn Answers.new() -> Answers { Answers {} }
@@ -38,6 +38,9 @@ pub fn Answers.about(self, id: Str) -> [Answer] { @by_id.get(id) else return [] 
 
 // Everything that's wrong with the answers, in the order of their lines.
 pub fn Answers.problems(self, is_in_export: fn(Str) -> Bool) -> List<BadAnswer> {
+  claim result.is_empty()
+    == (@bad.is_empty() and every id, given in @by_id { given.is_empty() or is_in_export(id) })
+
   var problems = copy @bad
   for id, given in @by_id {
     if is_in_export(id) { continue }

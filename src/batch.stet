@@ -4,8 +4,8 @@ import ./agreement { Agreement, WrongBillingDay, as_read }
 import ./answers { Answers }
 import ./calendar { PastCalendar }
 import ./decision { Decision, decide }
-import ./migration
 import ./projection { WrongBilledThrough }
+import ./record { Entry }
 import ./reports { PlanIdClash, Reports }
 
 pub type Count = Int where it >= 1
@@ -22,6 +22,7 @@ pub type Batch {
   unread_ids: Set<Text> = Set(),  // of the lines that couldn't be read as agreements
   problems: List<Problem> = [],
 }
+  claim @unread_ids.is_empty() or not @problems.is_empty()
 
 data RepeatedId { id: Text, first_line: Int }
 data ActiveAgain { id: Text }
@@ -37,12 +38,22 @@ fn Batch.size(self) -> Int { @reports.size() + @problems.size }
 pub fn Batch.add_line(edit self, line: [u8]) {
   // No line is passed over, and no problem or id is forgotten.
   claim @reports.record.changeover == old @reports.record.changeover
+  claim @reports.record.today == old @reports.record.today and identical(@answers, old @answers)
   claim (old @problems).is_prefix_of(@problems)
   claim every id, _ in old @lines_by_id { @lines_by_id.has(id) }
   claim if line.trim().is_empty() {
     identical(@reports, old @reports)
   } else {
     @problems.size > old @problems.size or @has_migrated(old self, line)
+  }
+
+  // No agreement is enrolled twice, since the record has each one that's enrolled, and keeps it.
+  claim @enrolls_only_once(old self, line)
+  claim @reports.record.keeps(old @reports.record)
+
+  // Only an earlier run can have moved an agreement whose line is still to come.
+  claim every id, entry in @reports.record.entries {
+    @lines_by_id.has(id) or (old @reports.record).entries.get(id) == entry
   }
 
   // Every line that isn't blank counts once, even a bad one.
@@ -80,6 +91,8 @@ pub fn Batch.add_line(edit self, line: [u8]) {
 fn Batch.add_agreement(edit self, line: [u8]) {
   claim if succeeds { @has_migrated(old self, line) }
   claim if (old self).is_sound(line) { succeeds }
+  claim @enrolls_only_once(old self, line)
+  claim @reports.record.keeps(old @reports.record)
 
   // An unknown field may be a term that affects the price, so it isn't skipped.
   agreement = json.decode_strict<Agreement>(line)
@@ -97,6 +110,20 @@ fn Batch.add_agreement(edit self, line: [u8]) {
 }
 
 fn Batch.decision_for(self, id: Str, agreement: Agreement) -> Decision {
+  // It's decided with the run's options, and its own standing and answers.
+  spec run = @reports.record
+  claim if decide(
+    agreement,
+    run.changeover,
+    run.today,
+    run.entries.get(id)?.standing,
+    @answers.by_id.get(id) else [],
+  ) returns decision {
+    succeeds and result == decision
+  } else {
+    fails
+  }
+
   record = @reports.record
   earlier = record.entries.get(id)
   decide(agreement, record.changeover, record.today, earlier?.standing, @answers.about(id))
@@ -105,8 +132,9 @@ fn Batch.decision_for(self, id: Str, agreement: Agreement) -> Decision {
 spec fn Batch.is_sound(self, line: [u8]) -> Bool {
   json.decode_strict<Agreement>(line) returns agreement
     and not @lines_by_id.has(as_read(agreement.id))
-    and migration.migrate(agreement, @reports.record.changeover) returns outcome
-    and not @reports.clashes_with(outcome)
+    and not (@reports.record.was_canceled(as_read(agreement.id)) and agreement.status == :active)
+    and @decision_for(as_read(agreement.id), agreement) returns decision
+    and not (decision.outcome is some(outcome) and @reports.clashes_with(outcome))
 }
 
 // The line is an agreement with a new id, and the reports have gained its outcome.
@@ -114,8 +142,17 @@ spec fn Batch.has_migrated(self, before: Batch, line: [u8]) -> Bool {
   json.decode_strict<Agreement>(line) returns agreement
     and not before.lines_by_id.has(as_read(agreement.id))
     and @lines_by_id.has(as_read(agreement.id))
-    and migration.migrate(agreement, before.reports.record.changeover) returns outcome
-    and @reports.has_added(before.reports, outcome)
+    and before.decision_for(as_read(agreement.id), agreement) returns decision
+    and @reports.has_added(before.reports, decision.outcome)
+    and @reports.record.entries.get(as_read(agreement.id)) == Entry(agreement, decision.standing)
+}
+
+// If there's anything new to import, the line's agreement wasn't enrolled before, and now is.
+spec fn Batch.enrolls_only_once(self, before: Batch, line: [u8]) -> Bool {
+  @reports.enrollments == before.reports.enrollments
+    or (json.decode_strict<Agreement>(line) returns agreement
+      and not before.reports.record.has_enrolled(as_read(agreement.id))
+      and @reports.record.has_enrolled(as_read(agreement.id)))
 }
 
 // An id on a bad line counts, so that its line isn't also taken for a missing one.
@@ -123,6 +160,8 @@ fn Batch.has_seen(self, id: Str) -> Bool { @lines_by_id.has(id) or @unread_ids.h
 
 // Each earlier agreement that the export lacks, and then each bad answer.
 fn Batch.follow_up_problems(self) -> List<Problem> {
+  claim if @unread_ids.is_empty() { result.is_empty() == @is_complete() }
+
   var problems = List<Problem>()
   for id, entry in @reports.record.entries {
     if @has_seen(id) { continue }
@@ -137,10 +176,18 @@ fn Batch.follow_up_problems(self) -> List<Problem> {
   problems
 }
 
+// The export has every agreement that the record or the answers name, and no answer is bad.
+spec fn Batch.is_complete(self) -> Bool {
+  (every id, _ in @reports.record.entries { @lines_by_id.has(id) })
+    and (every id, given in @answers.by_id { given.is_empty() or @lines_by_id.has(id) })
+    and @answers.bad.is_empty()
+}
+
 // One bad or missing line spoils the batch, since its agreement would otherwise go unbilled.
 pub fn Batch.finish(take self, expected_count: Count?) -> Reports {
   claim succeeds
     == ((old @problems).is_empty()
+      and (old self).is_complete()
       and (old @reports).size() > 0
       and if expected_count is some(count) { (old @reports).size() == count })
   claim if succeeds { identical(result, old @reports) }

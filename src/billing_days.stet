@@ -8,6 +8,15 @@ pub data BillingDays { days: List<BillingDay> } where days.any(day => day < 28)
 
 pub fn BillingDays.all() -> BillingDays { BillingDays { days: List.filled_by(28, at => at + 1) } }
 
+// A record has the days as numbers, and not as their text.
+pub BillingDays is StandIn {
+  fn stand_in(self) -> List<BillingDay> { copy @days }
+
+  fn from_stand_in(take days: List<BillingDay>) -> BillingDays? {
+    if days.any(day => day < 28) { BillingDays { days } } else { none }
+  }
+}
+
 pub BillingDays is Shown {
   fn text(self) -> Text { @days.map(day => "{day}").join(",") }
 }

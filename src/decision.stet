@@ -28,6 +28,48 @@ pub fn decide(
   earlier: read Standing?,
   given: [Answer],
 ) -> Decision {
+  // An agreement that was moved before still has to have sound terms.
+  claim if earlier is some(:enrolled(_, bridging)) {
+    succeeds == (migrate(agreement, Changeover { ..changeover, bridging }) succeeds)
+  }
+
+  // What was enrolled is never enrolled again, or forgotten, and nothing else is passed over.
+  claim if succeeds {
+    (result.outcome is none) == (earlier is some(:enrolled(_, _)))
+  }
+
+  claim if succeeds and result.outcome is none { earlier == result.standing }
+  claim if succeeds and result.outcome is some(outcome) { result.standing.tells_of(outcome) }
+
+  // Nobody is enrolled to pay earlier or more, unless they approved just those terms in time.
+  claim if succeeds and result.outcome is some(:enrolled(move)) {
+    approval.is_harmless(move.translation)
+      or (today is some(day) and has_approved(move.enrollment, day, earlier, given))
+  }
+
+  // If the run before didn't ask about these terms, no approval up to today can count later.
+  claim if succeeds and today is some(day) and result.standing is :held(terms, void_through) {
+    if earlier is some(:held(asked, already_void)) and terms.has_terms_of(asked) {
+      void_through == already_void and result.remark is none
+    } else {
+      void_through == day and result.remark == :to_check(:ask)
+    }
+  }
+
+  // Only a follow-up changes an outcome, and only if it needs approval.
+  claim if earlier is not some(:enrolled(_, _)) {
+    if migrate(agreement, changeover) returns usual {
+      succeeds
+        and if today is some(day) and usual is :held(_, _) {
+          result.settles(agreement, changeover, usual, day, earlier, given)
+        } else {
+          result.outcome == usual and result.remark is none
+        }
+    } else {
+      fails
+    }
+  }
+
   if earlier is some(:enrolled(enrollment, bridging)) {
     return Decision {
       outcome: none,
@@ -37,12 +79,51 @@ pub fn decide(
   }
 
   outcome = migrate(agreement, changeover)
+  proof migration.a_move_has_sound_terms(agreement, changeover)
   if today is some(day) and outcome is :held(_, _) {
     return settle(agreement, changeover, outcome, day, earlier, given)
   }
 
   standing = Standing.of(outcome, changeover.bridging, none)
   Decision { outcome, standing }
+}
+
+// The run before held these very terms. The customer approved them after being asked, and by their
+// first billed day, and hasn't declined on the same day or since.
+spec fn has_approved(
+  terms: Enrollment,
+  today: Date,
+  earlier: read Standing?,
+  given: [Answer],
+) -> Bool {
+  some(:held(asked, void_through)) = earlier else return false
+  window = Window { after: void_through, through: min(terms.first_day(), today) }
+  terms.has_terms_of(asked) and answers.is_approved(given, window)
+}
+
+// It's enrolled as it was held, or else with a free bridge, or else it's still held.
+spec fn Decision.settles(
+  self,
+  agreement: Agreement,
+  changeover: Changeover,
+  held: Outcome,
+  today: Date,
+  earlier: read Standing?,
+  given: [Answer],
+) -> Bool {
+  :held(move, _) = held else return false
+  has_declined = given.any(answer => answer.choice == :declined)
+  if has_approved(move.enrollment, today, earlier, given) {
+    @outcome == :enrolled(move) and @remark == :approved
+  } else if has_declined or today > move.enrollment.first_day() {
+    migrate(agreement, Changeover { ..changeover, bridging: :free }) returns free
+      and free is :enrolled(_)
+      and @outcome == free
+      and @remark is some(:waived(why, _))
+      and (why == :declined) == has_declined
+  } else {
+    @outcome == held
+  }
 }
 
 // Whether an agreement that was moved before is still what the new platform has.

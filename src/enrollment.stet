@@ -72,6 +72,15 @@ pub fn Enrollment.first_day(self) -> Date {
 
 // For two enrollments of one agreement, whose id each export may spell its own way.
 pub fn Enrollment.has_terms_of(self, other: Enrollment) -> Bool {
+  claim result
+    == (@merchant == other.merchant
+      and @customer == other.customer
+      and @plan == other.plan
+      and @trial == other.trial
+      and @bridge == other.bridge
+      and @plan_starts_on == other.plan_starts_on
+      and @ends_on == other.ends_on)
+
   Enrollment { ..self, agreement: other.agreement } == other
 }
 

@@ -120,6 +120,21 @@ pub fn migrate(agreement: Agreement, changeover: Changeover) -> Outcome {
   if concerns.need_approval() { :held(move, concerns) } else { :enrolled(move) }
 }
 
+// Only sound terms get a move, so an agreement that has one would get one with either bridge.
+pub proof fn a_move_has_sound_terms(agreement: Agreement, changeover: Changeover) {
+  claim if migrate(agreement, changeover) returns outcome and outcome.move() is not none {
+    agreement.cadence() returns whole
+      and projection.is_in_step(agreement, whole, changeover.cutover)
+      and whole.fits_calendar(agreement.cycles else whole.first_from(changeover.cutover) + 1)
+  }
+
+  if migrate(agreement, changeover) returns outcome and outcome.move() is some(move) {
+    before = move.translation.before
+    prove projection.project(agreement, changeover.cutover) succeeds
+    prove before.cadence.fits_calendar(before.cycles else 1)
+  }
+}
+
 // Ties the plan and the enrollment, which are what's written, to the agreement that was read.
 spec fn Move.carries_on(
   self,

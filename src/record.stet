@@ -30,6 +30,8 @@ pub type Standing =
   | left_behind
 
 pub fn Entry.new(agreement: Agreement, take standing: Standing) -> Entry {
+  claim result.standing == old standing and result.is_canceled == (agreement.status == :canceled)
+
   Entry { id: agreement.id, is_canceled: agreement.status == :canceled, standing }
 }
 
@@ -38,6 +40,27 @@ pub fn Standing.of(outcome: Outcome, bridging: Bridging, void_through: Date?) ->
     :enrolled(move) => :enrolled(move.enrollment, bridging)
     :held(move, _) => :held(move.enrollment, void_through)
     :left_behind(_) => :left_behind
+  }
+}
+
+pub spec fn Standing.tells_of(self, outcome: Outcome) -> Bool {
+  match outcome {
+    :enrolled(move) => self is :enrolled(terms, _) and terms == move.enrollment
+    :held(move, _) => self is :held(terms, _) and terms == move.enrollment
+    :left_behind(_) => self is :left_behind
+  }
+}
+
+pub spec fn Record.has_enrolled(self, id: Str) -> Bool {
+  @entries.get(id) is some(entry) and entry.standing is :enrolled(_, _)
+}
+
+// No agreement is forgotten, and none stops being enrolled or canceled.
+pub spec fn Record.keeps(self, earlier: Record) -> Bool {
+  every id, entry in earlier.entries {
+    @entries.get(id) is some(now)
+      and (if entry.standing is :enrolled(_, _) { now.standing == entry.standing })
+      and if entry.is_canceled { now.is_canceled }
   }
 }
 
@@ -53,6 +76,13 @@ pub data WrongOptions { mismatches: List<Mismatch> }
 
 // The record that a follow-up of this run starts with.
 pub fn Record.follow(take self, changeover: Changeover, today: Date) -> Record {
+  claim succeeds
+    == (changeover.cutover == old @changeover.cutover
+      and changeover.bridging == old @changeover.bridging
+      and Set.of(changeover.billing_days.days) == Set.of(old @changeover.billing_days.days)
+      and if old @today is some(day) { day <= today })
+  claim if succeeds { identical(result, Record { ..old self, today }) }
+
   earlier = @changeover
   var mismatches = List<Mismatch>()
   if changeover.cutover != earlier.cutover { mismatches.push(:cutover(earlier.cutover)) }
@@ -71,6 +101,8 @@ const checksum_size = 32
 
 // One wrong byte could enroll somebody twice, so the file ends with a checksum.
 pub fn Record.encode(self) -> List<u8> {
+  claim Record.decode(result) == self
+
   var contents = bytes.encode(self)
   contents.extend(sha256.sha256(contents))
   contents

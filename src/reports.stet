@@ -15,7 +15,7 @@ pub type Reports {
   compared_cycles: Size,
   pub readonly record: Record,  // the run before's, which is brought up to date as this one goes
   earlier_plans: Size,          // how many of the record's plans an earlier run listed
-  enrollments: Text = "",
+  pub readonly enrollments: Text = "",
   held_enrollments: Text = "",
   approvals: csv.Writer,
   comparison: csv.Writer,
@@ -39,6 +39,7 @@ const comparison_header =
 
 pub fn Reports.new(take record: Record, compared_cycles: Size) -> Reports {
   claim result.enrollments == "" and result.held_enrollments == "" and result.size() == 0
+  claim identical(result.record, old record)
 
   Reports {
     compared_cycles,
@@ -68,6 +69,32 @@ fn sheet_contents(edit writer: csv.Writer) -> List<u8> {
 
 // `id` is the agreement's id as it's read.
 pub fn Reports.add(edit self, id: Str, agreement: Agreement, take decision: Decision) {
+  claim if (old decision).outcome is not some(:enrolled(_)) { @enrollments == old @enrollments }
+  claim if succeeds { @has_added(old self, (old decision).outcome) }
+  claim fails == ((old decision).outcome is some(outcome) and (old self).clashes_with(outcome))
+  claim if fails {
+    @size() == (old self).size() and @enrollments == old @enrollments
+  }
+
+  // The record changes for this agreement alone.
+  claim @record.changeover == old @record.changeover and @record.today == old @record.today
+  claim if succeeds {
+    @record.entries.get(id) == Entry(agreement, (old decision).standing)
+  }
+
+  claim every other: Text {
+    if fails or other != id {
+      @record.entries.get(other) == (old @record.entries).get(other)
+    }
+  }
+
+  // An enrollment's id leads to its own plan, whatever is added later.
+  claim if succeeds and (old decision).outcome is some(outcome) and outcome.move() is some(move) {
+    @record.plans.get(move.enrollment.plan) == move.plan
+  }
+
+  claim every plan_id, plan in old @record.plans { @record.plans.get(plan_id) == plan }
+
   match decision.outcome {
     some(outcome) => @add_outcome(agreement, outcome)
     none => @counts.moved_before += 1
@@ -130,15 +157,16 @@ fn Reports.add_remark(edit self, agreement: Agreement, remark: Remark) {
   }
 }
 
-// The outcome is counted once, and its enrollment is a new line in just the file that it belongs
-// in.
-pub spec fn Reports.has_added(self, before: Reports, outcome: Outcome) -> Bool {
-  enrolled = if outcome is :enrolled(move) { enrollment_line(move) } else { "" }
-  held = if outcome is :held(move, _) { enrollment_line(move) } else { "" }
+// The agreement is counted once, and its enrollment is a new line in just the file that it belongs
+// in. It has no outcome if it was moved before.
+pub spec fn Reports.has_added(self, before: Reports, outcome: Outcome?) -> Bool {
+  enrolled = if outcome is some(:enrolled(move)) { enrollment_line(move) } else { "" }
+  held = if outcome is some(:held(move, _)) { enrollment_line(move) } else { "" }
   @enrollments == before.enrollments + enrolled
     and @held_enrollments == before.held_enrollments + held
-    and @counts.enrolled == before.counts.enrolled + (if outcome is :enrolled(_) { 1 } else { 0 })
-    and @counts.held == before.counts.held + (if outcome is :held(_, _) { 1 } else { 0 })
+    and @counts.enrolled
+      == before.counts.enrolled + (if outcome is some(:enrolled(_)) { 1 } else { 0 })
+    and @counts.held == before.counts.held + (if outcome is some(:held(_, _)) { 1 } else { 0 })
     and @size() == before.size() + 1
 }
 
@@ -234,6 +262,7 @@ pub fn Reports.summary(self) -> Text {
 pub fn Reports.into_files(take self) -> List<File> {
   claim has_file(result, "enrollments.jsonl", (old @enrollments).bytes)
   claim has_file(result, "held.jsonl", (old @held_enrollments).bytes)
+  claim has_file(result, record.file_name, (old @record).encode())
 
   var plans = ""
   for MapEntry { key: id, value: plan } in @record.plans.entry_list()[@earlier_plans..] {
