@@ -1,6 +1,6 @@
 # rebill
 
-Moves recurring billing agreements from an engine with custom terms to one with shared plans of fixed-price phases. It works out what each agreement would still have charged, cuts that into phases, shares identical plans, and adds a short bridge where a billing day has to move. An agreement that would charge earlier or more than before is held for its customer's approval.
+Moves recurring billing agreements from an engine with custom terms to one with shared plans of fixed-price phases. It works out what each agreement would still have charged, cuts that into phases, shares identical plans, and adds a short bridge where a billing day has to move. An agreement that would charge earlier or more than before is held for its customer's approval, and a follow-up run takes the answers back in.
 
 NOTES.md says how both engines work, as the owner has settled it.
 
@@ -15,12 +15,13 @@ That prints `3 enrolled, 1 held for approval, 1 left behind, 2 plans`.
 |-|-|
 | `--cutover DATE` | The first day on which the old engine makes no charges. |
 | `--out FOLDER` | A new or empty folder, in one that exists. It can't be `.` or a link. The results appear in it all at once. |
-| `--expect N` | The old engine's own count of agreements, from 1 up, including canceled and finished ones. An export with more or fewer is refused. Every line that isn't blank counts, even a bad one. Without it, an export that's cut off between lines passes for a whole one. |
+| `--expect N` | The old engine's own count of agreements, from 1 up, including canceled and finished ones, and those moved before. An export with more or fewer is refused. Every line that isn't blank counts, even a bad one. Without it, an export that's cut off between lines passes for a whole one. |
 | `--billing-days 1,15` | The new platform's billing days. The default is 1 to 28. |
 | `--bridge prorated` or `free` | What a bridge costs. The default is `prorated`. |
 | `--compare 12` | How many upcoming cycles to compare. |
+| `--after FOLDER`, `--answers FILE`, `--today DATE` | Together, these make a follow-up (see below). The folder has the latest run's results, and is only read. |
 
-Name `-` as the export to read standard input. The exit code is 0 if the results were saved, even with some agreements held. It's 1, and nothing is written, if the export has bad lines, which are all listed, has no agreements, or doesn't match `--expect`. It's 2 for a wrong command line or an export that can't be read, and 3 if the results can't be saved. A million agreements take about 10 seconds and 1 GB of memory. One agreement's time grows with the square of its price changes: 2,000 separate discounts take 0.1 seconds, and 32,000 take 30.
+Name `-` as the export to read standard input. The exit code is 0 if the results were saved, even with some agreements held. It's 1, and nothing is written, if the export has bad lines, which are all listed, has no agreements, or doesn't match `--expect`. It's 2 for a wrong command line or an export that can't be read, and 3 if the results can't be saved. A million agreements take about 10 seconds and 1.5 GB of memory. If all of them are held, or a follow-up enrolls them all, it's about 20 seconds and 2.3 GB. One agreement's time grows with the square of its price changes: 2,000 separate discounts take 0.1 seconds, and 32,000 take 30.
 
 ## The export
 Each line is a JSON object. Dates are written as 2027-03-01, and each cycle is charged on its first day.
@@ -46,12 +47,13 @@ An active agreement's `billed_through` has to be the day before the first cycle 
 ## The results
 | File | What it holds |
 |-|-|
-| plans.jsonl | Each plan once, including those of held agreements. A phase with no `cycles` lasts forever. |
+| plans.jsonl | Each plan once, including those of held agreements, unless an earlier run listed it. A phase with no `cycles` lasts forever. |
 | enrollments.jsonl | The enrollments to import now, and only once. Each has a plan and its start, and any trial, bridge and last day. |
-| held.jsonl | The same for held agreements. Import a line only when its customer has approved, and from a fresh run (see below). |
+| held.jsonl | The same for held agreements. Don't import it. A follow-up enrolls them. |
 | approvals.csv | Whom to ask, by when, and why. |
 | comparison.csv | Upcoming charges under both engines, with the last day that each covers, and running totals. |
 | left_behind.csv | Canceled and finished agreements. |
+| record.bin | All that the next run needs of this one and those before it. |
 
 ## When a billing day moves
 It moves forward to the nearest billing day. Chidi, in the sample, pays ₦15,000 on the last day of each month. His bridge is March 31, which is one of that cycle's 30 days and costs ₦500, and his plan starts on April 1. By then he has paid ₦15,500 where he would have paid ₦15,000, so he's held.
@@ -60,28 +62,43 @@ The same share of each later cycle's price moves to the charge before it. So a s
 
 With `--bridge free`, the bridge costs nothing and each charge keeps its amount but comes later, so nobody is held.
 
-## After the first run
-The old engine stops at the cutover for held agreements too. So **every later run must keep the first one's `--cutover`,** whatever the date is by then. Keep its `--billing-days` too. A plan has the same id in every run, so import a plan only if the platform doesn't have it yet.
+## Follow-up runs
+Nobody bills a held agreement until a follow-up enrolls it. Take a fresh, whole export, and put the customers' answers in a file, with `"approved"` or `"declined"` on each line:
 
-### When a customer approves
-The agreement may have been canceled since the first export, and its old line would restart it. So just before you import it:
-1. Take a fresh export, and the old engine's count.
-2. Run it into a new folder, with that count and the first run's other options.
+    {"agreement":"gym-3","answer":"approved","on":"2027-03-10"}
 
-       out/rebill fresh.jsonl --cutover 2027-03-01 --expect 5 --out out/approved
+The file may be empty, or repeat old answers. Keep the first run's `--cutover`, `--billing-days` and `--bridge`, whatever the date is by then, and name the latest run's folder:
 
-3. Import just that agreement's line from the new held.jsonl, with its plan. If it's now in left_behind.csv, import nothing.
+    out/rebill sample/agreements.jsonl --cutover 2027-03-01 --expect 5 --out out/second \
+      --after out/results --answers sample/answers.jsonl --today 2027-03-10
 
-**Don't import this run's enrollments.jsonl.** It lists the enrollments that were imported already.
+That prints:
 
-### When a customer hasn't approved by their date
-That date is `approve_by` in approvals.csv. Nobody bills the agreement until it's moved, and its plan may start the very next day.
-1. From a fresh export, copy just the lines of the agreements that are overdue into a file of their own.
-2. Run that file into a new folder, with `--bridge free`. Here `--expect` is the number of agreements that you're moving.
+    1 enrolled, 0 held for approval, 1 left behind, 0 plans
+    1 approved, 0 declined, 0 overdue, 3 moved before, 0 to check
 
-       out/rebill overdue.jsonl --cutover 2027-03-01 --expect 1 --bridge free --out out/overdue
+The approved, declined and overdue are among the enrolled. Import each run's plans.jsonl and enrollments.jsonl whole, and see to its to_check.csv.
 
-3. Import this run's enrollments.jsonl, with its plans. Never import a held line for these agreements, even if an approval comes later.
+**Two follow-ups of one folder know nothing of each other, so only one may be imported.** Make the next follow-up from that one.
+
+Each agreement takes the first of these that fits:
+1. An earlier run enrolled it. It's moved before, and is left out of the six usual files.
+2. It's canceled or finished, so it's left behind.
+3. It needs no approval, so it's enrolled.
+4. Its answer is approved, so it's enrolled as it was held.
+5. Its answer is declined, or today is after its `approve_by`. It's enrolled, and compared, as with `--bridge free`.
+6. It's held.
+
+Its answer is the latest that counts, and a decline wins a tie. An approval dated after `approve_by` doesn't count. An approval also covers only what was asked. So if the run before didn't hold the agreement with just this plan and enrollment, approvals dated up to today don't count, now or in later runs.
+
+| A follow-up also writes | Reason | Meaning |
+|-|-|-|
+| waived.csv | `declined`, or else `overdue` | It got a free bridge. `waived_kobo` is the paid bridge's price, or 0 for a fixed term, whose total doesn't change. |
+| to_check.csv | `canceled` | It was moved before, and is now canceled. |
+| | `changed` | It was moved before, and with the same kind of bridge would no longer get the same plan and enrollment. |
+| | `ask` | It's held with terms that the run before didn't hold it with, so its customer has to be asked. |
+
+A follow-up exits with 1, writes nothing and lists each answer that's malformed, dated after today or for an id that the export lacks, and each earlier agreement that's missing, or was canceled and is active again. It exits with 2 if the answers can't be read, if the cutover, billing days or bridge differ from the run before's, if `--today` goes backward, or if that run's record is damaged or missing, as it is in a folder from before there were follow-ups.
 
 ## What's proved, and what's tested
 These are proved of the plan and the enrollment that any agreement gets, held or not, over its whole life:
@@ -90,21 +107,30 @@ These are proved of the plan and the enrollment that any agreement gets, held or
 - The trial has just the free days that were left at the cutover, and billing starts on the day after it.
 - The plan starts on the nearest allowed billing day. If the old day is allowed, no charge's date or amount changes. With a free bridge, no amount changes. In both cases nobody is held.
 - No kobo is added or lost. The bridge and any number of the plan's cycles cost what as many old cycles did, after pauses and discounts, plus a share of the next one, rounded down. That share is the bridge's part of the first cycle, in days, or nothing with a free bridge. So a fixed term costs exactly what was left to pay.
-- An agreement is held if, and only if, a cycle costs more than the one that it replaces, or there's a day by which the customer has paid more in all than before. Each of those two is given as a reason just when it's true.
+- An agreement needs approval if, and only if, a cycle costs more than the one that it replaces, or there's a day by which the customer has paid more in all than before. Each of those two is given as a reason just when it's true.
 
 These are proved of each line and its outcome:
-- A canceled agreement is always left behind. Any other is left behind only if its last cycle started before the cutover.
-- If an active agreement has `billed_through` and gets an outcome, its bridge or else its plan starts on the very next day. If it's left behind instead, its term ended on that day.
+- A canceled agreement is always left behind, unless it was moved before. Any other is left behind only if its last cycle started before the cutover.
+- If an active agreement has `billed_through` and is enrolled or held, its bridge or else its plan starts on the very next day. If it's left behind instead, its term ended on that day.
 - An agreement gets an outcome if its `billing_day` fits, any `billed_through` is the date described above, and its fixed term, or else its next cycle, ends by 9999-12-31.
-- A line that isn't blank either has an id that no accepted line had, and is counted once, or else stops the whole run. It only stops the run if it can't be read as an agreement, repeats an id, gets no outcome or has a clash of plan ids.
+- A line that isn't blank either has an id that no accepted line had, and is counted once, or else stops the whole run. It only stops the run if it can't be read as an agreement, repeats an id, is active again after it was canceled, gets no outcome or has a clash of plan ids.
 - Each line that isn't blank counts once toward `--expect`, even a bad one, and a blank line doesn't count.
 - An enrolled agreement adds one line to enrollments.jsonl, and a held one adds one to held.jsonl. That line is its enrollment in JSON, and nothing else is added to either file.
 - A plan's id is made from a text that has its merchant and all of its terms, and the plan that's kept under an enrollment's id is its own. That two different plans don't get the same hash is checked on every line.
 
-A whole run is proved to save its results only if at least one agreement was enrolled, held or left behind, and with `--expect N`, only if those come to exactly N. That it does save a sound export's results is only tested.
+These are proved of follow-ups, a line at a time:
+- A line adds to enrollments.jsonl only if the record doesn't have its agreement as enrolled, and from then on it does. No line makes the record forget an agreement, or that it was enrolled or canceled. The record that's written reads back the same, and a follow-up starts with all of it. So along a chain, no agreement is enrolled twice.
+- An agreement is moved before just when the record has it as enrolled. Any other takes the first of cases 2 to 6 that fits. In a first run, one that needs approval is always held.
+- Nobody is enrolled to pay earlier or more, unless the run before held just that enrollment, with that plan's id, and they approved it by its first billed day, with no decline on the day of that approval or later.
+- If a follow-up holds terms that the run before didn't, approvals up to today don't count for them, for as long as those terms are held.
+- An export is accepted only if it has every earlier agreement and every id in the answers, and no answer was found to be bad.
+
+A whole run is proved to save its results only if at least one agreement was enrolled, held, left behind or moved before, and with `--expect N`, only if those come to exactly N. That it does save a sound export's results is only tested.
 
 The proofs stop at these, which are only tested:
 - Reading the command line, splitting the export into lines, which lines can be read as agreements, and which spellings count as the same id.
+- Reading the answers and finding the bad ones, loading the record from the `--after` folder, and noticing that it's damaged.
+- That a follow-up lists just the new plans, what it puts in waived.csv and to_check.csv, and the summary.
 - That `billed_through` and `--expect` change no file and no summary when they pass, and the messages and exit code when they don't.
 - The hash that turns a plan's text into its id.
 - The text of plans.jsonl and of the CSV files, including the comparison's charges, the wording and figures of the approvals, and the row for an agreement that's left behind.
@@ -112,4 +138,4 @@ The proofs stop at these, which are only tested:
 - Saving the files, who can read them, and that a crash leaves all of the results or none.
 - That no input makes the program panic. The ranges of amounts and shares are checked at run time.
 
-src/batch.tests compares whole runs with a day-by-day model of both engines. The proofs and the model both take the old engine to work as NOTES.md says. Without `billed_through`, they also take it to have stopped at the cutover.
+src/batch.tests compares whole runs with a day-by-day model of both engines, and src/chain.tests compares chains of runs with a model of the follow-up rules. The proofs and the models all take the old engine to work as NOTES.md says. Without `billed_through`, they also take it to have stopped at the cutover.
