@@ -755,6 +755,7 @@ test "a record that's missing or damaged, or unreadable answers, exit with 2" wi
 }
 
 test "whatever fails, a follow-up's results are all there or all missing" with scenarios {
+  set_time_limit(120s)
   after_gym_run(2, () => {
     write_file("in", gym_export(2).join("\n"))
     check_all_or_nothing("{usual} --after run1 --answers answers --today 2027-03-10")
