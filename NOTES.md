@@ -1,9 +1,7 @@
 # Notes
 
 ## Open questions
-**Can a finished agreement be given a longer term between runs?** We assume so. Each run goes by its own export, so one that now has cycles left isn't finished, and is enrolled or held like any other. If days went unbilled in between, only `billed_through` shows that, and stops the run. If a longer term can only be a mistake, it should be refused, as a canceled agreement that's active again is.
-
-**Should to_check.csv list a decline that comes after its agreement was enrolled as approved?** We assume not. The agreement is moved before, and its answers have no effect, so its customer keeps the paid bridge.
+**With `--open-plans`, should a fixed term with a paid bridge share the ordinary plan, even though it would pay more?** We assume not, although the ticket makes no exception. Its last cycle is shorter and cheaper, and the ordinary plan would charge a whole price for it (answer 10). Twelve months at ₦15,000 from March 31 would cost ₦180,500 in place of ₦180,000, which breaks rule 2. So wherever the ordinary plan would change its last charge, it keeps the plan that it has without the option. With a free bridge, every fixed term shares.
 
 ## Settled questions
 SPEC.md describes neither engine in detail. These are the owner's answers.
@@ -19,6 +17,9 @@ SPEC.md describes neither engine in detail. These are the owner's answers.
 9. **The new platform only bills, and doesn't decide who gets service.** It isn't told of days that are already paid for, so an agreement in its last cycle is left behind as finished, with up to a year still to run.
 10. **The new platform charges a phase's whole price when `ends_on` cuts its cycle short.**
 11. **The new platform accepts dates that have passed, and makes the missed charges.**
+12. **The new platform starts no cycle after an enrollment's `ends_on`,** whatever its plan says.
+13. **A finished agreement can be given a longer term between runs.** That's a renewal, and it's enrolled or held like any other. If days went unbilled in between, only `billed_through` shows that, and stops the run.
+14. **A decline that comes after its agreement was enrolled isn't listed.** It has to be dealt with on the new platform.
 
 The owner has also accepted the review's seven fixes, and the rules below for "earlier" and for repeated ids.
 
@@ -26,7 +27,7 @@ The owner has also accepted the review's seven fixes, and the rules below for "e
 1. No day of service is billed twice or left out. The new platform starts on the day after the old engine's last billed day, and a fixed term ends on the day that it always would have.
 2. Amounts are whole kobo, and moving a date neither adds a kobo nor loses one.
 3. A customer keeps the trial, pauses and discounts that they were promised.
-4. A canceled or finished agreement never restarts.
+4. A canceled or finished agreement never restarts. A renewal isn't a restart.
 5. Nobody is enrolled to pay earlier or more than before, unless they approved just those terms in time.
 6. Each run accounts for every agreement exactly once: enrolled, held, left behind or moved before.
 7. Agreements share a plan only if its merchant and all of its terms are the same.
@@ -34,6 +35,8 @@ The owner has also accepted the review's seven fixes, and the rules below for "e
 9. A run that saves its results has accounted for at least one agreement, and with `--expect N`, for exactly N.
 10. An export that passes the checks of `billed_through` and `--expect` gives the same files and summary as it would without them.
 11. Along a chain of runs, no agreement is enrolled twice.
+12. `--open-plans` changes only which plan a fixed term gets. An agreement with no fixed term gets the same plan and enrollment either way, and without the option, a fixed term's plan ends with its term.
+13. Every run in a chain makes the same choice of `--open-plans`. A record from before that option counts as a run without it.
 
 ## Other rules
 - `"canceled"` means that nothing more is charged. A cancellation that's set for later has to be exported as an active agreement with `cycles`.
@@ -62,3 +65,4 @@ The owner has also accepted the review's seven fixes, and the rules below for "e
 - An agreement that was canceled after it was moved can't be active again either.
 - An id on a bad line isn't also reported as missing, so long as the line is JSON and has an `id`.
 - A plan's id can't be that of a different plan in an earlier run either.
+- With `--open-plans`, a pause or a discount after the end of a fixed term can change its plan. That's a change of terms like any other, though the customer never reaches it: it's `changed` if it was moved before, and `ask` if it's held.
