@@ -768,3 +768,15 @@ test "two follow-ups into one folder act as if one ran after the other" with sce
     check_concurrent("{command} 2027-03-10", "{command} 2027-04-01", busy: ["in progress"])
   })
 }
+
+// The gym's second run, as it was saved before there was an --open-plans.
+const old_record: [u8] = embed "../test/old_record.bin"
+
+test "a record from an earlier release can still be followed" with scenarios {
+  after_gym_run(2, () => {
+    expect Record.decode(old_record) == Record.decode(read_file_bytes("run2/record.bin") else [])
+    write_file("run2/record.bin", old_record)
+    expect follow_up(3, gym_export(3), gym_answers(3), gym_options(3))
+      == CommandResult { stdout: "{gym_summary(3).join("\n")}\n" }
+  })
+}
