@@ -59,7 +59,7 @@ table Platform | days: Str {
   most         | "1,2,3,4,5,6,7,8,9,10,11,12,13,14,15,16,17,18,19,20,21,22,23,24,25,26,27,28"
 }
 
-data Run { cutover: Offset, platform: Platform, is_free: Bool }
+data Run { cutover: Offset, platform: Platform, is_free: Bool, open_plans: Bool = false }
 
 fn export_line(number: Int, terms: Terms) -> Text {
   var pauses = List<Text>(), discounts = List<Text>()
@@ -153,6 +153,8 @@ data WrittenPlan is json.Json {
   phases: List<WrittenPhase>,
 }
 
+fn WrittenPlan.is_open(self) -> Bool { @phases.last() is some(last) and last.cycles is none }
+
 data Written is json.Json {
   agreement: Text,
   merchant: Text,
@@ -173,6 +175,9 @@ fn new_bills(written: Written, plan: WrittenPlan) -> List<Bill> {
     }
 
     if phase == plan.phases.size { break }
+
+    // No cycle starts after `ends_on`, but only an open plan may rely on that.
+    if plan.is_open() and written.ends_on is some(end) and end < cycle.from { break }
     through = if written.ends_on is some(end) and end < cycle.through { end } else { cycle.through }
     expect cycle.from <= through
     bills.push(Bill { from: cycle.from, through, kobo: plan.phases[phase].price_kobo })
@@ -205,7 +210,7 @@ fn run_batch(lines: [Text], run: Run) -> Reports {
   cutover = after(base(), run.cutover)
   billing_days = BillingDays.read(run.platform.days) else panic("those are billing days")
   bridging: translation.Bridging = if run.is_free { :free } else { :prorated }
-  changeover = Changeover { cutover, billing_days, bridging }
+  changeover = Changeover { cutover, billing_days, bridging, open_plans: run.open_plans }
   var pending = Batch(Reports(Record { changeover }, compared))
   for line in lines { pending.add_line(line) }
   pending.finish(lines.size)
@@ -247,6 +252,7 @@ fn check_run(export: [Terms], run: Run) {
     plan = plans.first_where(each => each.id == written.plan) else panic("the plan is written")
     expect names == [written.agreement, written.merchant, written.customer]
     expect plan.merchant == written.merchant and plan.every_months == terms.every_months
+    if not run.open_plans { expect plan.is_open() == (terms.cycles is none) }
     cycles = new_bills(written, plan)
     var bills = copy cycles
     if written.bridge is some(Days { from, through, price_kobo: some(kobo) }) {
@@ -417,6 +423,58 @@ test "agreements that differ in one term each get their own prices" {
     ],
     Run { cutover: 0, platform: :most, is_free: false },
   )
+}
+
+// What a run wrote for its only agreement, unless it was left behind.
+fn only_move(files: [reports.File]) -> (Written, WrittenPlan)? {
+  lines = text_of(files, "enrollments.jsonl") + text_of(files, "held.jsonl")
+  (try records<Written>(lines).first(), records<WrittenPlan>(text_of(files, "plans.jsonl"))[0])
+}
+
+// What a plan charges for each of its first cycles.
+fn WrittenPlan.prices(self, count: Size) -> List<Int> {
+  prices = @phases.flat_map(phase => List.filled(phase.cycles else count, phase.price_kobo))
+  copy prices.first_items(count)
+}
+
+fn check_open_plan(terms: Terms, run: Run) {
+  usual = Run { ..run, open_plans: false }
+  before = run_batch([export_line(0, terms)], usual).into_files()
+  files = run_batch([export_line(0, terms)], Run { ..run, open_plans: true }).into_files()
+  for name in ["approvals.csv", "comparison.csv", "left_behind.csv"] {
+    expect text_of(files, name) == text_of(before, name)
+  }
+
+  var expected = only_move(before)
+  if only_move(before) is some((written, own)) and terms.cycles is not none {
+    endless = run_batch([export_line(0, Terms { ..terms, cycles: none })], usual).into_files()
+    (_, ordinary) = only_move(endless) else panic("it's running")
+    left = own.phases.sum(phase => phase.cycles else panic("a fixed term's own plan ends"))
+    if ordinary.prices(left) == own.prices(left) {
+      expected = (Written { ..written, plan: ordinary.id }, ordinary)
+    } else {
+      expect written.bridge is not none and not run.is_free
+    }
+  }
+
+  expect only_move(files) == expected
+}
+
+test "open plans change just a fixed term's plan, wherever its charges stay the same" (
+  terms: Terms,
+  term: Term,
+  run: Run,
+) {
+  check_open_plan(each(terms, Terms { ..terms, is_canceled: false, cycles: term }), run)
+}
+
+test "with open plans, terms that end before, in and after a pause agree with the model" {
+  run = Run { cutover: 0, platform: :most, is_free: each(false, true), open_plans: true }
+  pause = Promotion { perk: :pause, from: 90, days: 60 }
+  endless = Terms { start: each(10, 29), promotions: [pause] }
+  export = [endless] + List.filled_by(7, at => Terms { ..endless, cycles: at + 1 })
+  check_run(export, run)
+  for terms in export { check_open_plan(terms, run) }
 }
 
 test "billed_through changes nothing, unless the old engine stopped in another cycle" (

@@ -7,10 +7,15 @@ import ./calendar
 import ./enrollment { Enrollment }
 import ./plan { Plan, cost }
 import ./prices { total }
-import ./projection { Ended }
+import ./projection { Ended, Schedule }
 import ./translation { Bridging, Share, Translation }
 
-pub data Changeover { cutover: Date, billing_days: BillingDays, bridging: Bridging }
+pub data Changeover {
+  cutover: Date,
+  billing_days: BillingDays,
+  bridging: Bridging,
+  open_plans: Bool = false,  // whether fixed terms share the plans that have no end
+}
 
 pub type Move {
   pub readonly translation: Translation,
@@ -93,7 +98,7 @@ pub fn migrate(agreement: Agreement, changeover: Changeover) -> Outcome {
   }
 
   translated = translation.translate(schedule, changeover.billing_days, changeover.bridging)
-  plan = Plan(agreement.merchant, translated.after)
+  plan = choose_plan(agreement, changeover, translated.after)
   enrollment = Enrollment(agreement, plan.id(), translated, changeover.cutover)
   concerns = approval.concerns(translated)
   spec share =
@@ -118,6 +123,25 @@ pub fn migrate(agreement: Agreement, changeover: Changeover) -> Outcome {
   proof approval.a_concern_is_a_harm(translated)
   move = Move { translation: translated, plan, enrollment }
   if concerns.need_approval() { :held(move, concerns) } else { :enrolled(move) }
+}
+
+// `due` is what the new platform has to charge.
+fn choose_plan(agreement: Agreement, changeover: Changeover, due: Schedule) -> Plan {
+  if changeover.open_plans and due.cycles is some(left) {
+    // A paid bridge is given back in a cheaper last cycle. An open plan would charge a whole price
+    // for that cycle, so the customer would pay for the bridge twice.
+    open = open_schedule(agreement, changeover)
+    if open.prices.at(left - 1) == due.prices.at(left - 1) { return Plan(agreement.merchant, open) }
+  }
+
+  Plan(agreement.merchant, due)
+}
+
+// What the new platform would charge a running agreement if it had no fixed term.
+fn open_schedule(agreement: Agreement, changeover: Changeover) -> Schedule {
+  outlook = projection.project(Agreement { ..agreement, cycles: none }, changeover.cutover)
+  :running(schedule) = outlook else panic("only a canceled agreement ends without a fixed term")
+  translation.translate(schedule, changeover.billing_days, changeover.bridging).after
 }
 
 // Only sound terms get a move, so an agreement that has one would get one with either bridge.

@@ -1,8 +1,9 @@
+import json
 import ./decision { decide }
 import ./enrollment { Bridge, Trial }
 import ./record { Record }
 import ./reports
-import ./samples { date, sample }
+import ./samples { date, sample, usual_changeover }
 
 fn outcome(agreement: Agreement, bridging: Bridging = :prorated) -> Outcome {
   billing_days = BillingDays.all()
@@ -64,6 +65,46 @@ test "a fixed term can end on the calendar's last day" {
 test "an agreement whose dates leave the calendar fails" {
   expect outcome(sample("9999-12-31")) fails calendar.PastCalendar {}
   expect outcome(sample("2027-01-01", `"cycles":120000`)) fails calendar.PastCalendar {}
+}
+
+fn moved(agreement: Agreement, open_plans: Bool, bridging: Bridging = :prorated) -> Move {
+  match migrate(agreement, Changeover { ..usual_changeover(), bridging, open_plans }) {
+    :enrolled(move) | :held(move, _) => move
+    :left_behind(_) => panic("it was left behind")
+  }
+}
+
+test "with open plans, a fixed term gets the plan that it would with no end, and still ends" {
+  (starts_on, fields, bridging): (Str, Str, Bridging) = each(
+    ("2027-03-10", "", :prorated),
+    ("2027-03-10", `"pauses":[{"from":"2030-01-01","through":"9999-12-30"}]`, :prorated),
+    ("2027-03-31", "", :free),
+    ("2027-03-31", `"pauses":[{"from":"2027-04-01"}]`, :prorated),
+  )
+
+  endless = sample(starts_on, fields)
+  fixed = Agreement { ..endless, cycles: each(1, 12) }
+  ordinary = moved(endless, false, bridging)
+  move = moved(fixed, true, bridging)
+  expect move.plan == ordinary.plan
+  expect move.enrollment
+    == Enrollment { ..moved(fixed, false, bridging).enrollment, plan: ordinary.enrollment.plan }
+  expect moved(endless, true, bridging) == ordinary
+}
+
+test "a fixed term keeps its own plan if the open one would charge more for its last cycle" {
+  // With the pause, the bridge costs nothing, but the last cycle is still cheaper.
+  fields = each("", `"pauses":[{"from":"2027-03-01","through":"2027-03-31"}]`)
+  fixed = Agreement { ..sample("2027-03-31", fields), cycles: each(1, 12) }
+  expect moved(fixed, true) == moved(fixed, false)
+}
+
+test "one kobo is enough to keep a fixed term off the open plan" {
+  fixed = sample("2027-03-31", `"cycles":12`)
+  expect json.encode(moved(Agreement { ..fixed, price_kobo: 29 }, true).plan.phases)
+    == `[{"price_kobo":29}]`
+  expect json.encode(moved(Agreement { ..fixed, price_kobo: 30 }, true).plan.phases)
+    == `[{"cycles":11,"price_kobo":30},{"cycles":1,"price_kobo":29}]`
 }
 
 test "no terms or dates make it panic" (agreement: Agreement, changeover: Changeover) {
