@@ -21,6 +21,7 @@ data Options {
   expected_count: batch.Count?,  // the old engine's count of all its agreements, ended or not
   billing_days: BillingDays?,  // the new platform's billing days, such as 1,15 (default: 1 to 28)
   bridge: Bridging = :prorated,  // what the days before a new billing day cost
+  open_plans: Bool,  // let fixed terms share the plans that have no end, if no charge changes
   compare: agreement.Cycles = 12,  // how many upcoming cycles to compare
   after: cli.File?,  // for a follow-up, the latest run's results
   answers: cli.File?,  // for a follow-up, customers' answers, with one JSON object on each line
@@ -48,6 +49,7 @@ fn start_batch(options: Options) -> Batch {
     cutover: options.cutover,
     billing_days: options.billing_days else BillingDays.all(),
     bridging: options.bridge,
+    open_plans: options.open_plans,
   }
 
   after = options.after else return Batch(Reports(Record { changeover }, options.compare))
@@ -90,6 +92,8 @@ fn report_mismatches(mismatches: [record.Mismatch]) -> u8 {
       :cutover(day) => "--cutover has to be {day}"
       :billing_days(days) => "--billing-days has to be {days}"
       :bridge(bridging) => "--bridge has to be {bridging.name}"
+      :open_plans(true) => "--open-plans has to be given"
+      :open_plans(false) => "--open-plans has to be left out"
       :today(day) => "--today has to be {day} or later"
     }
 
@@ -112,6 +116,12 @@ fn main() -> u8 {
   }
 
   options = cli.read<Options>("rebill", reject_repeats: true) catch e { return cli.report(e) }
+
+  // `reject_repeats` only covers the options that take a value.
+  if Env.args().count(arg => arg == "--open-plans") > 1 {
+    return cli.report(cli.invalid("rebill", "--open-plans was given twice"))
+  }
+
   results = read_export(options) catch e {
     return match e {
       batch.InvalidExport(invalid) => report_problems(invalid.problems)

@@ -776,7 +776,118 @@ test "a record from an earlier release can still be followed" with scenarios {
   after_gym_run(2, () => {
     expect Record.decode(old_record) == Record.decode(read_file_bytes("run2/record.bin") else [])
     write_file("run2/record.bin", old_record)
+    expect follow_up(3, gym_export(3), gym_answers(3), "{gym_options(3)} --open-plans")
+      == wrong_choice("left out")
     expect follow_up(3, gym_export(3), gym_answers(3), gym_options(3))
       == CommandResult { stdout: "{gym_summary(3).join("\n")}\n" }
+  })
+}
+
+// Open plans, on a gym's book in which Bola, Dayo and Efe have fixed terms.
+
+fn fixed_terms() -> List<Text> {
+  [
+    member(1, "Ada", "2026-06-10"),
+    member(2, "Bola", "2026-10-10", `"cycles":12`),
+    member(3, "Chidi", "2026-12-31"),
+    member(4, "Dayo", "2026-11-05", `"cycles":12`),
+    member(5, "Efe", "2027-02-20", `"trial_days":14,"cycles":1`),
+  ]
+}
+
+fn wrong_choice(needed: Str) -> CommandResult {
+  stderr = "rebill: to follow that run, --open-plans has to be {needed}\n"
+  CommandResult { exit_code: 2, stderr }
+}
+
+test "without --open-plans each term has a plan, and a follow-up can't add it" with scenarios {
+  with_export(fixed_terms(), () => {
+    expect run_command("in --cutover 2027-03-01 --out run1")
+      == CommandResult { stdout: "4 enrolled, 1 held for approval, 0 left behind, 4 plans\n" }
+    given = [answer_line("gym-3", "approved", 10)]
+    expect follow_up(2, fixed_terms(), given, "--today 2027-03-10 --open-plans")
+      == wrong_choice("left out")
+    expect read_file("run2/plans.jsonl") is none
+  })
+}
+
+test "with --open-plans they share one plan, and a follow-up can't drop it" with scenarios {
+  var later = fixed_terms() + [member(6, "Femi", "2027-02-12", `"cycles":6`)]
+  later[3] = member(4, "Dayo", "2026-11-05", `"cycles":24`)
+  with_export(fixed_terms(), () => {
+    expect run_command("in --cutover 2027-03-01 --out run1 --open-plans")
+      == CommandResult { stdout: "4 enrolled, 1 held for approval, 0 left behind, 1 plan\n" }
+    given = [answer_line("gym-3", "approved", 10)]
+    expect follow_up(2, later, given, "--today 2027-03-10") == wrong_choice("given")
+    expect read_file("run2/plans.jsonl") is none
+    expect follow_up(2, later, given, "--today 2027-03-10 --open-plans") == CommandResult {
+      stdout: """
+        2 enrolled, 0 held for approval, 0 left behind, 0 plans
+        1 approved, 0 declined, 0 overdue, 4 moved before, 1 to check
+
+        """,
+    }
+
+    expect lines_in("run2/to_check.csv")[1..] == ["gym-4,Lekki Fitness,Dayo,changed"]
+  })
+}
+
+test "open plans still differ by merchant, cycle and discount" with scenarios {
+  discount = `,"discounts":[{"from":"2027-01-01","through":"2027-04-30","percent":25}]`
+  year = `"cycles":12`
+  lines = [
+    member(1, "Ada", "2027-01-15", year + discount),
+    member(2, "Bola", "2027-02-03", `"cycles":24` + discount),
+    member(3, "Chidi", "2027-01-20", `"cycles":3` + discount),
+    member(4, "Dayo", "2027-01-15", year),
+    member(5, "Efe", "2027-01-15", year).replace(`"every_months":1`, `"every_months":3`),
+    member(1, "Femi", "2027-01-15", year)
+      .replace("gym", "tv")
+      .replace("Lekki Fitness", "Kano Cable"),
+    member(6, "Gozie", "2026-03-15", year).replace("1500000", "900000"),
+    member(7, "Halima", "2027-01-15", year)
+      .replace("1500000", "700000")
+      .replace("active", "canceled"),
+  ]
+
+  with_export(lines, () => {
+    expect run_command("{usual} --open-plans")
+      == CommandResult { stdout: "6 enrolled, 0 held for approval, 2 left behind, 4 plans\n" }
+  })
+}
+
+test "fixed terms with a free bridge share the open plan" with scenarios {
+  lines = [
+    member(1, "Ada", "2026-06-10"),
+    member(2, "Bola", "2026-10-30", `"cycles":12`),
+    member(3, "Chidi", "2026-12-31", `"cycles":24`),
+  ]
+
+  with_export(lines, () => {
+    expect run_command("{usual} --open-plans --bridge free")
+      == CommandResult { stdout: "3 enrolled, 0 held for approval, 0 left behind, 1 plan\n" }
+  })
+}
+
+test "a fixed term keeps its own plan with a paid bridge, and shares if that's waived"
+    with scenarios {
+  lines = ["yes", "no"].map(id => line("2027-03-31", `"cycles":12`, id))
+  with_export(lines, () => {
+    expect run_command("in --cutover 2027-03-01 --out run1 --open-plans") == run_command(usual)
+    expect lines_in("run1/plans.jsonl") == lines_in("out/plans.jsonl")
+    given = [answer_line("yes", "approved", 10), answer_line("no", "declined", 10)]
+    expect follow_up(2, lines, given, "--today 2027-03-10 --open-plans").exit_code == 0
+    expect lines_in("run2/enrollments.jsonl") is [approved, declined]
+      and approved == lines_in("out/held.jsonl")[0]
+      and declined.contains(plan_id)
+    expect lines_in("run2/plans.jsonl") is [plan] and plan.contains(plan_id)
+    expect lines_in("run2/waived.csv")[1..] == ["no,gym,ada,declined,0"]
+  })
+}
+
+test "--open-plans takes no value, and can't be given twice" with scenarios {
+  with_export(fixed_terms(), () => {
+    refusal = run_command("{usual} --open-plans{each("=false", "=true", " --open-plans")}")
+    expect refusal.exit_code == 2 and refusal.stderr.contains("--open-plans")
   })
 }

@@ -71,7 +71,13 @@ pub fn Record.was_canceled(self, id: Str) -> Bool {
 }
 
 // An option that doesn't fit the run before, with the value that it had then.
-pub type Mismatch = cutover(Date) | billing_days(BillingDays) | bridge(Bridging) | today(Date)
+pub type Mismatch =
+  | cutover(Date)
+  | billing_days(BillingDays)
+  | bridge(Bridging)
+  | open_plans(Bool)
+  | today(Date)
+
 pub data WrongOptions { mismatches: List<Mismatch> }
 
 // The record that a follow-up of this run starts with.
@@ -79,6 +85,7 @@ pub fn Record.follow(take self, changeover: Changeover, today: Date) -> Record {
   claim succeeds
     == (changeover.cutover == old @changeover.cutover
       and changeover.bridging == old @changeover.bridging
+      and changeover.open_plans == old @changeover.open_plans
       and Set.of(changeover.billing_days.days) == Set.of(old @changeover.billing_days.days)
       and if old @today is some(day) { day <= today })
   claim if succeeds { identical(result, Record { ..old self, today }) }
@@ -91,6 +98,10 @@ pub fn Record.follow(take self, changeover: Changeover, today: Date) -> Record {
   }
 
   if changeover.bridging != earlier.bridging { mismatches.push(:bridge(earlier.bridging)) }
+  if changeover.open_plans != earlier.open_plans {
+    mismatches.push(:open_plans(earlier.open_plans))
+  }
+
   if @today is some(day) and today < day { mismatches.push(:today(day)) }
   if not mismatches.is_empty() { fail WrongOptions { mismatches } }
   @today = today
