@@ -17,6 +17,8 @@ table Version | starts_on: Str | fields: Str = "" {
   fixed_term  | "2026-12-30"   | `"cycles":12`
   discounted  | "2026-12-31"   | `"discounts":[{"from":"2027-01-01","percent":10}]`
   mid_month   | "2026-12-10"
+  mid_term    | "2026-12-10"   | `"cycles":12`
+  then_paused | "2026-12-30"   | `"cycles":12,"pauses":[{"from":"2027-12-01"}]`
   finished    | "2026-12-31"   | `"cycles":2`
   canceled    | "2026-12-31"
 }
@@ -71,9 +73,9 @@ fn Results.terms(self) -> List<Text> {
   @rows("plans.jsonl") + @rows("enrollments.jsonl") + @rows("held.jsonl")
 }
 
-fn alone(text: Text, is_free: Bool) -> Results {
-  bridging = if is_free { :free } else { usual_changeover().bridging }
-  run(Record { changeover: Changeover { ..usual_changeover(), bridging } }, [text])
+fn alone(text: Text, changeover: Changeover, is_free: Bool) -> Results {
+  bridging = if is_free { :free } else { changeover.bridging }
+  run(Record { changeover: Changeover { ..changeover, bridging } }, [text])
 }
 
 type Fate = absent | enrolled(List<Text>, is_free: Bool) | held(List<Text>) | other
@@ -102,6 +104,7 @@ const usual_files = [
 // The ticket's six cases, in order.
 fn Expected.follow(
   edit self,
+  changeover: Changeover,
   id: Str,
   version: Version,
   history: [Past],
@@ -114,14 +117,14 @@ fn Expected.follow(
     @tally.push("moved before")
     if version == :canceled {
       @add("to_check.csv", ["{id},gym,ada,canceled"])
-    } else if alone(text, was_free).terms() != terms {
+    } else if alone(text, changeover, was_free).terms() != terms {
       @add("to_check.csv", ["{id},gym,ada,changed"])
     }
 
     return :other
   }
 
-  var results = alone(text, false), is_free = false
+  var results = alone(text, changeover, false), is_free = false
   if csv.rows(results.files["approvals.csv"], ',') is [_, asked] {
     approve_by = date(asked[3])
     terms = results.terms()
@@ -141,8 +144,9 @@ fn Expected.follow(
       reason = if is_declined { "declined" } else { "overdue" }
       price = json.parse(terms[1]).at("bridge").at("price_kobo").int()
       @tally.push(reason)
-      @add("waived.csv", ["{id},gym,ada,{reason},{if version == :fixed_term { 0 } else { price }}"])
-      results = alone(text, true)
+      waived = if version is :fixed_term | :then_paused { 0 } else { price }
+      @add("waived.csv", ["{id},gym,ada,{reason},{waived}"])
+      results = alone(text, changeover, true)
       is_free = true
     } else if history.last()?.fate != :held(terms) {
       @add("to_check.csv", ["{id},gym,ada,ask"])
@@ -181,18 +185,19 @@ fn export_of(versions: [Version]) -> List<Text> {
   List.filled_by(versions.size, at => versions[at].line(ids[at]))
 }
 
-fn check_chain(first: [Version; 2], steps: [Step]) {
+fn check_chain(first: [Version; 2], steps: [Step], open_plans: Bool) {
+  changeover = Changeover { ..usual_changeover(), open_plans }
   var versions = copy first[..], said = List<Said>(), day = 26
-  var latest = run(Record { changeover: usual_changeover() }, export_of(versions))
+  var latest = run(Record { changeover }, export_of(versions))
   var listed = latest.rows("plans.jsonl")
-  var histories: List<List<Past>> =
-    export_of(versions).map(text => [Past { today: none, fate: alone(text, false).fate(false) }])
+  var histories: List<List<Past>> = export_of(versions)
+    .map(text => [Past { today: none, fate: alone(text, changeover, false).fate(false) }])
   histories.push([Past { today: none, fate: :absent }])
 
   for step in steps {
     day += step.days
     earlier = Record.decode(latest.record) else panic("the record is whole")
-    start = earlier.follow(usual_changeover(), march(day))
+    start = earlier.follow(changeover, march(day))
     if step.change is some((who, version)) {
       var changed = copy versions
       if who < changed.size { changed[who] = version } else { changed.push(version) }
@@ -212,7 +217,7 @@ fn check_chain(first: [Version; 2], steps: [Step]) {
     var expected = Expected {}
     for who, edit history in histories {
       fate = if versions.get(who) is some(version) {
-        expected.follow(ids[who], version, history, said, march(day))
+        expected.follow(changeover, ids[who], version, history, said, march(day))
       } else {
         :absent
       }
@@ -227,7 +232,7 @@ fn check_chain(first: [Version; 2], steps: [Step]) {
 }
 
 test "generated chains agree with the model" (first: [Version; 2], steps: [Step; 5]) {
-  check_chain(first, steps)
+  check_chain(first, steps, each(false, true))
 }
 
 test "every change of terms agrees with the model, with an approval before or after it" {
@@ -241,5 +246,6 @@ test "every change of terms agrees with the model, with an approval before or af
       Step { ..quiet, change: (0, :canceled), days: 2 },
       quiet,
     ],
+    each(false, true),
   )
 }

@@ -51,6 +51,13 @@ expect_lines third/enrollments.jsonl 0
 expect_lines third/plans.jsonl 0
 expect_lines third/to_check.csv 1
 
+# With --open-plans and free bridges, fixed terms of any length need no more plans.
+awk '{ sub(/}$/, ",\"cycles\":" NR % 48 + 4 "}"); print }' many > fixed
+"$PROGRAM" many --cutover 2027-03-01 --bridge free --compare 1 --out endless
+"$PROGRAM" fixed --cutover 2027-03-01 --bridge free --compare 1 --out open --open-plans
+cmp endless/plans.jsonl open/plans.jsonl
+test "$(grep -c ends_on open/enrollments.jsonl)" -eq $((count - count / 10))
+
 # A pipe that loses just the last line is refused.
 code=0
 sed '$d' many | "$PROGRAM" - --cutover 2027-03-01 --out short --expect "$count" 2> err || code=$?
@@ -74,3 +81,7 @@ awk 'BEGIN {
 # Both engines come to 93,000 times the price.
 total=92999999999999907000
 tail -n 1 longest/comparison.csv | grep -q ",$total,$total\$"
+
+# Its bridge is paid for, so it keeps its own plan.
+"$PROGRAM" long --cutover 2027-03-01 --out longest_open --open-plans
+cmp longest/plans.jsonl longest_open/plans.jsonl
