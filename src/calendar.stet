@@ -32,6 +32,16 @@ pub spec fn Cadence.start_rank(self, cycle: Int) -> Int {
   month * 32 + min(@day, time.month_length(month / 12, month % 12 + 1))
 }
 
+pub proof fn no_start_between_days(cadence: Cadence, cycle: Size, date: Date) {
+  claim (cadence.start_rank(cycle) <= rank(date)) == (cadence.start_rank(cycle) < rank_after(date))
+
+  month = cadence.first_month + cycle * cadence.every_months
+  if month == month_number(date) {
+    prove month / 12 == date.year and month % 12 + 1 == date.month
+    prove cadence.start_rank(cycle) <= month * 32 + time.month_length(date.year, date.month)
+  }
+}
+
 // This many cycles are over by 9999-12-31.
 pub spec fn Cadence.fits_calendar(self, cycles: Int) -> Bool {
   @start_rank(cycles) <= rank_after(last_date)

@@ -105,6 +105,19 @@ pub spec fn Enrollment.takes_over(self, translation: Translation) -> Bool {
     }
 }
 
+// However long its plan is, the cycles that start by `ends_on` are just those of the fixed term.
+pub proof fn ends_on_stops_the_plan(enrollment: Enrollment, translation: Translation, cycle: Size) {
+  require enrollment.takes_over(translation)
+  claim if translation.before.cycles is some(term) {
+    enrollment.ends_on is some(last)
+      and (translation.after.cadence.start_rank(cycle) <= rank(last)) == (cycle < term)
+  }
+
+  if enrollment.ends_on is some(last) {
+    calendar.no_start_between_days(translation.after.cadence, cycle, last)
+  }
+}
+
 // The trial has just those of the agreement's free days that are still to come at the cutover.
 pub spec fn is_trial_left(trial: Trial?, agreement: Agreement, cutover: Date) -> Bool {
   first = max(epoch_day(agreement.starts_on), epoch_day(cutover))

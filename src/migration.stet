@@ -7,7 +7,7 @@ import ./calendar
 import ./enrollment { Enrollment }
 import ./plan { Plan, cost }
 import ./prices { total }
-import ./projection { Ended, Schedule }
+import ./projection { Ended, without_term }
 import ./translation { Bridging, Share, Translation }
 
 pub data Changeover {
@@ -75,8 +75,9 @@ pub fn migrate(agreement: Agreement, changeover: Changeover) -> Outcome {
 
   // However it's cut up, a fixed term costs just what was left to pay.
   claim if succeeds and result.move() is some(move) and agreement.cycles is some(term) {
-    move.enrollment.bridge_kobo() + cost(move.plan.phases)
-      == projection.unbilled(agreement, agreement.cadence(), changeover.cutover, term)
+    move.enrollment.bridge_kobo() + move.charged(term)
+        == projection.unbilled(agreement, agreement.cadence(), changeover.cutover, term)
+      and if not changeover.open_plans { cost(move.plan.phases) == move.charged(term) }
   }
 
   claim if succeeds and result is :enrolled(move) { approval.is_harmless(move.translation) }
@@ -98,18 +99,20 @@ pub fn migrate(agreement: Agreement, changeover: Changeover) -> Outcome {
   }
 
   translated = translation.translate(schedule, changeover.billing_days, changeover.bridging)
-  plan = choose_plan(agreement, changeover, translated.after)
+  plan = choose_plan(agreement, changeover, translated)
   enrollment = Enrollment(agreement, plan.id(), translated, changeover.cutover)
   concerns = approval.concerns(translated)
   spec share =
     translation.first_part(schedule.cadence, translated.after.cadence, changeover.bridging)
-  prove every count: Size { plan.total(count) == total(translated.after.prices, count) } by {
+  prove every count: Size {
+    plan.total(min(count, schedule.cycles else count)) == total(translated.after.prices, count)
+  } by {
     plan_has_every_charge(plan, translated, share, count)
   }
 
   // This keeps the proof of a fixed term's cost quick.
   prove if schedule.cycles is some(left) {
-    cost(plan.phases) == plan.total(left)
+    plan.total(left) == total(translated.after.prices, left)
       and schedule.prices.at(left) == 0
       and enrollment.bridge_kobo() + plan.total(left) == total(schedule.prices, left)
   }
@@ -125,23 +128,60 @@ pub fn migrate(agreement: Agreement, changeover: Changeover) -> Outcome {
   if concerns.need_approval() { :held(move, concerns) } else { :enrolled(move) }
 }
 
-// `due` is what the new platform has to charge.
-fn choose_plan(agreement: Agreement, changeover: Changeover, due: Schedule) -> Plan {
-  if changeover.open_plans and due.cycles is some(left) {
-    // A paid bridge is given back in a cheaper last cycle. An open plan would charge a whole price
-    // for that cycle, so the customer would pay for the bridge twice.
-    open = open_schedule(agreement, changeover)
-    if open.prices.at(left - 1) == due.prices.at(left - 1) { return Plan(agreement.merchant, open) }
+fn choose_plan(agreement: Agreement, changeover: Changeover, translated: Translation) -> Plan {
+  spec before = translated.before
+  spec after = translated.after
+  proved require agreement.status == :active
+    and agreement.cadence() returns whole
+    and projection.is_in_step(agreement, whole, changeover.cutover)
+    and projection.is_rest_of(before, agreement, whole, changeover.cutover)
+  proved require before.cadence.fits_calendar(1)
+    and after.cadence == changeover.billing_days.fit(before.cadence)
+    and after.cycles == before.cycles
+  proved require translation.first_part(
+    before.cadence, after.cadence, changeover.bridging,
+  ) returns share and translation.is_split(translated, share)
+
+  claim succeeds
+    and result.merchant == agreement.merchant
+    and result.every_months == after.cadence.every_months
+    and result.covers(after)
+  claim if succeeds and agreement.cycles is none { result == Plan(agreement.merchant, after) }
+  claim if succeeds and not changeover.open_plans {
+    result.follows(after)
+      and if after.cycles is some(left) { cost(result.phases) == total(after.prices, left) }
   }
 
-  Plan(agreement.merchant, due)
-}
+  // A fixed term gets the open plan, unless that would change a charge, which takes a paid bridge.
+  claim if succeeds and changeover.open_plans and after.cycles is some(left) {
+    without_term(agreement, changeover.cutover) returns endless
+      and translation.translate(endless, changeover.billing_days, changeover.bridging) returns open
+      and if (every cycle in 0..left { open.after.prices.at(cycle) == after.prices.at(cycle) }) {
+        result == Plan(agreement.merchant, open.after)
+      } else {
+        result == Plan(agreement.merchant, after)
+          and changeover.bridging == :prorated
+          and after.cadence != before.cadence
+      }
+  }
 
-// What the new platform would charge a running agreement if it had no fixed term.
-fn open_schedule(agreement: Agreement, changeover: Changeover) -> Schedule {
-  outlook = projection.project(Agreement { ..agreement, cycles: none }, changeover.cutover)
-  :running(schedule) = outlook else panic("only a canceled agreement ends without a fixed term")
-  translation.translate(schedule, changeover.billing_days, changeover.bridging).after
+  if changeover.open_plans and translated.after.cycles is some(left) {
+    endless = without_term(agreement, changeover.cutover)
+    spec whole = agreement.cadence()
+    proof projection.a_term_keeps_its_prices(before, endless, agreement, whole, changeover.cutover)
+    open = translation.translate(endless, changeover.billing_days, changeover.bridging)
+    spec share = translation.first_part(before.cadence, after.cadence, changeover.bridging)
+    proof translation.a_term_changes_only_its_last_price(translated, open, share, left)
+    prove if share.days == 0 { after.prices.at(left - 1) == before.prices.at(left - 1) }
+
+    // A paid bridge is given back in a cheaper last cycle. An open plan would charge a whole price
+    // for that cycle, so the customer would pay for the bridge twice.
+    if open.after.prices.at(left - 1) == translated.after.prices.at(left - 1) {
+      return Plan(agreement.merchant, open.after)
+    }
+  }
+
+  Plan(agreement.merchant, translated.after)
 }
 
 // Only sound terms get a move, so an agreement that has one would get one with either bridge.
@@ -171,7 +211,8 @@ spec fn Move.carries_on(
   projection.is_rest_of(before, agreement, whole, changeover.cutover)
     and after.cadence == changeover.billing_days.fit(before.cadence)
     and after.cycles == before.cycles
-    and @plan.follows(after)
+    and @plan.covers(after)
+    and (if not changeover.open_plans { @plan.follows(after) })
     and @plan.every_months == after.cadence.every_months
     and @enrollment.is_for(agreement)
     and @enrollment.takes_over(@translation)
@@ -182,12 +223,17 @@ spec fn Move.carries_on(
     and calendar.rank(@enrollment.first_day()) >= calendar.rank(changeover.cutover)
 }
 
+// What the customer is charged for the plan's first cycles, which is nothing after a fixed term.
+spec fn Move.charged(self, count: Size) -> Int {
+  @plan.total(min(count, @translation.after.cycles else count))
+}
+
 // The bridge and any number of the plan's cycles cost what that many old cycles did, plus the share
 // of the next one that they cover.
 spec fn Move.adds_up(self, share: Share) -> Bool {
   old_prices = @translation.before.prices
   every count: Size {
-    @enrollment.bridge_kobo() + @plan.total(count)
+    @enrollment.bridge_kobo() + @charged(count)
       == total(old_prices, count) + share.of(old_prices.at(count))
   }
 }
@@ -198,16 +244,17 @@ spec fn Move.keeps_prices(self) -> Bool {
   }
 }
 
-// A plan stops at the end of a fixed term, so no money may have been moved past that.
+// Charges stop at the end of a fixed term, so no money may have been moved past that.
 proof fn plan_has_every_charge(plan: Plan, translated: Translation, share: Share, count: Size) {
-  require plan.follows(translated.after) and translation.is_split(translated, share)
+  require plan.covers(translated.after) and translation.is_split(translated, share)
   require every cycle: Size {
     if not prices.is_before(cycle, translated.after.cycles) {
       translated.before.prices.at(cycle) == 0
     }
   }
 
-  claim plan.total(count) == total(translated.after.prices, count)
+  claim plan.total(min(count, translated.after.cycles else count))
+    == total(translated.after.prices, count)
 
   if count > 0 { plan_has_every_charge(plan, translated, share, count - 1) }
 }

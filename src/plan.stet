@@ -61,6 +61,13 @@ pub spec fn Plan.follows(self, schedule: Schedule) -> Bool {
   }
 }
 
+// The plan has the schedule's cycles at the schedule's prices, and may go on after them.
+pub spec fn Plan.covers(self, schedule: Schedule) -> Bool {
+  every cycle: Size {
+    if is_before(cycle, schedule.cycles) { price_in(@phases, cycle) == schedule.prices.at(cycle) }
+  }
+}
+
 // What the plan charges for its first cycles. It charges nothing after its end.
 pub spec fn Plan.total(self, count: Size) -> Int {
   if count == 0 { 0 } else { @total(count - 1) + (price_in(@phases, count - 1) else 0) }

@@ -57,6 +57,32 @@ pub fn project(agreement: Agreement, cutover: Date) -> Outlook {
   :running(schedule)
 }
 
+// The schedule that a running agreement would have if it had no fixed term.
+pub fn without_term(agreement: Agreement, cutover: Date) -> Schedule {
+  claim if succeeds {
+    is_rest_of(result, Agreement { ..agreement, cycles: none }, agreement.cadence(), cutover)
+  }
+
+  outlook = project(Agreement { ..agreement, cycles: none }, cutover)
+  :running(schedule) = outlook else panic("only a canceled agreement ends without a fixed term")
+  schedule
+}
+
+pub proof fn a_term_keeps_its_prices(
+  fixed: Schedule,
+  endless: Schedule,
+  agreement: Agreement,
+  whole: Cadence,
+  cutover: Date,
+) {
+  require is_rest_of(fixed, agreement, whole, cutover)
+  require is_rest_of(endless, Agreement { ..agreement, cycles: none }, whole, cutover)
+  claim endless.cadence == fixed.cadence
+  claim every cycle: Size {
+    if is_before(cycle, fixed.cycles) { endless.prices.at(cycle) == fixed.prices.at(cycle) }
+  }
+}
+
 // Any `billed_through` is the day before the first cycle that starts from the cutover on, or else
 // the last day of a fixed term that has no such cycle.
 pub spec fn is_in_step(agreement: Agreement, whole: Cadence, cutover: Date) -> Bool {

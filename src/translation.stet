@@ -107,6 +107,21 @@ pub spec fn is_split(translation: Translation, share: Share) -> Bool {
     }
 }
 
+// Only a fixed term's last cycle can take a share from a cycle that's after the term.
+pub proof fn a_term_changes_only_its_last_price(
+  fixed: Translation,
+  open: Translation,
+  share: Share,
+  term: Size,
+) {
+  require is_split(fixed, share) and is_split(open, share)
+  require every cycle in 0..term {
+    open.before.prices.at(cycle) == fixed.before.prices.at(cycle)
+  }
+
+  claim every cycle in 0..term - 1 { open.after.prices.at(cycle) == fixed.after.prices.at(cycle) }
+}
+
 proof fn parts_add_up(before: Prices, after: Prices, share: Share, count: Size) {
   require every cycle in 0..count { after.at(cycle) == blend(before, share, cycle) }
   claim share.of(before.at(0)) + total(after, count)
