@@ -184,6 +184,21 @@ fn choose_plan(agreement: Agreement, changeover: Changeover, translated: Transla
   Plan(agreement.merchant, translated.after)
 }
 
+// Open plans change nothing but a fixed term's plan.
+pub proof fn only_the_plan_is_opened(agreement: Agreement, changeover: Changeover) {
+  claim if migrate(agreement, Changeover { ..changeover, open_plans: false }) returns usual
+      and migrate(agreement, Changeover { ..changeover, open_plans: true }) returns open {
+    if agreement.cycles is not none and usual.move() is some(own) {
+      open.move() is some(move)
+        and move.translation == own.translation
+        and move.enrollment == Enrollment { ..own.enrollment, plan: move.enrollment.plan }
+        and (open is :enrolled(_)) == (usual is :enrolled(_))
+    } else {
+      open == usual
+    }
+  }
+}
+
 // Only sound terms get a move, so an agreement that has one would get one with either bridge.
 pub proof fn a_move_has_sound_terms(agreement: Agreement, changeover: Changeover) {
   claim if migrate(agreement, changeover) returns outcome and outcome.move() is not none {
