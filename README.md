@@ -18,6 +18,7 @@ That prints `3 enrolled, 1 held for approval, 1 left behind, 2 plans`.
 | `--expect N` | The old engine's own count of agreements, from 1 up, including canceled and finished ones, and those moved before. An export with more or fewer is refused. Every line that isn't blank counts, even a bad one. Without it, an export that's cut off between lines passes for a whole one. |
 | `--billing-days 1,15` | The new platform's billing days. The default is 1 to 28. |
 | `--bridge prorated` or `free` | What a bridge costs. The default is `prorated`. |
+| `--open-plans` | Fixed terms share the plans that have no end (see below). |
 | `--compare 12` | How many upcoming cycles to compare. |
 | `--after FOLDER`, `--answers FILE`, `--today DATE` | Together, these make a follow-up (see below). The folder has the latest run's results, and is only read. |
 
@@ -47,7 +48,7 @@ An active agreement's `billed_through` has to be the day before the first cycle 
 ## The results
 | File | What it holds |
 |-|-|
-| plans.jsonl | Each plan once, including those of held agreements, unless an earlier run listed it. A phase with no `cycles` lasts forever. |
+| plans.jsonl | Each plan once, including those of held agreements, unless an earlier run listed it. A phase with no `cycles` lasts forever, or until an enrollment's `ends_on`. |
 | enrollments.jsonl | The enrollments to import now, and only once. Each has a plan and its start, and any trial, bridge and last day. |
 | held.jsonl | The same for held agreements. Don't import it. A follow-up enrolls them. |
 | approvals.csv | Whom to ask, by when, and why. |
@@ -62,12 +63,17 @@ The same share of each later cycle's price moves to the charge before it. So a s
 
 With `--bridge free`, the bridge costs nothing and each charge keeps its amount but comes later, so nobody is held.
 
+## Fewer plans for fixed terms
+A fixed term's plan usually ends with it, so seven months left and eight make two plans. With `--open-plans`, it gets the plan that it would get with no `cycles`, under the same id, which may have phases that this customer never reaches. Its enrollment keeps its `ends_on`, after which the new platform starts no cycle. No charge, approval or comparison changes, and the plans that are no longer needed aren't listed or counted.
+
+**A fixed term keeps its own plan if the open one would charge more for its last cycle.** That's nearly every one whose day moves with a prorated bridge. Its last cycle is shorter and cheaper, and the new platform would charge the open plan's whole price for it. With a free bridge every fixed term shares, including one that gets it in a follow-up.
+
 ## Follow-up runs
 Nobody bills a held agreement until a follow-up enrolls it. Take a fresh, whole export, and put the customers' answers in a file, with `"approved"` or `"declined"` on each line:
 
     {"agreement":"gym-3","answer":"approved","on":"2027-03-10"}
 
-The file may be empty, or repeat old answers. Keep the first run's `--cutover`, `--billing-days` and `--bridge`, whatever the date is by then, and name the latest run's folder:
+The file may be empty, or repeat old answers. Keep the first run's `--cutover`, `--billing-days`, `--bridge` and choice of `--open-plans`, whatever the date is by then, and name the latest run's folder:
 
     out/rebill sample/agreements.jsonl --cutover 2027-03-01 --expect 5 --out out/second \
       --after out/results --answers sample/answers.jsonl --today 2027-03-10
@@ -91,6 +97,8 @@ Each agreement takes the first of these that fits:
 
 Its answer is the latest that counts, and a decline wins a tie. An approval dated after `approve_by` doesn't count. An approval also covers only what was asked. So if the run before didn't hold the agreement with just this plan and enrollment, approvals dated up to today don't count, now or in later runs.
 
+**A decline that comes after its agreement was enrolled has to be dealt with on the new platform.** It has no effect here, and isn't listed.
+
 | A follow-up also writes | Reason | Meaning |
 |-|-|-|
 | waived.csv | `declined`, or else `overdue` | It got a free bridge. `waived_kobo` is the paid bridge's price, or 0 for a fixed term, whose total doesn't change. |
@@ -98,16 +106,17 @@ Its answer is the latest that counts, and a decline wins a tie. An approval date
 | | `changed` | It was moved before, and with the same kind of bridge would no longer get the same plan and enrollment. |
 | | `ask` | It's held with terms that the run before didn't hold it with, so its customer has to be asked. |
 
-A follow-up exits with 1, writes nothing and lists each answer that's malformed, dated after today or for an id that the export lacks, and each earlier agreement that's missing, or was canceled and is active again. It exits with 2 if the answers can't be read, if the cutover, billing days or bridge differ from the run before's, if `--today` goes backward, or if that run's record is damaged or missing, as it is in a folder from before there were follow-ups.
+A follow-up exits with 1, writes nothing and lists each answer that's malformed, dated after today or for an id that the export lacks, and each earlier agreement that's missing, or was canceled and is active again. It exits with 2 if the answers can't be read, if the cutover, billing days, bridge or choice of `--open-plans` differ from the run before's, if `--today` goes backward, or if that run's record is damaged or missing, as it is in a folder from before there were follow-ups. A record from before there was an `--open-plans` counts as a run without it. A build from before then can't read a newer record, and calls it damaged.
 
 ## What's proved, and what's tested
-These are proved of the plan and the enrollment that any agreement gets, held or not, over its whole life:
+These are proved of the plan and the enrollment that any agreement gets, held or not, with or without `--open-plans`, over its whole life:
 - The enrollment names the agreement's id, merchant and customer, and the id of its own plan. That plan is the same merchant's, and its cycles are as long as before.
-- The new platform's first billed day is the start of the first cycle that the old engine didn't bill. A bridge ends on the day before the plan starts, and a fixed term ends on the same day as before.
+- The new platform's first billed day is the start of the first cycle that the old engine didn't bill. A bridge ends on the day before the plan starts, and a fixed term ends on the same day as before. The cycles that start by `ends_on` are just those of the term, and without `--open-plans` the plan has no others.
 - The trial has just the free days that were left at the cutover, and billing starts on the day after it.
 - The plan starts on the nearest allowed billing day. If the old day is allowed, no charge's date or amount changes. With a free bridge, no amount changes. In both cases nobody is held.
-- No kobo is added or lost. The bridge and any number of the plan's cycles cost what as many old cycles did, after pauses and discounts, plus a share of the next one, rounded down. That share is the bridge's part of the first cycle, in days, or nothing with a free bridge. So a fixed term costs exactly what was left to pay.
+- No kobo is added or lost. The bridge and any number of the plan's cycles, up to the end of a fixed term, cost what as many old cycles did, after pauses and discounts, plus a share of the next one, rounded down. That share is the bridge's part of the first cycle, in days, or nothing with a free bridge. So a fixed term costs exactly what was left to pay.
 - An agreement needs approval if, and only if, a cycle costs more than the one that it replaces, or there's a day by which the customer has paid more in all than before. Each of those two is given as a reason just when it's true.
+- `--open-plans` changes nothing for an agreement with no fixed term. For one that has a term, it changes only which plan it gets.
 
 These are proved of each line and its outcome:
 - A canceled agreement is always left behind, unless it was moved before. Any other is left behind only if its last cycle started before the cutover.
@@ -120,6 +129,7 @@ These are proved of each line and its outcome:
 
 These are proved of follow-ups, a line at a time:
 - A line adds to enrollments.jsonl only if the record doesn't have its agreement as enrolled, and from then on it does. No line makes the record forget an agreement, or that it was enrolled or canceled. The record that's written reads back the same, and a follow-up starts with all of it. So along a chain, no agreement is enrolled twice.
+- A record can only be followed with the same choice of `--open-plans`.
 - An agreement is moved before just when the record has it as enrolled. Any other takes the first of cases 2 to 6 that fits. In a first run, one that needs approval is always held.
 - Nobody is enrolled to pay earlier or more, unless the run before held just that enrollment, with that plan's id, and they approved it by its first billed day, with no decline on the day of that approval or later.
 - If a follow-up holds terms that the run before didn't, approvals up to today don't count for them, for as long as those terms are held.
@@ -129,12 +139,13 @@ A whole run is proved to save its results only if at least one agreement was enr
 
 The proofs stop at these, which are only tested:
 - Reading the command line, splitting the export into lines, which lines can be read as agreements, and which spellings count as the same id.
-- Reading the answers and finding the bad ones, loading the record from the `--after` folder, and noticing that it's damaged.
+- Reading the answers and finding the bad ones, loading the record from the `--after` folder, reading one from an earlier build, and noticing that it's damaged.
 - That a follow-up lists just the new plans, what it puts in waived.csv and to_check.csv, and the summary.
 - That `billed_through` and `--expect` change no file and no summary when they pass, and the messages and exit code when they don't.
 - The hash that turns a plan's text into its id.
 - The text of plans.jsonl and of the CSV files, including the comparison's charges, the wording and figures of the approvals, and the row for an agreement that's left behind.
 - That agreements with the same terms get the same phases, and so share a plan.
+- That with `--open-plans` a fixed term ends up under the same plan id as it would with no `cycles`. The function that chooses its plan is proved to take the open one unless that would change a charge, which needs a prorated bridge.
 - Saving the files, who can read them, and that a crash leaves all of the results or none.
 - That no input makes the program panic. The ranges of amounts and shares are checked at run time.
 
