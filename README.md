@@ -64,7 +64,7 @@ The same share of each later cycle's price moves to the charge before it. So a s
 With `--bridge free`, the bridge costs nothing and each charge keeps its amount but comes later, so nobody is held.
 
 ## Fewer plans for fixed terms
-A fixed term's plan usually ends with it, so seven months left and eight make two plans. With `--open-plans`, it gets the plan that it would get with no `cycles`, under the same id, which may have phases that this customer never reaches. Its enrollment keeps its `ends_on`, after which the new platform starts no cycle. No charge, approval or comparison changes, and the plans that are no longer needed aren't listed or counted.
+A fixed term's plan usually ends with it, so seven months left and eight make two plans. With `--open-plans`, it gets the plan that it would get with no `cycles`, under the same id, which may have phases that this customer never reaches. Its enrollment keeps its `ends_on`, after which the new platform starts no cycle. Its charges, its comparison and whether it needs approval stay the same, and the plans that are no longer needed aren't listed or counted. But a follow-up takes any change of plan as a change of terms, even one in a phase that the customer never reaches, and an earlier approval then no longer counts.
 
 **A fixed term keeps its own plan if the open one would charge more for its last cycle.** That's nearly every one whose day moves with a prorated bridge. Its last cycle is shorter and cheaper, and the new platform would charge the open plan's whole price for it. With a free bridge every fixed term shares, including one that gets it in a follow-up.
 
@@ -109,44 +109,58 @@ Its answer is the latest that counts, and a decline wins a tie. An approval date
 A follow-up exits with 1, writes nothing and lists each answer that's malformed, dated after today or for an id that the export lacks, and each earlier agreement that's missing, or was canceled and is active again. It exits with 2 if the answers can't be read, if the cutover, billing days, bridge or choice of `--open-plans` differ from the run before's, if `--today` goes backward, or if that run's record is damaged or missing, as it is in a folder from before there were follow-ups. A record from before there was an `--open-plans` counts as a run without it. A build from before then can't read a newer record, and calls it damaged.
 
 ## What's proved, and what's tested
-These are proved of the plan and the enrollment that any agreement gets, held or not, with or without `--open-plans`, over its whole life:
-- The enrollment names the agreement's id, merchant and customer, and the id of its own plan. That plan is the same merchant's, and its cycles are as long as before.
-- The new platform's first billed day is the start of the first cycle that the old engine didn't bill. A bridge ends on the day before the plan starts, and a fixed term ends on the same day as before. The cycles that start by `ends_on` are just those of the term, and without `--open-plans` the plan has no others.
-- The trial has just the free days that were left at the cutover, and billing starts on the day after it.
-- The plan starts on the nearest allowed billing day. If the old day is allowed, no charge's date or amount changes. With a free bridge, no amount changes. In both cases nobody is held.
-- No kobo is added or lost. The bridge and any number of the plan's cycles, up to the end of a fixed term, cost what as many old cycles did, after pauses and discounts, plus a share of the next one, rounded down. That share is the bridge's part of the first cycle, in days, or nothing with a free bridge. So a fixed term costs exactly what was left to pay.
-- An agreement needs approval if, and only if, a cycle costs more than the one that it replaces, or there's a day by which the customer has paid more in all than before. Each of those two is given as a reason just when it's true.
-- `--open-plans` changes nothing for an agreement with no fixed term. For one that has a term, it changes only which plan it gets.
+The proofs cover the plans, enrollments and decisions that the program works out. Reading its input, and writing plans.jsonl and the CSV files, are only tested, as the last list says.
 
-These are proved of each line and its outcome:
+Here, the old charges are those of the agreement as it is in this run's export. So a price that rises between two exports doesn't count as paying more.
+
+**Proved of an agreement's plan and enrollment,** over its whole life, held or not, with or without `--open-plans`:
+- The enrollment names the agreement's id, merchant and customer, and the id of its own plan. That plan is the same merchant's, and its cycles are as long as before.
+- The new platform's first billed day is the start of the first cycle that the old engine didn't bill. A bridge ends on the day before the plan starts.
+- A fixed term ends on the same day as before, and just the term's cycles start by then. Without `--open-plans`, its plan has no others.
+- The trial has just the free days that were left at the cutover, and billing starts on the day after it.
+- If the old billing day is allowed, no charge's date or amount changes, and nobody is held. Otherwise it moves forward to the next day that's allowed.
+- With a free bridge, no amount changes, and nobody is held.
+- No kobo is added or lost. After each new charge for a cycle, the customer has paid for as many old cycles, with their pauses and discounts, plus a share of the next one, if there is one. The share is the bridge's part of the first cycle, in days, and its price is rounded down. With a free bridge there's no share. So a fixed term costs exactly what was left to pay.
+- An agreement needs approval if, and only if, a cycle costs more than the one that it replaces, or there's a day by which the customer has paid more in all than they would have.
+- `--open-plans` changes nothing for an agreement with no fixed term. For a fixed term with the same kind of bridge, it changes only the plan. That doesn't mean that a follow-up decides the same, since a changed plan voids an approval.
+
+**Proved of each line of the export:**
 - A canceled agreement is always left behind, unless it was moved before. Any other is left behind only if its last cycle started before the cutover.
 - If an active agreement has `billed_through` and is enrolled or held, its bridge or else its plan starts on the very next day. If it's left behind instead, its term ended on that day.
-- An agreement gets an outcome if its `billing_day` fits, any `billed_through` is the date described above, and its fixed term, or else its next cycle, ends by 9999-12-31.
-- A line that isn't blank either has an id that no accepted line had, and is counted once, or else stops the whole run. It only stops the run if it can't be read as an agreement, repeats an id, is active again after it was canceled, gets no outcome or has a clash of plan ids.
-- Each line that isn't blank counts once toward `--expect`, even a bad one, and a blank line doesn't count.
-- An enrolled agreement adds one line to enrollments.jsonl, and a held one adds one to held.jsonl. That line is its enrollment in JSON, and nothing else is added to either file.
-- A plan's id is made from a text that has its merchant and all of its terms, and the plan that's kept under an enrollment's id is its own. That two different plans don't get the same hash is checked on every line.
+- A line that isn't blank is either accepted, under an id that no earlier line had, or stops the whole run. Either way, it counts once toward `--expect`. A blank line doesn't count.
+- A line that can be read as an agreement stops the run only for one of these reasons:
+  - It repeats an id, or is active again after it was canceled.
+  - Its `billing_day` or `billed_through` doesn't fit.
+  - Its fixed term, or else its next cycle, ends after 9999-12-31.
+  - A different plan has its plan's id.
+- An enrolled agreement adds its enrollment to enrollments.jsonl as one line of JSON, and a held one does so to held.jsonl. Nothing else is added to either file.
+- A plan's id is made from its merchant and all of its terms, and the record has each enrollment's own plan under that id. That two different plans don't get the same id is checked on every line.
 
-These are proved of follow-ups, a line at a time:
-- A line adds to enrollments.jsonl only if the record doesn't have its agreement as enrolled, and from then on it does. No line makes the record forget an agreement, or that it was enrolled or canceled. The record that's written reads back the same, and a follow-up starts with all of it. So along a chain, no agreement is enrolled twice.
-- A record can only be followed with the same choice of `--open-plans`.
-- An agreement is moved before just when the record has it as enrolled. Any other takes the first of cases 2 to 6 that fits. In a first run, one that needs approval is always held.
-- Nobody is enrolled to pay earlier or more, unless the run before held just that enrollment, with that plan's id, and they approved it by its first billed day, with no decline on the day of that approval or later.
-- If a follow-up holds terms that the run before didn't, approvals up to today don't count for them, for as long as those terms are held.
+**Proved of a follow-up,** given the record and the answers that it has loaded:
+- It only follows a record with the same choice of `--open-plans`.
+- An agreement that the record has as enrolled is never enrolled again. Just those count as moved before.
+- Each agreement that's enrolled goes in the record. The record never forgets an agreement, or that it was enrolled or canceled, and it reads back as it was written. So nobody is enrolled twice, if each run is given the latest record. Nothing checks that it's the latest.
+- An agreement that wasn't moved before takes the first of cases 2 to 6 above that fits. In a first run, one that needs approval is always held.
+- Nobody is enrolled to pay earlier or more, unless the run before held them with just that enrollment and plan id, and they have an approval that's dated by its first billed day, and after any decline.
+- If a follow-up holds terms that the run before didn't, approvals dated up to today don't count for those terms, then or later.
 - An export is accepted only if it has every earlier agreement and every id in the answers, and no answer was found to be bad.
 
-A whole run is proved to save its results only if at least one agreement was enrolled, held, left behind or moved before, and with `--expect N`, only if those come to exactly N. That it does save a sound export's results is only tested.
+An answer doesn't name its terms, so nothing shows which ones the customer saw. A late reply about old terms counts for the new ones, and for terms that a first run held, no approval is too old.
 
-The proofs stop at these, which are only tested:
-- Reading the command line, splitting the export into lines, which lines can be read as agreements, and which spellings count as the same id.
-- Reading the answers and finding the bad ones, loading the record from the `--after` folder, reading one from an earlier build, and noticing that it's damaged.
-- That a follow-up lists just the new plans, what it puts in waived.csv and to_check.csv, and the summary.
-- That `billed_through` and `--expect` change no file and no summary when they pass, and the messages and exit code when they don't.
-- The hash that turns a plan's text into its id.
-- The text of plans.jsonl and of the CSV files, including the comparison's charges, the wording and figures of the approvals, and the row for an agreement that's left behind.
-- That agreements with the same terms get the same phases, and so share a plan.
-- That with `--open-plans` a fixed term ends up under the same plan id as it would with no `cycles`. The function that chooses its plan is proved to take the open one unless that would change a charge, which needs a prorated bridge.
-- Saving the files, who can read them, and that a crash leaves all of the results or none.
-- That no input makes the program panic. The ranges of amounts and shares are checked at run time.
+**Proved of a whole run:** it saves its results only if at least one agreement was enrolled, held, left behind or moved before, and with `--expect N`, only if those come to exactly N.
+
+**Only tested:**
+- Reading the command line, and handing the cutover and the other options to the rules above.
+- Splitting the export into lines, reading each as an agreement, and which spellings count as the same id.
+- Reading the answers, matching each to its agreement, and finding the bad ones.
+- That a follow-up starts from the record in the `--after` folder, can read one from an earlier build, and notices one that's damaged.
+- plans.jsonl, which takes the prices to the new platform: that it lists each plan that's needed, with the right phases, and in a follow-up just the new ones.
+- The CSV files, including that approvals.csv lists everybody who's held, with the right date and reasons.
+- The summary, the messages and the exit codes.
+- That `billed_through` and `--expect` change no file and no summary when they pass.
+- The hash that makes a plan's id, and that agreements with the same terms share a plan.
+- That with `--open-plans` a fixed term ends up under the same plan id as it would with no `cycles`, unless that would change a charge.
+- That a sound export's results are saved, who can read them, and that a crash leaves all of them or none.
+- That no input makes the program panic or hang. The ranges of amounts and shares are checked at run time.
 
 src/batch.tests compares whole runs with a day-by-day model of both engines, and src/chain.tests compares chains of runs with a model of the follow-up rules. The proofs and the models all take the old engine to work as NOTES.md says. Without `billed_through`, they also take it to have stopped at the cutover.
