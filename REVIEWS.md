@@ -32,3 +32,31 @@ Each of these was seen. They follow the tickets or NOTES.md, but could hurt some
 8. **Only the summary's count of plans has commas,** as in `200000 held for approval, 0 left behind, 200,000 plans`. A script that splits it at commas would misread that.
 
 These behave as README.md says, and the owner has already ruled on them: a wrong cutover or a renewal without `billed_through`, a short export without `--expect`, and a decline after enrollment. Fixed terms with a paid bridge still get a plan each, which is the open question in NOTES.md.
+
+## 2027-01-08, a second review, of commit 1c37bd6
+One very small bug was found, in the messages of a refused run. No charge, date or plan differed from what README.md says, but see the first two points for the owner. Chidi and the cutover are as above.
+
+### What was tried
+- The build from before `--open-plans` (fc3af38) wrote the same files, but for the record, on four chains of four runs with 5,000 agreements each. Today's build followed its records. Shuffling the export, and shuffling and doubling the answers, changed only the order of the results.
+- Of 300,000 lines with a byte or two changed, 8,355 were accepted. All of those were sound, and gave the same files once another JSON library had read and rewritten them.
+- Each call that a follow-up makes to open, read, write, sync or rename a file was made to fail or be interrupted, in 1,920 runs. The results were always whole or absent, and whole after exit code 0.
+- Odd names for the folders, names with quotes, signs and separators in the CSV files, and answers that are piped, cut short or in UTF-16.
+- A million agreements with `--compare 48` took 33 s and 6.5 GB. A million bad lines, missing ids or answers for one id each took under 3 s, as did a whole export on one line.
+
+### Bugs
+**1. A follow-up reports an id on a bad line as missing too, if the id is a number or is given twice.**
+- Input: hold Chidi with `"id":"123"`. Follow up with `"id":123`, or with `"id":"123"` twice in the line, and an answer for `"123"`.
+- Right answer: just the bad line is listed. NOTES.md says that its id isn't also reported as missing, so long as the line is JSON and has an `id`.
+- What it did: it rightly listed the line, exited with 1 and wrote nothing. But it added `the id "123" was in an earlier run, but is missing from the export`, and that the export has no agreement for the answer.
+
+### For the owner to decide
+Each of these was seen. They follow the tickets or NOTES.md, but could hurt somebody.
+
+1. **A held agreement's first billed day can move between exports, so days are billed twice or not at all.** Hold Chidi with `"billed_through":"2027-03-30"`. Say that his merchant then moves him to the 1st, so the fresh export has `"starts_on":"2026-12-01"`, with no `billed_through` or with 2027-02-28. He's enrolled from March 1 with no approval, and pays again for March 1 to 30. to_check.csv is empty, though the run before had him starting on March 31. With `"every_months":12` and no `billed_through` instead, he's an ordinary `ask` that starts on December 31, and nine months go unbilled. Only a `billed_through` that's kept as it was stops the run. Should a follow-up refuse or list a first billed day that has moved?
+2. **Answers that are cut off between lines pass for whole ones,** since nothing like `--expect` covers them. If Chidi approves on March 5 and declines on March 8, and the last line is lost, he's enrolled with the paid bridge. If a command that pipes in the answers fails, everybody who's past `approve_by` gets a free bridge. Both exit with 0.
+3. **to_check.csv doesn't show what's new since the last run.** Enroll somebody at ₦15,000, and follow up with ₦20,000, then ₦5,000, then ₦15,000. The first two give the same `changed` row, and the third gives none. Whoever made the first change on the new platform gets no sign of the others, so the customer stays at ₦20,000. A `canceled` row comes back in every run, so new ones are mixed with those that were dealt with.
+4. **One agreement that was moved before can stop everybody's follow-up.** Enroll one from 2026-06-10 with `"billed_through":"2027-03-09"`, and then make it yearly. That date is still true, but the run exits with 1 and asks for 2027-06-09, in place of listing it as `changed`.
+5. **An approval on the day of an `ask` is dropped without a word.** Correct Chidi's name in a follow-up on March 10, and let him approve that afternoon. He stays held, isn't an `ask` again, and ends up `overdue`. If the `ask` is on March 31, approvals.csv says to approve by that day, though no approval can count.
+6. **comparison.csv is too long for Excel at the size of the book in the tickets.** 100,000 monthly agreements give 1,200,001 rows by default, and a sheet holds 1,048,576. There was no spreadsheet here to open it in.
+7. **A discount that's exported twice counts twice.** Two copies of the same 50% discount with no end make a plan that's free forever, with no warning.
+8. **Exit code 3 can leave whole results.** If the very last sync to disk fails, it says that it couldn't save the results, yet the folder has them all. Anything that imports each folder as it appears would take both that one and a rerun's.
