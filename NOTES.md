@@ -1,7 +1,7 @@
 # Notes
 
 ## Open questions
-**With `--open-plans`, should a fixed term with a paid bridge share the ordinary plan, even though it would pay more?** We assume not, although the ticket makes no exception. Its last cycle is shorter and cheaper, and the ordinary plan would charge a whole price for it (answer 10). Twelve months at ₦15,000 from March 31 would cost ₦180,500 in place of ₦180,000, which breaks rule 2. So wherever the ordinary plan would change its last charge, it keeps the plan that it has without the option. With a free bridge, every fixed term shares.
+None.
 
 ## Settled questions
 SPEC.md describes neither engine in detail. These are the owner's answers.
@@ -20,6 +20,7 @@ SPEC.md describes neither engine in detail. These are the owner's answers.
 12. **The new platform starts no cycle after an enrollment's `ends_on`,** whatever its plan says.
 13. **A finished agreement can be given a longer term between runs.** That's a renewal, and it's enrolled or held like any other. If days went unbilled in between, only `billed_through` shows that, and stops the run.
 14. **A decline that comes after its agreement was enrolled isn't listed.** It has to be dealt with on the new platform.
+15. **With `--open-plans`, a fixed term keeps its own plan wherever the open one would change a charge.** After a paid bridge its last cycle is shorter and cheaper, and the open plan would charge a whole price for it (answer 10).
 
 The owner has also accepted the review's seven fixes, and the rules below for "earlier" and for repeated ids.
 
