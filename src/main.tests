@@ -783,6 +783,59 @@ test "a record from an earlier release can still be followed" with scenarios {
   })
 }
 
+// Changes between two exports, on a gym's book in which a first run holds all but Ada.
+
+fn held_book() -> List<Text> {
+  [
+    member(1, "Ada", "2026-06-10", `"billed_through":"2027-03-09"`),
+    member(3, "Chidi", "2026-12-31"),
+    member(5, "Femi", "2026-10-30"),
+    member(7, "Halima", "2026-10-29"),
+    line("2026-12-31", id: "MAR12")
+      .replace("gym", "Lekki Fitness")
+      .replace("ada", "June 12")
+      .replace("300000", "1500000"),
+  ]
+}
+
+// The book, with each of these lines in place of the one that has its id.
+fn changed_book(changes: [Text]) -> List<Text> {
+  held_book().map(text => changes.first_where(new => new.cut(',').0 == text.cut(',').0) else text)
+}
+
+fn after_holding(scene: fn()) {
+  with_export(held_book(), () => {
+    expect run_command("in --cutover 2027-03-01 --out run1")
+      == CommandResult { stdout: "1 enrolled, 4 held for approval, 0 left behind, 1 plan\n" }
+    scene()
+  })
+}
+
+fn yearly(text: Str) -> Text { text.replace(`"every_months":1`, `"every_months":12`) }
+
+fn refused_for(problem: Str) -> CommandResult {
+  CommandResult { exit_code: 1, stderr: "rebill: {problem}\nrebill: nothing was written\n" }
+}
+
+test "a held agreement's dates can't move, so no day is billed twice or never" with scenarios {
+  (chidi, last_day) = each(
+    (member(3, "Chidi", "2026-12-01"), "2027-02-28"),
+    (member(3, "Chidi", "2026-12-01", `"billed_through":"2027-02-28"`), "2027-02-28"),
+    (member(3, "Chidi", "2026-12-01", `"billed_through":"2027-03-30"`), "2027-02-28"),
+    (yearly(member(3, "Chidi", "2026-12-31")), "2027-12-30"),
+    (yearly(member(3, "Chidi", "2026-12-31", `"cycles":1`)), "2027-12-30"),
+    (member(3, "Chidi", "2026-12-31", `"cycles":2`), "2027-02-27"),
+    (member(3, "Chidi", "2027-04-01"), "2027-03-31"),
+  )
+
+  was_held = `line 2: the id "gym-3" was held as covered through 2027-03-30`
+  after_holding(() => {
+    expect follow_up(2, changed_book([chidi]), [], "--today 2027-03-10")
+      == refused_for("{was_held}, but its dates now make that {last_day}")
+    expect read_file("run2/plans.jsonl") is none
+  })
+}
+
 // Open plans, on a gym's book in which Bola, Dayo and Efe have fixed terms.
 
 fn fixed_terms() -> List<Text> {
