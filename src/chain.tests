@@ -10,17 +10,21 @@ import ./record { Record }
 import ./reports { Reports }
 import ./samples { answer_line, date, line, march, usual_changeover }
 
-// What an export says of an agreement. Those that need approval need it by March 29, 30 or 31.
-table Version | starts_on: Str | fields: Str = "" {
-  month_end   | "2026-12-31"
-  sooner      | "2026-12-29"
-  fixed_term  | "2026-12-30"   | `"cycles":12`
-  discounted  | "2026-12-31"   | `"discounts":[{"from":"2027-01-01","percent":10}]`
-  mid_month   | "2026-12-10"
-  mid_term    | "2026-12-10"   | `"cycles":12`
-  then_paused | "2026-12-30"   | `"cycles":12,"pauses":[{"from":"2027-12-01"}]`
-  finished    | "2026-12-31"   | `"cycles":2`
-  canceled    | "2026-12-31"
+// What an export says of an agreement, and the last day that the old engine has then covered. Those
+// that need approval need it by March 29, 30 or 31.
+table Version | starts_on: Str | covered: Str | fields: Str = "" {
+  month_end   | "2026-12-31"   | "2027-03-30"
+  sooner      | "2026-12-29"   | "2027-03-28"
+  fixed_term  | "2026-12-30"   | "2027-03-29" | `"cycles":12`
+  discounted  | "2026-12-31"   | "2027-03-30" | `"discounts":[{"from":"2027-01-01","percent":10}]`
+  paused      | "2026-12-31"   | "2027-03-30" | `"pauses":[{"from":"2027-03-01"}]`
+  not_begun   | "2027-03-31"   | "2027-03-30"
+  mid_month   | "2026-12-10"   | "2027-03-09"
+  mid_term    | "2026-12-10"   | "2027-03-09" | `"cycles":12`
+  then_paused | "2026-12-30"   | "2027-03-29" | `"cycles":12,"pauses":[{"from":"2027-12-01"}]`
+  finished    | "2026-12-31"   | "2027-02-27" | `"cycles":2`
+  last_cycle  | "2026-12-31"   | "2027-03-30" | `"cycles":3`
+  canceled    | "2026-12-31"   | "2027-03-30"
 }
 
 fn Version.line(self, id: Str) -> Text {
@@ -185,6 +189,12 @@ fn export_of(versions: [Version]) -> List<Text> {
   List.filled_by(versions.size, at => versions[at].line(ids[at]))
 }
 
+// It can't come back once it's canceled, or be covered through another day while it's held.
+fn is_refused(before: Version, fate: Fate, version: Version) -> Bool {
+  version != :canceled
+    and (before == :canceled or (fate is :held(_) and version.covered != before.covered))
+}
+
 fn check_chain(first: [Version; 2], steps: [Step], open_plans: Bool) {
   changeover = Changeover { ..usual_changeover(), open_plans }
   var versions = copy first[..], said = List<Said>(), day = 26
@@ -201,7 +211,9 @@ fn check_chain(first: [Version; 2], steps: [Step], open_plans: Bool) {
     if step.change is some((who, version)) {
       var changed = copy versions
       if who < changed.size { changed[who] = version } else { changed.push(version) }
-      if versions.get(who) == :canceled and version != :canceled {
+      if histories[who].last() is some(past)
+          and versions.get(who) is some(before)
+          and is_refused(before, past.fate, version) {
         expect run(start, export_of(changed)) fails batch.InvalidExport { .. }
       } else {
         versions = changed

@@ -3,6 +3,7 @@ import time { Date }
 import ./agreement { Agreement, Kobo }
 import ./answers { Answer, Window }
 import ./approval
+import ./calendar
 import ./enrollment { Enrollment }
 import ./migration { Changeover, Move, Outcome, migrate }
 import ./record { Standing }
@@ -40,6 +41,16 @@ pub fn decide(
 
   claim if succeeds and result.outcome is none { earlier == result.standing }
   claim if succeeds and result.outcome is some(outcome) { result.standing.tells_of(outcome) }
+
+  // A held agreement is still billed from the same day, unless its term now ends on the day before.
+  claim if succeeds and earlier is some(:held(asked, _)) and agreement.status == :active {
+    if result.standing is :enrolled(terms, _) | :held(terms, _) {
+      terms.first_day() == asked.first_day()
+    } else {
+      agreement.cycles is some(term)
+        and agreement.cadence().start_rank(term) == calendar.rank(asked.first_day())
+    }
+  }
 
   // Nobody is enrolled to pay earlier or more, unless they approved just those terms in time.
   claim if succeeds and result.outcome is some(:enrolled(move)) {
