@@ -38,6 +38,7 @@ The owner has also accepted the review's seven fixes, and the rules below for "e
 11. Along a chain of runs, no agreement is enrolled twice.
 12. `--open-plans` changes only which plan a fixed term gets. An agreement with no fixed term gets the same plan and enrollment either way, and without the option, a fixed term's plan ends with its term.
 13. Every run in a chain makes the same choice of `--open-plans`. A record from before that option counts as a run without it.
+14. A held agreement's first billed day never moves from one run to the next.
 
 ## Other rules
 - `"canceled"` means that nothing more is charged. A cancellation that's set for later has to be exported as an active agreement with `cycles`.
@@ -63,6 +64,7 @@ The owner has also accepted the review's seven fixes, and the rules below for "e
 - Billing days are the same if they're the same days, in any order.
 - An id that's spelled another way, but is still the same id, doesn't make an enrollment a different one. Any change to the customer's name does.
 - An agreement that was moved before is compared with what it was enrolled with, so it's in to_check.csv in every run until the export agrees again. If it's now finished, it's `changed`. Its line still has to be a good one.
+- A held agreement whose dates have moved gets the message for that, even if its `billed_through` is wrong too.
 - An agreement that was canceled after it was moved can't be active again either.
 - An id on a bad line isn't also reported as missing, so long as the line is JSON and has an `id`.
 - A plan's id can't be that of a different plan in an earlier run either.

@@ -97,6 +97,8 @@ Each agreement takes the first of these that fits:
 
 Its answer is the latest that counts, and a decline wins a tie. An approval dated after `approve_by` doesn't count. An approval also covers only what was asked. So if the run before didn't hold the agreement with just this plan and enrollment, approvals dated up to today don't count, now or in later runs.
 
+**A held agreement's first billed day can't move,** or days would be billed twice or never. If the run before held it and it's still active, the date that its `billed_through` would have to be must still be the day before that run's `approve_by`. That goes even if it has no such field, is now finished or hasn't begun. Otherwise its line is bad, and the message gives its id and both last covered days. To go on, put its dates back in the export, let a follow-up move it, and then change it on the new platform.
+
 **A decline that comes after its agreement was enrolled has to be dealt with on the new platform.** It has no effect here, and isn't listed.
 
 | A follow-up also writes | Reason | Meaning |
@@ -131,6 +133,7 @@ Here, the old charges are those of the agreement as it is in this run's export. 
 - A line that can be read as an agreement stops the run only for one of these reasons:
   - It repeats an id, or is active again after it was canceled.
   - Its `billing_day` or `billed_through` doesn't fit.
+  - The run before held it, and its dates now give another last covered day.
   - Its fixed term, or else its next cycle, ends after 9999-12-31.
   - A different plan has its plan's id.
 - An enrolled agreement adds its enrollment to enrollments.jsonl as one line of JSON, and a held one does so to held.jsonl. Nothing else is added to either file.
@@ -141,6 +144,7 @@ Here, the old charges are those of the agreement as it is in this run's export. 
 - An agreement that the record has as enrolled is never enrolled again. Just those count as moved before.
 - Each agreement that's enrolled goes in the record. The record never forgets an agreement, or that it was enrolled or canceled, and it reads back as it was written. So nobody is enrolled twice, if each run is given the latest record. Nothing checks that it's the latest.
 - An agreement that wasn't moved before takes the first of cases 2 to 6 above that fits. In a first run, one that needs approval is always held.
+- If the run before held an agreement that's still active, it's enrolled or held with the same first billed day, or else its term now ends on the day before that.
 - Nobody is enrolled to pay earlier or more, unless the run before held them with just that enrollment and plan id, and they have an approval that's dated by its first billed day, and after any decline.
 - If a follow-up holds terms that the run before didn't, approvals dated up to today don't count for those terms, then or later.
 - An export is accepted only if it has every earlier agreement and every id in the answers, and no answer was found to be bad.

@@ -1,10 +1,11 @@
 // Takes an export a line at a time, and gathers the results or else every problem.
 import json
+import time { Date }
 import ./agreement { Agreement, WrongBillingDay, as_read }
 import ./answers { Answers }
 import ./calendar { PastCalendar }
 import ./decision { Decision, decide }
-import ./projection { WrongBilledThrough }
+import ./projection { MovedFirstDay, WrongBilledThrough }
 import ./record { Entry }
 import ./reports { PlanIdClash, Reports }
 
@@ -77,8 +78,12 @@ pub fn Batch.add_line(edit self, line: [u8]) {
       ActiveAgain(again) => "the id {json.quote(again.id)} was canceled, and is active again"
       WrongBillingDay(wrong) => "billing_day doesn't fit the first charge, on {wrong.first_charge}"
       WrongBilledThrough(wrong) => {
-        expected = wrong.expected.map(day => "{day}") else "a day outside the years 0 to 9999"
+        expected = day_text(wrong.expected)
         "billed_through is {wrong.given}, but at this cutover it should be {expected}"
+      }
+      MovedFirstDay(moved) => {
+        "the id {json.quote(moved.id)} was held as covered through {day_text(moved.was_covered)}, "
+          + "but its dates now make that {day_text(moved.is_covered)}"
       }
       PastCalendar(_) => "its dates run past the year 9999"
       PlanIdClash(clash) => "its plan has the id {clash.id}, and so does a different plan"
@@ -86,6 +91,10 @@ pub fn Batch.add_line(edit self, line: [u8]) {
 
     @problems.push(Problem { line: @line_number, message })
   }
+}
+
+fn day_text(day: Date?) -> Text {
+  day.map(known => "{known}") else "a day outside the years 0 to 9999"
 }
 
 fn Batch.add_agreement(edit self, line: [u8]) {

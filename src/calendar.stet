@@ -58,6 +58,13 @@ pub fn Cadence.start(self, cycle: Size) -> Date {
   first_day.with_day(@day)
 }
 
+pub fn Cadence.starts_on(self, cycle: Size, date: Date) -> Bool {
+  claim result == (@start_rank(cycle) == rank(date))
+
+  start = @start(cycle) catch PastCalendar(_) { return false }
+  start == date
+}
+
 // The day before the next cycle starts.
 pub fn Cadence.last_day(self, cycle: Size) -> Date {
   claim succeeds == @fits_calendar(cycle + 1)

@@ -6,6 +6,7 @@ import ./approval
 import ./calendar
 import ./enrollment { Enrollment }
 import ./migration { Changeover, Move, Outcome, migrate }
+import ./projection
 import ./record { Standing }
 
 pub type Waiver = declined | overdue
@@ -69,7 +70,8 @@ pub fn decide(
 
   // Only a follow-up changes an outcome, and only if it needs approval.
   claim if earlier is not some(:enrolled(_, _)) {
-    if migrate(agreement, changeover) returns usual {
+    if migrate(agreement, changeover) returns usual
+        and not has_moved_first_day(agreement, changeover.cutover, earlier) {
       succeeds
         and if today is some(day) and usual is :held(_, _) {
           result.settles(agreement, changeover, usual, day, earlier, given)
@@ -89,6 +91,14 @@ pub fn decide(
     }
   }
 
+  // The old engine has stopped, so new dates can't change which days it covered.
+  if earlier is some(:held(asked, _)) and agreement.status == :active {
+    projection.check_first_day(agreement, changeover.cutover, asked.first_day())
+    spec free = Changeover { ..changeover, bridging: :free }
+    proof migration.a_move_starts_uncovered(agreement, changeover, asked.first_day())
+    proof migration.a_move_starts_uncovered(agreement, free, asked.first_day())
+  }
+
   outcome = migrate(agreement, changeover)
   proof migration.a_move_has_sound_terms(agreement, changeover)
   if today is some(day) and outcome is :held(_, _) {
@@ -97,6 +107,13 @@ pub fn decide(
 
   standing = Standing.of(outcome, changeover.bridging, none)
   Decision { outcome, standing }
+}
+
+spec fn has_moved_first_day(agreement: Agreement, cutover: Date, earlier: read Standing?) -> Bool {
+  earlier is some(:held(asked, _))
+    and agreement.status == :active
+    and agreement.cadence() returns whole
+    and projection.first_uncovered(agreement, whole, cutover) != calendar.rank(asked.first_day())
 }
 
 // The run before held these very terms. The customer approved them after being asked, and by their

@@ -4,6 +4,9 @@ import ./samples { march, sample, usual_changeover }
 // Its bridge costs 10,000 kobo, and needs approval by March 31.
 fn month_end(fields: Str = "") -> Agreement { sample("2026-12-31", fields) }
 
+// With this, it's never charged, so it needs no approval.
+const endless_pause = `"pauses":[{"from":"2027-03-01"}]`
+
 fn first_run(agreement: Agreement) -> Decision {
   decide(agreement, usual_changeover(), none, none, [])
 }
@@ -38,7 +41,7 @@ test "a decline enrolls it with a free bridge, which waives nothing of a fixed t
 }
 
 test "answers have no effect on an agreement that needs no approval, or has ended" {
-  terms = each(sample("2026-06-10"), month_end(`"cycles":2`), canceled(month_end()))
+  terms = each(month_end(endless_pause), month_end(`"cycles":3`), canceled(month_end()))
   expect first_run(month_end()).then(terms, 40, [(each(Choice.all), 5)]) == first_run(terms)
 }
 
@@ -48,7 +51,7 @@ test "an approval of other terms never counts, and the customer is asked again" 
   before = each(
     Agreement { ..month_end(), price_kobo: 300_001 },
     Agreement { ..month_end(), customer: "obi" },
-    sample("2026-12-30"),
+    month_end(`"cycles":12`),
     month_end(`"cycles":2`),
   )
 
@@ -58,6 +61,14 @@ test "an approval of other terms never counts, and the customer is asked again" 
   expect waiting.is_held() and waiting.remark is none
   expect waiting.then(month_end(), 12, [(:approved, 10)]) == waiting
   expect waiting.then(month_end(), 12, [(:approved, 11)]).remark == :approved
+}
+
+test "a held agreement can't get another first billed day, whatever its customer has said" {
+  terms = each(sample("2026-12-30"), sample("2026-06-10"), month_end(`"cycles":2`))
+  held = first_run(month_end())
+  (today, given) = (each(10, 40), [(each(Choice.all), 5)])
+  expect held.then(terms, today, given) fails projection.MovedFirstDay { .. }
+  expect held.then(canceled(terms), today, given).outcome == :left_behind(:canceled)
 }
 
 test "an approval stays void if the terms change back" {

@@ -836,6 +836,26 @@ test "a held agreement's dates can't move, so no day is billed twice or never" w
   })
 }
 
+test "a first billed day is kept at either end of the calendar" with scenarios {
+  outside = "a day outside the years 0 to 9999"
+  (cutover, held, moved, was_covered, is_covered) = each(
+    ("0000-01-01", "0000-01-01", "0000-01-02", outside, "0000-01-01"),
+    ("9999-11-01", "9999-11-01", "9999-10-01", "9999-10-31", outside),
+  )
+
+  options = "--cutover {cutover} --billing-days 15"
+  again = "in {options} --after run1 --answers answers --today {cutover}"
+  with_export([line(held)], () => {
+    write_file("answers", "")
+    expect run_command("in {options} --out run1").stdout.contains("1 held")
+    expect run_command("{again} --out same").stdout.contains("1 held")
+    write_file("in", yearly(line(moved)))
+    was_held = "line 1: the id \"a\" was held as covered through {was_covered}"
+    expect run_command("{again} --out moved")
+      == refused_for("{was_held}, but its dates now make that {is_covered}")
+  })
+}
+
 // Open plans, on a gym's book in which Bola, Dayo and Efe have fixed terms.
 
 fn fixed_terms() -> List<Text> {

@@ -214,6 +214,15 @@ pub proof fn a_move_has_sound_terms(agreement: Agreement, changeover: Changeover
   }
 }
 
+// The first billed day comes from the agreement's dates and the cutover, whatever the bridge.
+pub proof fn a_move_starts_uncovered(agreement: Agreement, changeover: Changeover, day: Date) {
+  claim if migrate(agreement, changeover) returns outcome and outcome.move() is some(move) {
+    agreement.cadence() returns whole
+      and (move.enrollment.first_day() == day)
+        == (projection.first_uncovered(agreement, whole, changeover.cutover) == calendar.rank(day))
+  }
+}
+
 // Ties the plan and the enrollment, which are what's written, to the agreement that was read.
 spec fn Move.carries_on(
   self,

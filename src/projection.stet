@@ -13,6 +13,9 @@ pub type Outlook = ended(Ended) | running(Schedule)
 // `expected` is none if that day is outside the calendar.
 pub data WrongBilledThrough { given: Date, expected: Date? }
 
+// The last covered day as it was and as it now is. Either is none if it's outside the calendar.
+pub data MovedFirstDay { id: Text, was_covered: Date?, is_covered: Date? }
+
 // The old engine charges for the cycles that start before the cutover. The schedule has the rest.
 pub fn project(agreement: Agreement, cutover: Date) -> Outlook {
   claim succeeds
@@ -41,7 +44,7 @@ pub fn project(agreement: Agreement, cutover: Date) -> Outlook {
 
   // If the old engine stopped on any other day, some days would be billed twice or not at all.
   if agreement.billed_through is some(given) {
-    expected = whole.day_before_cycle(min(billed, agreement.cycles else billed))
+    expected = whole.day_before_cycle(covered_cycles(agreement, whole, cutover))
     if expected != given { fail WrongBilledThrough { given, expected } }
   }
 
@@ -55,6 +58,28 @@ pub fn project(agreement: Agreement, cutover: Date) -> Outlook {
   schedule = Schedule { cadence, prices: cut(agreement, cadence, cycles), cycles }
   proof rest_is_unbilled(schedule, agreement, whole, cutover, agreement.cycles else 0)
   :running(schedule)
+}
+
+fn covered_cycles(agreement: Agreement, whole: Cadence, cutover: Date) -> Size {
+  billed = whole.first_from(cutover)
+  min(billed, agreement.cycles else billed)
+}
+
+// Fails unless the agreement's dates have the old engine covering it until just before this day.
+pub fn check_first_day(agreement: Agreement, cutover: Date, first_day: Date) {
+  claim succeeds
+    == (agreement.cadence() returns whole
+      and first_uncovered(agreement, whole, cutover) == rank(first_day))
+
+  whole = agreement.cadence()
+  covered = covered_cycles(agreement, whole, cutover)
+  if not whole.starts_on(covered, first_day) {
+    fail MovedFirstDay {
+      id: agreement.id,
+      was_covered: first_day.plus_days(-1),
+      is_covered: whole.day_before_cycle(covered),
+    }
+  }
 }
 
 // The schedule that a running agreement would have if it had no fixed term.
@@ -83,15 +108,20 @@ pub proof fn a_term_keeps_its_prices(
   }
 }
 
-// Any `billed_through` is the day before the first cycle that starts from the cutover on, or else
-// the last day of a fixed term that has no such cycle.
+// The rank of the first day that the old engine hasn't covered. That's the start of the first cycle
+// from the cutover on, or else the day after a fixed term that has no such cycle.
+pub spec fn first_uncovered(agreement: Agreement, whole: Cadence, cutover: Date) -> Int {
+  if agreement.cycles is some(term) and whole.start_rank(term - 1) < rank(cutover) {
+    whole.start_rank(term)
+  } else {
+    whole.start_rank(whole.first_from(cutover))
+  }
+}
+
+// Any `billed_through` is the last day that the old engine has covered.
 pub spec fn is_in_step(agreement: Agreement, whole: Cadence, cutover: Date) -> Bool {
   last = agreement.billed_through else return true
-  if agreement.cycles is some(term) and whole.start_rank(term - 1) < rank(cutover) {
-    rank_after(last) == whole.start_rank(term)
-  } else {
-    rank_after(last) == whole.start_rank(whole.first_from(cutover))
-  }
+  rank_after(last) == first_uncovered(agreement, whole, cutover)
 }
 
 // The schedule has just those of the agreement's cycles that start from the cutover on, with the
