@@ -856,6 +856,39 @@ test "a first billed day is kept at either end of the calendar" with scenarios {
   })
 }
 
+fn dearer_chidi() -> Text {
+  member(3, "Chidi", "2026-12-31").replace("1500000", "9000000")
+}
+
+fn summary_of(first_line: Str, second_line: Str) -> CommandResult {
+  CommandResult { stdout: "{first_line}\n{second_line}\n" }
+}
+
+test "a decline that's enrolled on new terms is listed, in that run alone" with scenarios {
+  export = changed_book([dearer_chidi(), member(5, "Femi", "2026-10-30", `"cycles":5`)])
+  given = ["gym-3", "gym-7"].map(id => answer_line(id, "declined", 5))
+  after_holding(() => {
+    expect follow_up(2, export, given, "--today 2027-03-10") == summary_of(
+      "2 enrolled, 1 held for approval, 1 left behind, 1 plan",
+      "0 approved, 2 declined, 0 overdue, 1 moved before, 1 to check",
+    )
+
+    expect lines_in("run2/to_check.csv")[1..] == ["gym-3,Lekki Fitness,Chidi,new_terms"]
+    expect lines_in("run2/waived.csv")[1] == "gym-3,Lekki Fitness,Chidi,declined,300000"
+    expect follow_up(3, export, given, "--today 2027-03-10").stdout.ends_with(" 0 to check\n")
+  })
+}
+
+test "new terms are listed if they're overdue, or need no approval" with scenarios {
+  paused = member(3, "Chidi", "2026-12-31", `"pauses":[{"from":"2027-03-01"}]`)
+  (chidi, today) = each((dearer_chidi(), "2027-04-01"), (paused, "2027-03-10"))
+  after_holding(() => {
+    expect follow_up(2, changed_book([chidi]), [], "--today {today}").exit_code == 0
+    expect lines_in("run2/enrollments.jsonl")[0].contains("gym-3")
+    expect lines_in("run2/to_check.csv")[1..] == ["gym-3,Lekki Fitness,Chidi,new_terms"]
+  })
+}
+
 // Open plans, on a gym's book in which Bola, Dayo and Efe have fixed terms.
 
 fn fixed_terms() -> List<Text> {
