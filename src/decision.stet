@@ -12,12 +12,13 @@ import ./record { Standing }
 pub type Waiver = declined | overdue
 pub type Check = canceled | changed | ask
 
-// What only a follow-up has to say about an agreement.
-pub type Remark = approved | waived(Waiver, Kobo) | to_check(Check)
+// How a follow-up came to enroll an agreement that needs approval.
+pub type Settlement = approved | waived(Waiver, Kobo)
 
 pub data Decision {
   outcome: Outcome?,  // none if it was moved before
-  remark: Remark? = none,
+  settlement: Settlement? = none,
+  to_check: Check? = none,
   standing: Standing,  // what the next run is told
 }
 
@@ -62,9 +63,9 @@ pub fn decide(
   // If the run before didn't ask about these terms, no approval up to today can count later.
   claim if succeeds and today is some(day) and result.standing is :held(terms, void_through) {
     if earlier is some(:held(asked, already_void)) and terms.has_terms_of(asked) {
-      void_through == already_void and result.remark is none
+      void_through == already_void and result.to_check is none
     } else {
-      void_through == day and result.remark == :to_check(:ask)
+      void_through == day and result.to_check == :ask
     }
   }
 
@@ -76,7 +77,7 @@ pub fn decide(
         and if today is some(day) and usual is :held(_, _) {
           result.settles(agreement, changeover, usual, day, earlier, given)
         } else {
-          result.outcome == usual and result.remark is none
+          result.outcome == usual and result.settlement is none and result.to_check is none
         }
     } else {
       fails
@@ -86,7 +87,7 @@ pub fn decide(
   if earlier is some(:enrolled(enrollment, bridging)) {
     return Decision {
       outcome: none,
-      remark: recheck(agreement, Changeover { ..changeover, bridging }, enrollment),
+      to_check: recheck(agreement, Changeover { ..changeover, bridging }, enrollment),
       standing: :enrolled(enrollment, bridging),
     }
   }
@@ -142,24 +143,24 @@ spec fn Decision.settles(
   :held(move, _) = held else return false
   has_declined = given.any(answer => answer.choice == :declined)
   if has_approved(move.enrollment, today, earlier, given) {
-    @outcome == :enrolled(move) and @remark == :approved
+    @outcome == :enrolled(move) and @settlement == :approved
   } else if has_declined or today > move.enrollment.first_day() {
     migrate(agreement, Changeover { ..changeover, bridging: :free }) returns free
       and free is :enrolled(_)
       and @outcome == free
-      and @remark is some(:waived(why, _))
+      and @settlement is some(:waived(why, _))
       and (why == :declined) == has_declined
   } else {
-    @outcome == held
+    @outcome == held and @settlement is none
   }
 }
 
 // Whether an agreement that was moved before is still what the new platform has.
-fn recheck(agreement: Agreement, changeover: Changeover, imported: Enrollment) -> Remark? {
+fn recheck(agreement: Agreement, changeover: Changeover, imported: Enrollment) -> Check? {
   match migrate(agreement, changeover) {
-    :left_behind(:canceled) => :to_check(:canceled)
+    :left_behind(:canceled) => :canceled
     :enrolled(move) | :held(move, _) if move.enrollment.has_terms_of(imported) => none
-    else => :to_check(:changed)
+    else => :changed
   }
 }
 
@@ -173,10 +174,10 @@ fn settle(
   given: [Answer],
 ) -> Decision {
   :held(move, _) = outcome else never
-  var void_through: Date? = today, remark: Remark? = :to_check(:ask)
+  var void_through: Date? = today, to_check: Check? = :ask
   if earlier is some(:held(asked, day)) and move.enrollment.has_terms_of(asked) {
     void_through = day
-    remark = none
+    to_check = none
   }
 
   approve_by = move.enrollment.first_day()
@@ -184,12 +185,12 @@ fn settle(
   match answers.standing_choice(given, window) {
     some(:approved) => Decision {
       outcome: :enrolled(move),
-      remark: :approved,
+      settlement: :approved,
       standing: :enrolled(move.enrollment, changeover.bridging),
     }
     some(:declined) => waive(agreement, changeover, move, :declined)
     none if today > approve_by => waive(agreement, changeover, move, :overdue)
-    none => Decision { standing: :held(move.enrollment, void_through), outcome, remark }
+    none => Decision { standing: :held(move.enrollment, void_through), outcome, to_check }
   }
 }
 
@@ -199,5 +200,5 @@ fn waive(agreement: Agreement, changeover: Changeover, paid: Move, why: Waiver) 
 
   // A fixed term's total is the same with either bridge.
   kobo = if agreement.cycles is none { paid.translation.bridge_kobo } else { 0 }
-  Decision { outcome, remark: :waived(why, kobo), standing }
+  Decision { outcome, settlement: :waived(why, kobo), standing }
 }

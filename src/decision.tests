@@ -20,24 +20,24 @@ fn Decision.is_held(self) -> Bool { @outcome is some(:held(_, _)) }
 
 test "an agreement with no answer stays held through its last day, and is then overdue" {
   held = first_run(month_end())
-  expect held.is_held() and held.remark is none
+  expect held.is_held() and held.to_check is none
   expect held.then(month_end(), 31) == held
-  expect held.then(month_end(), 32).remark == :waived(:overdue, 10_000)
-  expect held.then(month_end(), 32, [(:approved, 32)]).remark == :waived(:overdue, 10_000)
+  expect held.then(month_end(), 32).settlement == :waived(:overdue, 10_000)
+  expect held.then(month_end(), 32, [(:approved, 32)]).settlement == :waived(:overdue, 10_000)
 }
 
 test "an approval in time enrolls it as it was held, however late the run" {
   held = first_run(month_end())
   some(:held(move, _)) = held.outcome else panic("it wasn't held")
   approved = held.then(month_end(), each(31, 90), [(:approved, 31)])
-  expect approved.outcome == :enrolled(move) and approved.remark == :approved
+  expect approved.outcome == :enrolled(move) and approved.settlement == :approved
 }
 
 test "a decline enrolls it with a free bridge, which waives nothing of a fixed term" {
   (terms, kobo) = each((month_end(), 10_000), (month_end(`"cycles":12`), 0))
   declined = first_run(terms).then(terms, each(5, 90), [(:declined, 5)])
   expect declined.outcome == migrate(terms, Changeover { ..usual_changeover(), bridging: :free })
-  expect declined.remark == :waived(:declined, kobo)
+  expect declined.settlement == :waived(:declined, kobo)
 }
 
 test "answers have no effect on an agreement that needs no approval, or has ended" {
@@ -56,11 +56,11 @@ test "an approval of other terms never counts, and the customer is asked again" 
   )
 
   asked = first_run(before).then(month_end(), 10, [(:approved, 10)])
-  expect asked.is_held() and asked.remark == :to_check(:ask)
+  expect asked.is_held() and asked.to_check == :ask
   waiting = asked.then(month_end(), 12, [(:approved, 10)])
-  expect waiting.is_held() and waiting.remark is none
+  expect waiting.is_held() and waiting.to_check is none
   expect waiting.then(month_end(), 12, [(:approved, 10)]) == waiting
-  expect waiting.then(month_end(), 12, [(:approved, 11)]).remark == :approved
+  expect waiting.then(month_end(), 12, [(:approved, 11)]).settlement == :approved
 }
 
 test "a held agreement can't get another first billed day, whatever its customer has said" {
@@ -73,26 +73,30 @@ test "a held agreement can't get another first billed day, whatever its customer
 
 test "an approval stays void if the terms change back" {
   changed = first_run(month_end()).then(month_end(`"cycles":12`), 6, [(:approved, 5)])
-  expect changed.then(month_end(), 7, [(:approved, 5)]).remark == :to_check(:ask)
+  expect changed.then(month_end(), 7, [(:approved, 5)]).to_check == :ask
 }
 
 test "an agreement that's new to a follow-up can decline, but can't have approved" {
   answer = Answer { line: 1, choice: each(Choice.all), on: march(5) }
-  expect decide(month_end(), usual_changeover(), march(5), none, [answer]).remark
-    == if answer.choice == :approved { Remark.to_check(:ask) } else { :waived(:declined, 10_000) }
+  decision = decide(month_end(), usual_changeover(), march(5), none, [answer])
+  if answer.choice == :approved {
+    expect decision.is_held() and decision.to_check == :ask
+  } else {
+    expect decision.settlement == :waived(:declined, 10_000) and decision.to_check is none
+  }
 }
 
 test "an agreement that was moved is checked against its enrollment, with its own bridge" {
   moved = first_run(month_end()).then(month_end(), 5, [(each(Choice.all), 5)])
-  (terms, remark): (Agreement, Remark?) = each(
+  (terms, to_check): (Agreement, Check?) = each(
     (month_end(), none),
     (Agreement { ..month_end(), id: "a\u{200b}" }, none),
-    (canceled(month_end()), :to_check(:canceled)),
-    (month_end(`"cycles":2`), :to_check(:changed)),
-    (sample("2026-12-30"), :to_check(:changed)),
-    (month_end(`"pauses":[{"from":"2030-01-01"}]`), :to_check(:changed)),
+    (canceled(month_end()), :canceled),
+    (month_end(`"cycles":2`), :changed),
+    (sample("2026-12-30"), :changed),
+    (month_end(`"pauses":[{"from":"2030-01-01"}]`), :changed),
   )
 
   expect moved.then(terms, 40, [(:declined, 6)])
-    == Decision { outcome: none, remark, standing: moved.standing }
+    == Decision { outcome: none, to_check, standing: moved.standing }
 }

@@ -6,7 +6,7 @@ import ./agreement { Agreement }
 import ./approval { Concerns }
 import ./calendar { Cadence, PastCalendar }
 import ./comparison { Charge }
-import ./decision { Decision, Remark }
+import ./decision { Check, Decision, Settlement }
 import ./migration { Move, Outcome }
 import ./plan { Plan }
 import ./record { Entry, Record }
@@ -100,7 +100,8 @@ pub fn Reports.add(edit self, id: Str, agreement: Agreement, take decision: Deci
     none => @counts.moved_before += 1
   }
 
-  if decision.remark is some(remark) { @add_remark(agreement, remark) }
+  if decision.settlement is some(settlement) { @add_settlement(agreement, settlement) }
+  if decision.to_check is some(why) { @add_check(agreement, why) }
   @record.entries[id] = Entry(agreement, take decision.standing)
 }
 
@@ -140,8 +141,8 @@ fn Reports.add_outcome(edit self, agreement: Agreement, outcome: Outcome) {
   }
 }
 
-fn Reports.add_remark(edit self, agreement: Agreement, remark: Remark) {
-  match remark {
+fn Reports.add_settlement(edit self, agreement: Agreement, settlement: Settlement) {
+  match settlement {
     :approved => @remarks.approved += 1
     :waived(why, kobo) => {
       @waived.write_row([agreement.id, agreement.merchant, agreement.customer, why.name, "{kobo}"])
@@ -150,11 +151,12 @@ fn Reports.add_remark(edit self, agreement: Agreement, remark: Remark) {
         :overdue => @remarks.overdue += 1
       }
     }
-    :to_check(why) => {
-      @to_check.write_row([agreement.id, agreement.merchant, agreement.customer, why.name])
-      @remarks.to_check += 1
-    }
   }
+}
+
+fn Reports.add_check(edit self, agreement: Agreement, why: Check) {
+  @to_check.write_row([agreement.id, agreement.merchant, agreement.customer, why.name])
+  @remarks.to_check += 1
 }
 
 // The agreement is counted once, and its enrollment is a new line in just the file that it belongs
