@@ -117,11 +117,11 @@ fn Expected.follow(
 ) -> Fate {
   text = version.line(id)
   for past in history {
-    :enrolled(terms, was_free) = past.fate else continue
+    :enrolled(imported, was_free) = past.fate else continue
     @tally.push("moved before")
     if version == :canceled {
       @add("to_check.csv", ["{id},gym,ada,canceled"])
-    } else if alone(text, changeover, was_free).terms() != terms {
+    } else if alone(text, changeover, was_free).terms() != imported {
       @add("to_check.csv", ["{id},gym,ada,changed"])
     }
 
@@ -129,9 +129,9 @@ fn Expected.follow(
   }
 
   var results = alone(text, changeover, false), is_free = false
+  terms = results.terms()
   if csv.rows(results.files["approvals.csv"], ',') is [_, asked] {
     approve_by = date(asked[3])
-    terms = results.terms()
     counted = said.filter(each => each.id == id).filter(each => {
       on = march(each.day)
       each.choice == :declined or (on <= approve_by and not is_spoiled(on, terms, history, today))
@@ -158,7 +158,12 @@ fn Expected.follow(
   }
 
   for name in usual_files { @add(name, results.rows(name)) }
-  results.fate(is_free)
+  fate = results.fate(is_free)
+  if history.last()?.fate is some(:held(shown)) and fate is :enrolled(_, _) and shown != terms {
+    @add("to_check.csv", ["{id},gym,ada,new_terms"])
+  }
+
+  fate
 }
 
 fn Results.fate(self, is_free: Bool) -> Fate {

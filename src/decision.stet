@@ -10,7 +10,7 @@ import ./projection
 import ./record { Standing }
 
 pub type Waiver = declined | overdue
-pub type Check = canceled | changed | ask
+pub type Check = canceled | changed | ask | new_terms
 
 // How a follow-up came to enroll an agreement that needs approval.
 pub type Settlement = approved | waived(Waiver, Kobo)
@@ -52,6 +52,21 @@ pub fn decide(
       agreement.cycles is some(term)
         and agreement.cadence().start_rank(term) == calendar.rank(asked.first_day())
     }
+  }
+
+  // A held agreement is listed if it's enrolled, and the same bridge would now give it other terms.
+  claim if succeeds {
+    (result.to_check == :new_terms)
+      == (result.outcome is some(:enrolled(_)) and has_new_terms(agreement, changeover, earlier))
+  }
+
+  // Unless one of the sheets says otherwise, it gets just what its customer was shown.
+  claim if succeeds
+      and earlier is some(:held(asked, _))
+      and result.standing is :enrolled(terms, _) {
+    terms.has_terms_of(asked)
+      or result.to_check is not none
+      or result.settlement is some(:waived(_, _))
   }
 
   // Nobody is enrolled to pay earlier or more, unless they approved just those terms in time.
@@ -115,6 +130,17 @@ spec fn has_moved_first_day(agreement: Agreement, cutover: Date, earlier: read S
     and agreement.status == :active
     and agreement.cadence() returns whole
     and projection.first_uncovered(agreement, whole, cutover) != calendar.rank(asked.first_day())
+}
+
+spec fn has_new_terms(
+  agreement: Agreement,
+  changeover: Changeover,
+  earlier: read Standing?,
+) -> Bool {
+  earlier is some(:held(asked, _))
+    and migrate(agreement, changeover) returns usual
+    and usual.move() is some(move)
+    and not move.enrollment.has_terms_of(asked)
 }
 
 // The run before held these very terms. The customer approved them after being asked, and by their
