@@ -29,7 +29,7 @@ The owner has also accepted the review's seven fixes, and the rules below for "e
 2. Amounts are whole kobo, and moving a date neither adds a kobo nor loses one.
 3. A customer keeps the trial, pauses and discounts that they were promised.
 4. A canceled or finished agreement never restarts. A renewal isn't a restart.
-5. Nobody is enrolled to pay earlier or more than before, unless they approved just those terms in time.
+5. Nobody is enrolled to pay earlier or more than before, unless they approved just those terms in time. "Before" is what the old engine would charge by this run's export.
 6. Each run accounts for every agreement exactly once: enrolled, held, left behind or moved before.
 7. Agreements share a plan only if its merchant and all of its terms are the same.
 8. If an active agreement has `billed_through` and the run saves its results, the new platform's first billed day is the very next day, or else the agreement's term ended on that day.
@@ -39,6 +39,7 @@ The owner has also accepted the review's seven fixes, and the rules below for "e
 12. `--open-plans` changes only which plan a fixed term gets. An agreement with no fixed term gets the same plan and enrollment either way, and without the option, a fixed term's plan ends with its term.
 13. Every run in a chain makes the same choice of `--open-plans`. A record from before that option counts as a run without it.
 14. A held agreement's first billed day never moves from one run to the next.
+15. If a held agreement is enrolled on other terms, to_check.csv says so. A free bridge in place of the paid one isn't other terms.
 
 ## Other rules
 - `"canceled"` means that nothing more is charged. A cancellation that's set for later has to be exported as an active agreement with `cycles`.

@@ -60,6 +60,15 @@ pub fn decide(
       == (result.outcome is some(:enrolled(_)) and has_new_terms(agreement, changeover, earlier))
   }
 
+  // Each reason to check goes with its own kind of outcome.
+  claim if succeeds and result.to_check is some(why) {
+    match why {
+      :canceled | :changed => result.outcome is none
+      :ask => today is not none and result.outcome is some(:held(_, _))
+      :new_terms => result.outcome is some(:enrolled(_))
+    }
+  }
+
   // Unless one of the sheets says otherwise, it gets just what its customer was shown.
   claim if succeeds
       and earlier is some(:held(asked, _))
@@ -92,7 +101,7 @@ pub fn decide(
         and if today is some(day) and usual is :held(_, _) {
           result.settles(agreement, changeover, usual, day, earlier, given)
         } else {
-          result.outcome == usual and result.settlement is none and result.to_check is none
+          result.outcome == usual and result.settlement is none
         }
     } else {
       fails
@@ -117,12 +126,19 @@ pub fn decide(
 
   outcome = migrate(agreement, changeover)
   proof migration.a_move_has_sound_terms(agreement, changeover)
-  if today is some(day) and outcome is :held(_, _) {
-    return settle(agreement, changeover, outcome, day, earlier, given)
+  has_changed = earlier is some(:held(asked, _)) and not gives_terms(outcome, asked)
+  var decision = if today is some(day) and outcome is :held(_, _) {
+    settle(agreement, changeover, outcome, day, earlier, given)
+  } else {
+    Decision { standing: Standing.of(outcome, changeover.bridging, none), outcome }
   }
 
-  standing = Standing.of(outcome, changeover.bridging, none)
-  Decision { outcome, standing }
+  if has_changed and decision.outcome is some(:enrolled(_)) { decision.to_check = :new_terms }
+  decision
+}
+
+fn gives_terms(outcome: Outcome, terms: Enrollment) -> Bool {
+  outcome is :enrolled(move) | :held(move, _) and move.enrollment.has_terms_of(terms)
 }
 
 spec fn has_moved_first_day(agreement: Agreement, cutover: Date, earlier: read Standing?) -> Bool {
@@ -183,11 +199,9 @@ spec fn Decision.settles(
 
 // Whether an agreement that was moved before is still what the new platform has.
 fn recheck(agreement: Agreement, changeover: Changeover, imported: Enrollment) -> Check? {
-  match migrate(agreement, changeover) {
-    :left_behind(:canceled) => :canceled
-    :enrolled(move) | :held(move, _) if move.enrollment.has_terms_of(imported) => none
-    else => :changed
-  }
+  outcome = migrate(agreement, changeover)
+  if outcome is :left_behind(:canceled) { return :canceled }
+  if gives_terms(outcome, imported) { none } else { :changed }
 }
 
 // A follow-up's decision on an agreement that needs approval.

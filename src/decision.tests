@@ -42,7 +42,9 @@ test "a decline enrolls it with a free bridge, which waives nothing of a fixed t
 
 test "answers have no effect on an agreement that needs no approval, or has ended" {
   terms = each(month_end(endless_pause), month_end(`"cycles":3`), canceled(month_end()))
-  expect first_run(month_end()).then(terms, 40, [(each(Choice.all), 5)]) == first_run(terms)
+  to_check: Check? = if terms.pauses.is_empty() { none } else { :new_terms }
+  expect first_run(month_end()).then(terms, 40, [(each(Choice.all), 5)])
+    == Decision { ..first_run(terms), to_check }
 }
 
 fn canceled(terms: Agreement) -> Agreement { Agreement { ..terms, status: :canceled } }
@@ -69,6 +71,20 @@ test "a held agreement can't get another first billed day, whatever its customer
   (today, given) = (each(10, 40), [(each(Choice.all), 5)])
   expect held.then(terms, today, given) fails projection.MovedFirstDay { .. }
   expect held.then(canceled(terms), today, given).outcome == :left_behind(:canceled)
+}
+
+test "terms are new if the run before held others, and not if it asked about these" {
+  terms = each(
+    Agreement { ..month_end(), price_kobo: 299_999 },
+    Agreement { ..month_end(), customer: "obi" },
+    month_end(`"cycles":12`),
+  )
+
+  held = first_run(month_end())
+  (today, given): (Int, List<(Choice, Int)>) = each((32, []), (12, [(:declined, 11)]))
+  expect held.then(terms, today, given).to_check == :new_terms
+  expect held.then(terms, 10).then(terms, today, given).to_check is none
+  expect held.then(Agreement { ..month_end(), id: "a\u{200b}" }, today, given).to_check is none
 }
 
 test "an approval stays void if the terms change back" {
