@@ -889,6 +889,29 @@ test "new terms are listed if they're overdue, or need no approval" with scenari
   })
 }
 
+test "a cancellation is listed once the first billed day has come, in that run alone"
+    with scenarios {
+  // Femi's first billed day is March 30, and Halima's is March 29.
+  gone = held_book()[2..4].map(text => text.replace("active", "canceled"))
+  after_holding(() => {
+    expect follow_up(2, changed_book(gone), [], "--today 2027-03-29") == summary_of(
+      "0 enrolled, 2 held for approval, 2 left behind, 0 plans",
+      "0 approved, 0 declined, 0 overdue, 1 moved before, 1 to check",
+    )
+
+    expect lines_in("run2/to_check.csv")[1..] == ["gym-7,Lekki Fitness,Halima,unbilled"]
+    expect lines_in("run2/left_behind.csv")[1..]
+      == ["gym-5,Lekki Fitness,Femi,canceled", "gym-7,Lekki Fitness,Halima,canceled"]
+    expect follow_up(3, changed_book(gone + [dearer_chidi()]), [], "--today 2027-04-01")
+      == summary_of(
+        "2 enrolled, 0 held for approval, 2 left behind, 1 plan",
+        "0 approved, 0 declined, 2 overdue, 1 moved before, 1 to check",
+      )
+
+    expect lines_in("run3/to_check.csv")[1..] == ["gym-3,Lekki Fitness,Chidi,new_terms"]
+  })
+}
+
 // Open plans, on a gym's book in which Bola, Dayo and Efe have fixed terms.
 
 fn fixed_terms() -> List<Text> {
