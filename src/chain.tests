@@ -159,8 +159,15 @@ fn Expected.follow(
 
   for name in usual_files { @add(name, results.rows(name)) }
   fate = results.fate(is_free)
-  if history.last()?.fate is some(:held(shown)) and fate is :enrolled(_, _) and shown != terms {
-    @add("to_check.csv", ["{id},gym,ada,new_terms"])
+  if history.last()?.fate is some(:held(shown)) {
+    if fate is :enrolled(_, _) and shown != terms {
+      @add("to_check.csv", ["{id},gym,ada,new_terms"])
+    }
+
+    first_day = date(json.parse(shown[1]).at("bridge").at("from").text())
+    if version == :canceled and today >= first_day {
+      @add("to_check.csv", ["{id},gym,ada,unbilled"])
+    }
   }
 
   fate

@@ -1,5 +1,5 @@
 // Decides what a run does with one agreement, given the run before and the customer's answers.
-import time { Date }
+import time { Date, epoch_day }
 import ./agreement { Agreement, Kobo }
 import ./answers { Answer, Window }
 import ./approval
@@ -10,7 +10,7 @@ import ./projection
 import ./record { Standing }
 
 pub type Waiver = declined | overdue
-pub type Check = canceled | changed | ask | new_terms
+pub type Check = canceled | changed | ask | new_terms | unbilled
 
 // How a follow-up came to enroll an agreement that needs approval.
 pub type Settlement = approved | waived(Waiver, Kobo)
@@ -60,12 +60,22 @@ pub fn decide(
       == (result.outcome is some(:enrolled(_)) and has_new_terms(agreement, changeover, earlier))
   }
 
+  // A held agreement is listed if it's canceled once its first billed day has come.
+  claim if succeeds {
+    (result.to_check == :unbilled)
+      == (agreement.status == :canceled
+        and earlier is some(:held(asked, _))
+        and today is some(day)
+        and epoch_day(day) >= epoch_day(asked.first_day()))
+  }
+
   // Each reason to check goes with its own kind of outcome.
   claim if succeeds and result.to_check is some(why) {
     match why {
       :canceled | :changed => result.outcome is none
       :ask => today is not none and result.outcome is some(:held(_, _))
       :new_terms => result.outcome is some(:enrolled(_))
+      :unbilled => result.outcome is some(:left_behind(:canceled))
     }
   }
 
