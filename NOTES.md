@@ -39,7 +39,7 @@ The owner has also accepted the review's seven fixes, and the rules below for "e
 12. `--open-plans` changes only which plan a fixed term gets. An agreement with no fixed term gets the same plan and enrollment either way, and without the option, a fixed term's plan ends with its term.
 13. Every run in a chain makes the same choice of `--open-plans`. A record from before that option counts as a run without it.
 14. A held agreement's first billed day never moves from one run to the next.
-15. If a held agreement is enrolled on other terms, to_check.csv says so. A free bridge in place of the paid one isn't other terms.
+15. If a held agreement is enrolled on other terms, or canceled once its first billed day has come, to_check.csv says so. A free bridge in place of the paid one isn't other terms.
 
 ## Other rules
 - `"canceled"` means that nothing more is charged. A cancellation that's set for later has to be exported as an active agreement with `cycles`.

@@ -108,6 +108,7 @@ Its answer is the latest that counts, and a decline wins a tie. An approval date
 | | `changed` | It was moved before, and with the same kind of bridge would no longer get the same plan and enrollment. |
 | | `ask` | It's held with terms that the run before didn't hold it with, so its customer has to be asked. |
 | | `new_terms` | The run before held it, and this one enrolls it, but with a prorated bridge it would no longer get the plan and enrollment that were held. Its customer was last asked about other terms. Only this run lists it. |
+| | `unbilled` | The run before held it, it's now canceled, and today is on or after that run's `approve_by`. It's left behind, and nobody billed it from that day on. The export doesn't say when it was canceled, so it may owe nothing. Only this run lists it. |
 
 A follow-up exits with 1, writes nothing and lists each answer that's malformed, dated after today or for an id that the export lacks, and each earlier agreement that's missing, or was canceled and is active again. It exits with 2 if the answers can't be read, if the cutover, billing days, bridge or choice of `--open-plans` differ from the run before's, if `--today` goes backward, or if that run's record is damaged or missing, as it is in a folder from before there were follow-ups. A record from before there was an `--open-plans` counts as a run without it. A build from before then can't read a newer record, and calls it damaged.
 
@@ -148,6 +149,7 @@ Here, the old charges are those of the agreement as it is in this run's export. 
 - If the run before held an agreement that's still active, it's enrolled or held with the same first billed day, or else its term now ends on the day before that.
 - Nobody is enrolled to pay earlier or more, unless the run before held them with just that enrollment and plan id, and they have an approval that's dated by its first billed day, and after any decline.
 - An agreement is marked `new_terms` if, and only if, the run before held it, this one enrolls it, and the run's own kind of bridge would now give it another enrollment or plan id. Otherwise a held agreement is enrolled just as it was held, or as declined or overdue.
+- An agreement is marked `unbilled` if, and only if, the run before held it, it's now canceled, and the first billed day that was held has come.
 - If a follow-up holds terms that the run before didn't, approvals dated up to today don't count for those terms, then or later.
 - An export is accepted only if it has every earlier agreement and every id in the answers, and no answer was found to be bad.
 

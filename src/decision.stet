@@ -143,8 +143,18 @@ pub fn decide(
     Decision { standing: Standing.of(outcome, changeover.bridging, none), outcome }
   }
 
-  if has_changed and decision.outcome is some(:enrolled(_)) { decision.to_check = :new_terms }
+  match decision.outcome {
+    some(:enrolled(_)) if has_changed => decision.to_check = :new_terms
+    some(:left_behind(:canceled)) if is_due(earlier, today) => decision.to_check = :unbilled
+    else => {}
+  }
+
   decision
+}
+
+// Nobody bills a held agreement, even once its first billed day has come.
+fn is_due(earlier: read Standing?, today: Date?) -> Bool {
+  earlier is some(:held(asked, _)) and today is some(day) and day >= asked.first_day()
 }
 
 fn gives_terms(outcome: Outcome, terms: Enrollment) -> Bool {

@@ -41,8 +41,12 @@ test "a decline enrolls it with a free bridge, which waives nothing of a fixed t
 }
 
 test "answers have no effect on an agreement that needs no approval, or has ended" {
-  terms = each(month_end(endless_pause), month_end(`"cycles":3`), canceled(month_end()))
-  to_check: Check? = if terms.pauses.is_empty() { none } else { :new_terms }
+  (terms, to_check): (Agreement, Check?) = each(
+    (month_end(endless_pause), :new_terms),
+    (month_end(`"cycles":3`), none),
+    (canceled(month_end()), :unbilled),
+  )
+
   expect first_run(month_end()).then(terms, 40, [(each(Choice.all), 5)])
     == Decision { ..first_run(terms), to_check }
 }
@@ -85,6 +89,15 @@ test "terms are new if the run before held others, and not if it asked about the
   expect held.then(terms, today, given).to_check == :new_terms
   expect held.then(terms, 10).then(terms, today, given).to_check is none
   expect held.then(Agreement { ..month_end(), id: "a\u{200b}" }, today, given).to_check is none
+}
+
+test "a cancellation is unbilled from the day that was held, whatever the dates are now" {
+  held = first_run(month_end())
+  terms = canceled(each(month_end(), sample("2026-12-01"), sample("2027-06-30")))
+  expect held.then(terms, 30).to_check is none
+  expect held.then(terms, 30).then(terms, 31).to_check is none
+  expect held.then(terms, 31).to_check == :unbilled
+  expect held.then(terms, 31).then(terms, 31).to_check is none
 }
 
 test "an approval stays void if the terms change back" {
