@@ -912,6 +912,29 @@ test "a cancellation is listed once the first billed day has come, in that run a
   })
 }
 
+test "a moved agreement can keep its true billed_through, whatever its dates become"
+    with scenarios {
+  given = [answer_line("gym-3", "approved", 10)]
+  after_holding(() => {
+    expect follow_up(2, changed_book([yearly(held_book()[0])]), given, "--today 2027-03-10")
+      == summary_of(
+        "1 enrolled, 3 held for approval, 0 left behind, 0 plans",
+        "1 approved, 0 declined, 0 overdue, 1 moved before, 1 to check",
+      )
+
+    expect lines_in("run2/to_check.csv")[1..] == ["gym-1,Lekki Fitness,Ada,changed"]
+  })
+}
+
+test "a moved agreement can't be billed through a later cycle" with scenarios {
+  ada = member(1, "Ada", "2026-06-10", `"billed_through":"2027-04-09"`)
+  after_holding(() => {
+    expect follow_up(2, changed_book([ada]), [], "--today 2027-03-10") == refused_for(
+      "line 1: billed_through is 2027-04-09, but at this cutover it should be 2027-03-09"
+    )
+  })
+}
+
 // Open plans, on a gym's book in which Bola, Dayo and Efe have fixed terms.
 
 fn fixed_terms() -> List<Text> {
