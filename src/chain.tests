@@ -273,3 +273,25 @@ test "every change of terms agrees with the model, with an approval before or af
     each(false, true),
   )
 }
+
+// The run after this one, on the same line or another. It's late enough to enroll whoever is held.
+fn Results.then(self, text: Text) -> Results {
+  earlier = Record.decode(@record) else panic("the record is whole")
+  run(earlier.follow(usual_changeover(), march(32)), [text])
+}
+
+test "once it's moved, billed_through can be the day that was covered, or the one that would be" {
+  first = each(Version.month_end, :fixed_term, :paused, :mid_month)
+  version = each(Version.all)
+  moved = alone(first.line("a"), usual_changeover(), false).then(first.line("a"))
+  undated = moved.then(version.line("a"))
+  for day in 0..40 {
+    last = "{march(day - 1)}"
+    dated = "{version.line("a").trim_suffix("}")},\"billed_through\":\"{last}\"}"
+    if version == :canceled or last == first.covered or last == version.covered {
+      expect moved.then(dated) == undated
+    } else {
+      expect moved.then(dated) fails batch.InvalidExport { .. }
+    }
+  }
+}

@@ -31,9 +31,20 @@ pub fn decide(
   earlier: read Standing?,
   given: [Answer],
 ) -> Decision {
-  // An agreement that was moved before still has to have sound terms.
-  claim if earlier is some(:enrolled(_, bridging)) {
-    succeeds == (migrate(agreement, Changeover { ..changeover, bridging }) succeeds)
+  // An agreement that was moved before still has to have sound terms. But whatever they've become,
+  // the old engine did cover it until the new platform took over.
+  claim if earlier is some(:enrolled(imported, bridging)) {
+    as_moved = Changeover { ..changeover, bridging }
+    if agreement.billed_through is some(last) and is_eve_of(last, imported) {
+      succeeds == (migrate(Agreement { ..agreement, billed_through: none }, as_moved) succeeds)
+    } else {
+      succeeds == (migrate(agreement, as_moved) succeeds)
+    }
+  }
+
+  // If it's billed through any other day, it doesn't pass unlisted.
+  claim if succeeds and earlier is some(:enrolled(imported, _)) and result.to_check is none {
+    if agreement.billed_through is some(last) { is_eve_of(last, imported) }
   }
 
   // What was enrolled is never enrolled again, or forgotten, and nothing else is passed over.
@@ -159,6 +170,10 @@ fn is_due(earlier: read Standing?, today: Date?) -> Bool {
 
 fn gives_terms(outcome: Outcome, terms: Enrollment) -> Bool {
   outcome is :enrolled(move) | :held(move, _) and move.enrollment.has_terms_of(terms)
+}
+
+spec fn is_eve_of(day: Date, enrollment: Enrollment) -> Bool {
+  epoch_day(day) + 1 == epoch_day(enrollment.first_day())
 }
 
 spec fn has_moved_first_day(agreement: Agreement, cutover: Date, earlier: read Standing?) -> Bool {
