@@ -32,7 +32,7 @@ The owner has also accepted the review's seven fixes, and the rules below for "e
 5. Nobody is enrolled to pay earlier or more than before, unless they approved just those terms in time. "Before" is what the old engine would charge by this run's export.
 6. Each run accounts for every agreement exactly once: enrolled, held, left behind or moved before.
 7. Agreements share a plan only if its merchant and all of its terms are the same.
-8. If an active agreement has `billed_through` and the run saves its results, the new platform's first billed day is the very next day, or else the agreement's term ended on that day.
+8. If an active agreement has `billed_through` and the run saves its results, the new platform's first billed day is the very next day, or else the agreement's term ended on that day, or it was moved before and is listed as `changed`.
 9. A run that saves its results has accounted for at least one agreement, and with `--expect N`, for exactly N.
 10. An export that passes the checks of `billed_through` and `--expect` gives the same files and summary as it would without them.
 11. Along a chain of runs, no agreement is enrolled twice.

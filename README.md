@@ -41,7 +41,7 @@ Each line is a JSON object. Dates are written as 2027-03-01, and each cycle is c
 | `discounts` (optional) | The same, with either `"percent"` or `"kobo"` off each cycle that starts in it. |
 | `billed_through` (optional) | The last day that the old engine has covered, counting the whole trial and any free cycles that began before it stopped. |
 
-An active agreement's `billed_through` has to be the day before the first cycle that starts on or after the cutover, even if its service hasn't begun. If a fixed term has no such cycle, it has to be the term's last day. Any other date makes the line bad. A canceled agreement's has to be a real date, but isn't compared.
+An active agreement's `billed_through` has to be the day before the first cycle that starts on or after the cutover, even if its service hasn't begun. If a fixed term has no such cycle, it has to be the term's last day. If an earlier run enrolled the agreement, it can also be the day before the first billed day that it was enrolled with. Any other date makes the line bad. A canceled agreement's has to be a real date, but isn't compared.
 
 **If `billed_through` is missing or `null`, nothing is checked.** Every cycle before the cutover is then taken as billed, and no later one, so a wrong cutover leaves days unbilled, or bills them twice, with no warning.
 
@@ -144,6 +144,7 @@ Here, the old charges are those of the agreement as it is in this run's export. 
 **Proved of a follow-up,** given the record and the answers that it has loaded:
 - It only follows a record with the same choice of `--open-plans`.
 - An agreement that the record has as enrolled is never enrolled again. Just those count as moved before.
+- For those, a `billed_through` on the day before the first billed day that they were enrolled with never stops the run. With any other date, the agreement is refused or marked for to_check.csv.
 - Each agreement that's enrolled goes in the record. The record never forgets an agreement, or that it was enrolled or canceled, and it reads back as it was written. So nobody is enrolled twice, if each run is given the latest record. Nothing checks that it's the latest.
 - An agreement that wasn't moved before takes the first of cases 2 to 6 above that fits. In a first run, one that needs approval is always held.
 - If the run before held an agreement that's still active, it's enrolled or held with the same first billed day, or else its term now ends on the day before that.

@@ -234,7 +234,14 @@ spec fn Decision.settles(
 
 // Whether an agreement that was moved before is still what the new platform has.
 fn recheck(agreement: Agreement, changeover: Changeover, imported: Enrollment) -> Check? {
-  outcome = migrate(agreement, changeover)
+  // The day before the new platform took over is the right `billed_through`, even for new dates.
+  outcome = if agreement.billed_through is some(last)
+      and last.plus_days(1) == imported.first_day() {
+    migrate(Agreement { ..agreement, billed_through: none }, changeover)
+  } else {
+    migrate(agreement, changeover)
+  }
+
   if outcome is :left_behind(:canceled) { return :canceled }
   if gives_terms(outcome, imported) { none } else { :changed }
 }
