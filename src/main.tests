@@ -935,6 +935,17 @@ test "a moved agreement can't be billed through a later cycle" with scenarios {
   })
 }
 
+test "an id or a customer can't turn into a date in a spreadsheet" with scenarios {
+  with_export([held_book()[4], line("2026-12-31", id: "SEP-2"), held_book()[1]], () => {
+    expect run_command(usual).exit_code == 0
+    expect read_file("out/approvals.csv") is some(sheet)
+      and csv.rows(sheet, ',')[1..].map(row => row[..3].join(","))
+        == ["'MAR12,Lekki Fitness,'June 12", "'SEP-2,gym,ada", "gym-3,Lekki Fitness,Chidi"]
+    expect lines_in("out/held.jsonl")[0]
+      .starts_with(`{"agreement":"MAR12","merchant":"Lekki Fitness","customer":"June 12",`)
+  })
+}
+
 // Open plans, on a gym's book in which Bola, Dayo and Efe have fixed terms.
 
 fn fixed_terms() -> List<Text> {
