@@ -57,7 +57,7 @@ The owner has also accepted the review's seven fixes, and the rules below for "e
 - A plan's id comes from its merchant and its terms, so it's the same in every run. If two different plans in one export had the same id, the later one's line would be bad.
 - approvals.csv says "earlier" if the customer has paid more in all by any day, and "more" if any cycle costs more than the one that it replaces. Its detail gives the first such day, and the first such cycle.
 - Results are in the export's order, and only their owner can read the files.
-- The CSV files start with a byte-order mark, for Excel. In them, a name that a spreadsheet would run or change, such as =1+1 or 007, has a ' before it.
+- The CSV files start with a byte-order mark, for Excel.
 
 ### In a follow-up
 - The answers are read like the export. Blank lines are skipped, and an unknown field, or an id that the export couldn't have, makes a line bad.

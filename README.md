@@ -56,6 +56,8 @@ An active agreement's `billed_through` has to be the day before the first cycle 
 | left_behind.csv | Canceled and finished agreements. |
 | record.bin | All that the next run needs of this one and those before it. |
 
+In the CSV files, a name has one ' before it if a spreadsheet would run it, like `=1+1`, or change it as a number, like `007`. So does a name that's just an English month and a run of digits, in either order and any case, like `MAR12`, `SEP-2` or `12 June`. The month is whole, its first three letters, or Sept, and between the two is nothing, or one space, hyphen or slash. `gym-3`, `May` and `Mark12` aren't marked. **Nor is any other date that spells its month,** such as `12-Mar-2027` or `12 mars`, so a spreadsheet may still change that. The other files have every name as it came.
+
 ## When a billing day moves
 It moves forward to the nearest billing day. Chidi, in the sample, pays ₦15,000 on the last day of each month. His bridge is March 31, which is one of that cycle's 30 days and costs ₦500, and his plan starts on April 1. By then he has paid ₦15,500 where he would have paid ₦15,000, so he's held.
 

@@ -10,6 +10,7 @@ import ./decision { Check, Decision, Settlement }
 import ./migration { Move, Outcome }
 import ./plan { Plan }
 import ./record { Entry, Record }
+import ./sheet { Sheet }
 
 pub type Reports {
   compared_cycles: Size,
@@ -17,11 +18,11 @@ pub type Reports {
   earlier_plans: Size,          // how many of the record's plans an earlier run listed
   pub readonly enrollments: Text = "",
   held_enrollments: Text = "",
-  approvals: csv.Writer,
-  comparison: csv.Writer,
-  left_behind: csv.Writer,
-  waived: csv.Writer,
-  to_check: csv.Writer,
+  approvals: Sheet,
+  comparison: Sheet,
+  left_behind: Sheet,
+  waived: Sheet,
+  to_check: Sheet,
   counts: Counts = Counts {},
   remarks: RemarkCounts = RemarkCounts {},
 }
@@ -45,26 +46,12 @@ pub fn Reports.new(take record: Record, compared_cycles: Size) -> Reports {
     compared_cycles,
     earlier_plans: record.plans.size,
     record,
-    approvals: sheet("agreement,merchant,customer,approve_by,reason,detail", names: 3),
-    comparison: sheet(comparison_header, names: 1),
-    left_behind: sheet("agreement,merchant,customer,reason", names: 3),
-    waived: sheet("agreement,merchant,customer,reason,waived_kobo", names: 3),
-    to_check: sheet("agreement,merchant,customer,reason", names: 3),
+    approvals: Sheet("agreement,merchant,customer,approve_by,reason,detail"),
+    comparison: Sheet(comparison_header),
+    left_behind: Sheet("agreement,merchant,customer,reason"),
+    waived: Sheet("agreement,merchant,customer,reason,waived_kobo"),
+    to_check: Sheet("agreement,merchant,customer,reason"),
   }
-}
-
-// A sheet for a spreadsheet, whose first columns hold names from the export.
-fn sheet(header: Str, names: Size) -> csv.Writer {
-  var writer = csv.Writer.for_people(',', List.filled(names, csv.ColumnFormat.words), :lf)
-  writer.write_row(header.split(',').map(name => "{name}"))
-  writer
-}
-
-// Without a byte-order mark, Excel garbles a name such as Adébáyọ̀.
-fn sheet_contents(edit writer: csv.Writer) -> List<u8> {
-  var text = writer.take_text()
-  text.insert(0, "\u{feff}")
-  text.into_bytes()
 }
 
 // `id` is the agreement's id as it's read.
@@ -130,12 +117,12 @@ fn Reports.add_outcome(edit self, agreement: Agreement, outcome: Outcome) {
     :held(move, concerns) => {
       @add_plan(move)
       @held_enrollments.add(enrollment_line(move))
-      @approvals.write_row(approval_row(move, concerns))
+      @approvals.add_row(names(agreement), approval_cells(move, concerns))
       write_comparison(edit @comparison, move, "held", @compared_cycles)
       @counts.held += 1
     }
     :left_behind(why) => {
-      @left_behind.write_row([agreement.id, agreement.merchant, agreement.customer, why.name])
+      @left_behind.add_row(names(agreement), [why.name])
       @counts.left_behind += 1
     }
   }
@@ -145,7 +132,7 @@ fn Reports.add_settlement(edit self, agreement: Agreement, settlement: Settlemen
   match settlement {
     :approved => @remarks.approved += 1
     :waived(why, kobo) => {
-      @waived.write_row([agreement.id, agreement.merchant, agreement.customer, why.name, "{kobo}"])
+      @waived.add_row(names(agreement), [why.name, "{kobo}"])
       match why {
         :declined => @remarks.declined += 1
         :overdue => @remarks.overdue += 1
@@ -155,7 +142,7 @@ fn Reports.add_settlement(edit self, agreement: Agreement, settlement: Settlemen
 }
 
 fn Reports.add_check(edit self, agreement: Agreement, why: Check) {
-  @to_check.write_row([agreement.id, agreement.merchant, agreement.customer, why.name])
+  @to_check.add_row(names(agreement), [why.name])
   @remarks.to_check += 1
 }
 
@@ -197,8 +184,11 @@ fn enrollment_line(move: Move) -> Text {
   "{json.encode(move.enrollment)}\n"
 }
 
-fn approval_row(move: Move, concerns: Concerns) -> List<Text> {
-  enrollment = move.enrollment
+fn names(agreement: Agreement) -> List<Text> {
+  [agreement.id, agreement.merchant, agreement.customer]
+}
+
+fn approval_cells(move: Move, concerns: Concerns) -> List<Text> {
   before = move.translation.before
   after = move.translation.after
   var reasons = List<Text>(), details = List<Text>()
@@ -216,14 +206,7 @@ fn approval_row(move: Move, concerns: Concerns) -> List<Text> {
     details.push("The charge of {old_charge} becomes {after.prices.at(cycle)}.")
   }
 
-  [
-    enrollment.agreement,
-    enrollment.merchant,
-    enrollment.customer,
-    "{enrollment.first_day()}",
-    reasons.join(" and "),
-    details.join(" "),
-  ]
+  ["{move.enrollment.first_day()}", reasons.join(" and "), details.join(" ")]
 }
 
 // A pause that ends in December 9999 can change a charge in the month after.
@@ -232,17 +215,19 @@ fn start_text(cadence: Cadence, cycle: Size) -> Text {
   "{start}"
 }
 
-fn write_comparison(edit writer: csv.Writer, move: Move, status: Str, cycles: Size) {
-  for row in comparison.compare(move, cycles) {
-    writer.write_cell(move.enrollment.agreement)
-    writer.write_cell(status)
-    writer.write_cell("{row.date}")
-    write_charge(edit writer, row.before)
-    write_charge(edit writer, row.after)
-    writer.write_cell("{row.total_before}")
-    writer.write_cell("{row.total_after}")
-    writer.end_row()
-  }
+fn write_comparison(edit sheet: Sheet, move: Move, status: Str, cycles: Size) {
+  sheet.add_rows([move.enrollment.agreement], (edit writer) => {
+    for row in comparison.compare(move, cycles) {
+      writer.write_cell(move.enrollment.agreement)
+      writer.write_cell(status)
+      writer.write_cell("{row.date}")
+      write_charge(edit writer, row.before)
+      write_charge(edit writer, row.after)
+      writer.write_cell("{row.total_before}")
+      writer.write_cell("{row.total_after}")
+      writer.end_row()
+    }
+  })
 }
 
 fn write_charge(edit writer: csv.Writer, charge: Charge?) {
@@ -275,15 +260,15 @@ pub fn Reports.into_files(take self) -> List<File> {
     File { name: "plans.jsonl", contents: plans.into_bytes() },
     File { name: "enrollments.jsonl", contents: (take @enrollments).into_bytes() },
     File { name: "held.jsonl", contents: (take @held_enrollments).into_bytes() },
-    File { name: "approvals.csv", contents: sheet_contents(edit @approvals) },
-    File { name: "comparison.csv", contents: sheet_contents(edit @comparison) },
-    File { name: "left_behind.csv", contents: sheet_contents(edit @left_behind) },
+    File { name: "approvals.csv", contents: (take @approvals).into_bytes() },
+    File { name: "comparison.csv", contents: (take @comparison).into_bytes() },
+    File { name: "left_behind.csv", contents: (take @left_behind).into_bytes() },
     File { name: record.file_name, contents: @record.encode() },
   ]
 
   if @record.is_follow_up() {
-    files.push(File { name: "waived.csv", contents: sheet_contents(edit @waived) })
-    files.push(File { name: "to_check.csv", contents: sheet_contents(edit @to_check) })
+    files.push(File { name: "waived.csv", contents: (take @waived).into_bytes() })
+    files.push(File { name: "to_check.csv", contents: (take @to_check).into_bytes() })
   }
 
   files

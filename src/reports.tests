@@ -94,7 +94,7 @@ test "a name that's only nearly a month and a number isn't marked" {
     ("Mar", "", "1x2"),
     ("Mar", "-", "1-2"),
     ("Mar", "", "\u{661}"),
-    ("1Mar", "", "2"),
+    ("1Mar1", "", "2"),
     ("May June", " ", "2"),
     ("Adébáyọ̀", "", "2"),
   )
