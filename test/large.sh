@@ -51,6 +51,28 @@ expect_lines third/enrollments.jsonl 0
 expect_lines third/plans.jsonl 0
 expect_lines third/to_check.csv 1
 
+# Those on the 31st get a new price, and those on the 30th are canceled. Just one run lists them.
+on_day() { grep active many | grep -c "2026-12-$1"; }
+follow_changed() {
+  "$PROGRAM" changed --cutover 2027-03-01 --answers answers --today 2027-04-01 --compare 1 "$@"
+}
+
+sed -e '/2026-12-31/s/"price_kobo":/&9/' -e '/2026-12-30/s/active/canceled/' many > changed
+follow_changed --after out --out listed
+test "$(grep -c ',new_terms$' listed/to_check.csv)" -eq "$(on_day 31)"
+test "$(grep -c ',unbilled$' listed/to_check.csv)" -eq "$(on_day 30)"
+follow_changed --after listed --out listed_once
+expect_lines listed_once/to_check.csv 1
+
+# Everybody is made yearly. That's refused for those who are held, and listed once they're moved.
+sed 's/"every_months":1/&2/' many > changed
+code=0
+follow_changed --after out --out yearly 2> err || code=$?
+test "$code" -eq 1
+expect_lines err $((held + 1))
+follow_changed --after second --out yearly
+test "$(grep -c ',changed$' yearly/to_check.csv)" -eq $((count - count / 10))
+
 # With --open-plans and free bridges, fixed terms of any length need no more plans.
 awk '{ sub(/}$/, ",\"cycles\":" NR % 48 + 4 "}"); print }' many > fixed
 "$PROGRAM" many --cutover 2027-03-01 --bridge free --compare 1 --out endless
