@@ -1,7 +1,7 @@
 # Notes
 
 ## Open questions
-None.
+**Should a renewal have to keep its last covered day, as a held agreement does?** We assume not, since answer 13 leaves that to `billed_through`. But it's a way around rule 14. Chidi is held, covered through March 30. The next export cuts his term to end on that day, so he's left behind as finished. If the one after that has no term, no `billed_through` and a `starts_on` of 2026-12-01, he's enrolled from March 1 with no warning, and pays again for 30 days.
 
 ## Settled questions
 SPEC.md describes neither engine in detail. These are the owner's answers.
@@ -40,6 +40,7 @@ The owner has also accepted the review's seven fixes, and the rules below for "e
 13. Every run in a chain makes the same choice of `--open-plans`. A record from before that option counts as a run without it.
 14. A held agreement's first billed day never moves from one run to the next.
 15. If a held agreement is enrolled on other terms, or canceled once its first billed day has come, to_check.csv says so. A free bridge in place of the paid one isn't other terms.
+16. A folder that an earlier build could follow can still be followed.
 
 ## Other rules
 - `"canceled"` means that nothing more is charged. A cancellation that's set for later has to be exported as an active agreement with `cycles`.

@@ -149,9 +149,9 @@ Here, the old charges are those of the agreement as it is in this run's export. 
 - For those, a `billed_through` on the day before the first billed day that they were enrolled with never stops the run. With any other date, the agreement is refused or marked for to_check.csv.
 - Each agreement that's enrolled goes in the record. The record never forgets an agreement, or that it was enrolled or canceled, and it reads back as it was written. So nobody is enrolled twice, if each run is given the latest record. Nothing checks that it's the latest.
 - An agreement that wasn't moved before takes the first of cases 2 to 6 above that fits. In a first run, one that needs approval is always held.
-- If the run before held an agreement that's still active, it's enrolled or held with the same first billed day, or else its term now ends on the day before that.
+- If the run before held an agreement that's still active, it's enrolled or held with the same first billed day, or else its term now ends on the day before that. Only the run before is looked at, so this doesn't cover one that's left behind as finished and later renewed.
 - Nobody is enrolled to pay earlier or more, unless the run before held them with just that enrollment and plan id, and they have an approval that's dated by its first billed day, and after any decline.
-- An agreement is marked `new_terms` if, and only if, the run before held it, this one enrolls it, and the run's own kind of bridge would now give it another enrollment or plan id. Otherwise a held agreement is enrolled just as it was held, or as declined or overdue.
+- An agreement is marked `new_terms` if, and only if, the run before held it, this one enrolls it, and the run's own kind of bridge would now give it another enrollment or plan id. Any other that goes from held to enrolled gets just what was held, unless it's declined or overdue.
 - An agreement is marked `unbilled` if, and only if, the run before held it, it's now canceled, and the first billed day that was held has come.
 - If a follow-up holds terms that the run before didn't, approvals dated up to today don't count for those terms, then or later.
 - An export is accepted only if it has every earlier agreement and every id in the answers, and no answer was found to be bad.
@@ -166,7 +166,8 @@ An answer doesn't name its terms, so nothing shows which ones the customer saw. 
 - Reading the answers, matching each to its agreement, and finding the bad ones.
 - That a follow-up starts from the record in the `--after` folder, can read one from an earlier build, and notices one that's damaged.
 - plans.jsonl, which takes the prices to the new platform: that it lists each plan that's needed, with the right phases, and in a follow-up just the new ones.
-- The CSV files, including that approvals.csv lists everybody who's held, with the right date and reasons.
+- The CSV files, including that approvals.csv lists everybody who's held, with the right date and reasons, that to_check.csv has a row for each agreement that's marked for it, and which names get a '.
+- When an agreement that was moved before is `canceled` or `changed`, apart from the rule above for its `billed_through`.
 - The summary, the messages and the exit codes.
 - That `billed_through` and `--expect` change no file and no summary when they pass.
 - The hash that makes a plan's id, and that agreements with the same terms share a plan.
