@@ -8,7 +8,7 @@ import ./batch { Batch }
 import ./migration { Changeover }
 import ./record { Record }
 import ./reports { Reports }
-import ./samples { answer_line, date, line, march, usual_changeover }
+import ./samples { Line, answer_line, date, march, usual_changeover }
 
 // What an export says of an agreement, and the last day that the old engine has then covered. Those
 // that need approval need it by March 29, 30 or 31.
@@ -28,8 +28,8 @@ table Version | starts_on: Str | covered: Str | fields: Str = "" {
 }
 
 fn Version.line(self, id: Str) -> Text {
-  line(@starts_on, @fields, id)
-    .replace("active", if self == :canceled { "canceled" } else { "active" })
+  status = if self == :canceled { "canceled" } else { "active" }
+  Line { id, status, starts_on: @starts_on, fields: @fields }.text()
 }
 
 const ids = ["a", "b", "c"]

@@ -5,24 +5,29 @@ import server/scenarios {
   CommandResult, check_all_or_nothing, check_concurrent, read_file, read_file_bytes, remove_file,
   run_command, write_file,
 }
-import ./samples { answer_line, line, usual_changeover }
+import ./samples { Line, answer_line, line, usual_changeover }
 
 const usual = "in --cutover 2027-03-01 --out out"
 
-fn with_export(lines: [Text], scene: fn()) {
-  scenarios.run(main, autostart: false, files: [("in", lines.join("\n"))], scene)
+// Each line is a `Line`, or else its text.
+fn file_of<T: Shown>(lines: [T]) -> Text { lines.map(each => "{each}").join("\n") }
+
+fn with_export<T: Shown>(lines: [T], scene: fn()) {
+  scenarios.run(main, autostart: false, files: [("in", file_of(lines))], scene)
 }
 
-fn canceled(id: Str) -> Text { line("2026-01-05", id: id).replace("active", "canceled") }
+fn canceled(id: Str, fields: Str = "") -> Text {
+  Line { id, starts_on: "2026-01-05", fields }.canceled().text()
+}
 
-fn mixed_export() -> List<Text> {
+fn mixed_export(customer: Str = "ada") -> List<Text> {
   [
-    line("2026-06-10", id: "plain"),
-    line("2027-02-20", `"trial_days":14`, id: "trial"),
+    Line { id: "plain", customer, starts_on: "2026-06-10" }.text(),
+    Line { id: "trial", customer, starts_on: "2027-02-20", fields: `"trial_days":14` }.text(),
     "",
-    line("2026-12-31", id: "month-end"),
-    canceled("gone"),
-    line("2026-01-05", `"cycles":12`, id: "done"),
+    Line { id: "month-end", customer, starts_on: "2026-12-31" }.text(),
+    Line { id: "gone", customer, starts_on: "2026-01-05" }.canceled().text(),
+    Line { id: "done", customer, starts_on: "2026-01-05", fields: `"cycles":12` }.text(),
   ]
 }
 
@@ -159,9 +164,13 @@ test "a name can't run as a formula in a spreadsheet" with scenarios {
   })
 }
 
+// It needs approval, and a spreadsheet would change its merchant's name and run its customer's.
+fn oddly_named(id: Str) -> Line {
+  Line { id, merchant: "007", customer: "@ada, jr", starts_on: "2026-12-31" }
+}
+
 test "no name in the other sheets is run or changed either" with scenarios {
-  lines = [line("2026-12-31", id: "=a"), canceled("=b")]
-  with_export(lines.map(text => text.replace("gym", "007").replace("ada", "@ada, jr")), () => {
+  with_export([oddly_named("=a"), oddly_named("=b").canceled()], () => {
     expect run_command(usual).exit_code == 0
     expect names_in("out/approvals.csv") == ["'=a", "'007", "'@ada, jr"]
     expect names_in("out/left_behind.csv") == ["'=b", "'007", "'@ada, jr"]
@@ -177,7 +186,7 @@ fn names_in(sheet: Str) -> List<Text> {
 }
 
 test "the sheets are marked as UTF-8, and the files that are imported aren't" with scenarios {
-  with_export(mixed_export().map(text => text.replace("ada", "Adébáyọ̀")), () => {
+  with_export(mixed_export(customer: "Adébáyọ̀"), () => {
     expect run_command(usual).exit_code == 0
     for name in ["approvals", "comparison", "left_behind"] {
       expect read_file("out/{name}.csv") is some(sheet) and sheet.starts_with("\u{feff}agreement,")
@@ -241,12 +250,12 @@ test "every bad line is reported, and nothing is written" with scenarios {
 
 test "a line that could be read in two ways is refused" with scenarios {
   lines = [
-    canceled("a").replace("}", `,"status":"active"}`),
+    canceled("a", `"status":"active"`),
     line("2026-01-05", `"pauses":[{"from":"2027-03-01","until":"2027-04-01"}]`, id: "b"),
     line("2026-01-05", `"discounts":[{"from":"2027-03-01","percent":12.345}]`, id: "c"),
     line("2026-01-05", id: "d").replace("300000", "3000.50"),
-    line("2026-01-05", id: "e").replace("300000", "1000000000000000"),
-    line("2026-01-05", id: "f").replace("active", "cancelled"),
+    Line { id: "e", starts_on: "2026-01-05", price_kobo: 1_000_000_000_000_000 }.text(),
+    Line { id: "f", starts_on: "2026-01-05", status: "cancelled" }.text(),
     line("2026-01-05", id: "g "),
     line("2026-01-05", id: "h") + line("2026-01-05", id: "i"),
   ]
@@ -316,7 +325,7 @@ test "billed_through passes if it's right, is null or is on a canceled agreement
     line("2026-06-10", `"billed_through":null`),
     line("2027-02-20", `"trial_days":14,"billed_through":"2027-03-05"`, id: "trial"),
     "",
-    canceled("gone").replace("}", `,"billed_through":"2026-07-19"}`),
+    canceled("gone", `"billed_through":"2026-07-19"`),
     line("2026-03-01", `"cycles":6,"billed_through":"2026-08-31"`, id: "done"),
     line("2026-06-01", `"billed_through":"2027-02-28"`, id: "due"),
     line("2026-06-10", pause + `,"billed_through":"2027-03-09"`, id: "paused"),
@@ -333,7 +342,7 @@ test "each billed_through that's wrong, or isn't a date, is reported" with scena
     line("2026-06-10", `"billed_through":"2027-04-09"`),
     line("2026-03-01", `"cycles":12,"billed_through":"2027-01-31"`, id: "b"),
     line("2026-06-01", `"billed_through":20878`, id: "c"),
-    canceled("d").replace("}", `,"billed_through":"2026-02-30"}`),
+    canceled("d", `"billed_through":"2026-02-30"`),
   ]
 
   with_export(lines, () => {
@@ -379,7 +388,7 @@ test "an earlier run's results are never replaced" with scenarios {
 }
 
 test "a bad command line or a missing export exits with 2" with scenarios {
-  with_export([], () => {
+  with_export(List<Text>(), () => {
     expect run_command("x --cutover 2027-03-01 --out out")
       == CommandResult { exit_code: 2, stderr: "rebill: \"x\": no such file or folder\n" }
     expect run_command("in --out out").exit_code == 2
@@ -396,7 +405,7 @@ test "an option that's given twice is refused" with scenarios {
 }
 
 test "an export can come from standard input" with scenarios {
-  with_export([], () => {
+  with_export(List<Text>(), () => {
     expect run_command("- --cutover 2027-03-01 --out piped", input: line("2026-01-05")).stdout
       == "1 enrolled, 0 held for approval, 0 left behind, 1 plan\n"
   })
@@ -427,7 +436,7 @@ test "an export that's cut short is refused" with scenarios {
 }
 
 test "with --expect, an empty export gets both messages" with scenarios {
-  with_export([], () => {
+  with_export(List<Text>(), () => {
     expect run_command("{usual} --expect 5") == CommandResult {
       exit_code: 1,
       stderr: """
@@ -498,36 +507,31 @@ test "a damaged line doesn't hang or panic" (position: u16, new_byte: u8?) {
 
 // Follow-up runs, on a gym's book in which all but Ada and Dayo need approval.
 
-fn member(number: Int, customer: Str, starts_on: Str, fields: Str = "") -> Text {
-  line(starts_on, fields, id: "gym-{number}")
-    .replace(`"gym"`, `"Lekki Fitness"`)
-    .replace("ada", customer)
-    .replace("300000", "1500000")
+// A member of the gym, who pays 15,000 naira a month.
+fn member(number: Int, customer: Str, starts_on: Str, fields: Str = "") -> Line {
+  id = "gym-{number}"
+  Line { id, merchant: "Lekki Fitness", customer, starts_on, price_kobo: 1_500_000, fields }
 }
 
+fn ada() -> Line { member(1, "Ada", "2026-06-10") }
+fn chidi() -> Line { member(3, "Chidi", "2026-12-31") }
+fn femi() -> Line { member(5, "Femi", "2026-10-30") }
+fn halima() -> Line { member(7, "Halima", "2026-10-29") }
+fn ify() -> Line { member(8, "Ify", "2026-10-30") }
+
 // The export as it was for each of four runs.
-fn gym_export(run: Int) -> List<Text> {
-  var lines: List<Text> = [
-    member(1, "Ada", "2026-06-10"),
-    member(3, "Chidi", "2026-12-31"),
-    member(4, "Dayo", "2026-01-05").replace("active", "canceled"),
-    member(5, "Femi", "2026-10-30"),
+fn gym_export(run: Int) -> List<Line> {
+  var lines: List<Line> = [
+    if run < 3 { ada() } else { ada().canceled() },
+    if run < 4 { chidi() } else { Line { ..chidi(), price_kobo: 1_600_000 } },
+    member(4, "Dayo", "2026-01-05").canceled(),
+    if run < 2 { femi() } else { Line { ..femi(), price_kobo: 1_800_000 } },
     member(6, "Gozie", "2026-10-29", `"cycles":12`),
-    member(7, "Halima", "2026-10-29"),
-    member(8, "Ify", "2026-10-30"),
+    halima(),
+    if run < 2 { ify() } else { ify().canceled() },
   ]
 
-  if run >= 2 {
-    lines[3] = lines[3].replace("1500000", "1800000")
-    lines[6] = lines[6].replace("active", "canceled")
-  }
-
-  if run >= 3 { lines[0] = lines[0].replace("active", "canceled") }
-  if run >= 4 {
-    lines[1] = lines[1].replace("1500000", "1600000")
-    lines.push(member(9, "Jide", "2027-02-05"))
-  }
-
+  if run >= 4 { lines.push(member(9, "Jide", "2027-02-05")) }
   lines
 }
 
@@ -545,11 +549,11 @@ fn gym_answers(run: Int) -> List<Text> {
   early + [answer_line("gym-5", "approved", 30), answer_line("gym-7", "approved", 30)]
 }
 
-fn follow_up(run: Int, export: [Text], answers: [Text], options: Str) -> CommandResult {
-  write_file("answers", answers.join("\n"))
+fn follow_up<T: Shown>(run: Int, export: [T], answers: [Text], options: Str) -> CommandResult {
+  write_file("answers", file_of(answers))
   run_command(
     "- --cutover 2027-03-01 --out run{run} --after run{run - 1} --answers answers {options}",
-    input: export.join("\n"),
+    input: file_of(export),
   )
 }
 
@@ -615,9 +619,7 @@ test "a later follow-up waives what's overdue, and lists what has changed" with 
 }
 
 test "no name in a follow-up's sheets is run or changed" with scenarios {
-  export = [line("2026-12-31", id: "=a"), line("2026-12-31", id: "=b")].map(
-    text => text.replace("gym", "007").replace("ada", "@ada, jr")
-  )
+  export = [oddly_named("=a"), oddly_named("=b")]
   with_export(export[..1], () => {
     expect run_command("in --cutover 2027-03-01 --out run1").exit_code == 0
     expect follow_up(2, export, [answer_line("=a", "declined", 1)], "--today 2027-03-01").exit_code
@@ -628,7 +630,7 @@ test "no name in a follow-up's sheets is run or changed" with scenarios {
 }
 
 // Expects the gym's fifth run to write nothing, and list just these problems.
-fn expect_refusal(export: [Text], answers: [Text], problems: [Str]) {
+fn expect_refusal(export: [Line], answers: [Text], problems: [Str]) {
   stderr = problems.map(problem => "rebill: {problem}\n").join("") + "rebill: nothing was written\n"
   expect follow_up(5, export, answers, "--today 2027-04-01")
     == CommandResult { exit_code: 1, stderr }
@@ -640,7 +642,7 @@ test "an earlier run's agreement can't be missing, whatever became of it" with s
   after_gym_run(
     4,
     () => expect_refusal(
-      gym_export(4).filter(text => not text.contains(id)),
+      gym_export(4).filter(each => each.id != id),
       [],
       ["the id \"{id}\" was in an earlier run, but is missing from the export"],
     ),
@@ -648,7 +650,7 @@ test "an earlier run's agreement can't be missing, whatever became of it" with s
 }
 
 test "a canceled agreement can't be active again, even if it was moved before" with scenarios {
-  export = gym_export(4).map(text => text.replace("canceled", "active"))
+  export = gym_export(4).map(each => Line { ..each, status: "active" })
   after_gym_run(4, () => expect_refusal(export, gym_answers(4), [
     `line 1: the id "gym-1" was canceled, and is active again`,
     `line 3: the id "gym-4" was canceled, and is active again`,
@@ -670,7 +672,7 @@ test "an answer can't be dated after today" with scenarios {
 
 test "a follow-up lists all its problems, and a bad line isn't also missing" with scenarios {
   var export = gym_export(4)
-  export[1] = export[1].replace("1600000", "-1")
+  export[1].price_kobo = -1
   export.remove(3)
   after_gym_run(4, () => expect_refusal(export, gym_answers(3) + ["\{"], [
     `line 2: "price_kobo": must be 0 to 999999999999999`,
@@ -757,7 +759,7 @@ test "a record that's missing or damaged, or unreadable answers, exit with 2" wi
 test "whatever fails, a follow-up's results are all there or all missing" with scenarios {
   set_time_limit(120s)
   after_gym_run(2, () => {
-    write_file("in", gym_export(2).join("\n"))
+    write_file("in", file_of(gym_export(2)))
     check_all_or_nothing("{usual} --after run1 --answers answers --today 2027-03-10")
   })
 }
@@ -785,23 +787,18 @@ test "a record from an earlier release can still be followed" with scenarios {
 
 // Changes between two exports, on a gym's book in which a first run holds all but Ada.
 
-fn held_book() -> List<Text> {
-  [
-    member(1, "Ada", "2026-06-10", `"billed_through":"2027-03-09"`),
-    member(3, "Chidi", "2026-12-31"),
-    member(5, "Femi", "2026-10-30"),
-    member(7, "Halima", "2026-10-29"),
-    line("2026-12-31", id: "MAR12")
-      .replace("gym", "Lekki Fitness")
-      .replace("ada", "June 12")
-      .replace("300000", "1500000"),
-  ]
+fn billed_ada() -> Line { Line { ..ada(), fields: `"billed_through":"2027-03-09"` } }
+
+fn held_book() -> List<Line> {
+  [billed_ada(), chidi(), femi(), halima(), named_like_dates()]
 }
 
 // The book, with each of these lines in place of the one that has its id.
-fn changed_book(changes: [Text]) -> List<Text> {
-  held_book().map(text => changes.first_where(new => new.cut(',').0 == text.cut(',').0) else text)
+fn changed_book(changes: [Line]) -> List<Line> {
+  held_book().map(usual_line => changes.first_where(new => new.id == usual_line.id) else usual_line)
 }
+
+fn named_like_dates() -> Line { Line { ..member(0, "June 12", "2026-12-31"), id: "MAR12" } }
 
 fn after_holding(scene: fn()) {
   with_export(held_book(), () => {
@@ -811,26 +808,24 @@ fn after_holding(scene: fn()) {
   })
 }
 
-fn yearly(text: Str) -> Text { text.replace(`"every_months":1`, `"every_months":12`) }
-
 fn refused_for(problem: Str) -> CommandResult {
   CommandResult { exit_code: 1, stderr: "rebill: {problem}\nrebill: nothing was written\n" }
 }
 
 test "a held agreement's dates can't move, so no day is billed twice or never" with scenarios {
-  (chidi, last_day) = each(
+  (change, last_day) = each(
     (member(3, "Chidi", "2026-12-01"), "2027-02-28"),
     (member(3, "Chidi", "2026-12-01", `"billed_through":"2027-02-28"`), "2027-02-28"),
     (member(3, "Chidi", "2026-12-01", `"billed_through":"2027-03-30"`), "2027-02-28"),
-    (yearly(member(3, "Chidi", "2026-12-31")), "2027-12-30"),
-    (yearly(member(3, "Chidi", "2026-12-31", `"cycles":1`)), "2027-12-30"),
+    (member(3, "Chidi", "2026-12-31").yearly(), "2027-12-30"),
+    (member(3, "Chidi", "2026-12-31", `"cycles":1`).yearly(), "2027-12-30"),
     (member(3, "Chidi", "2026-12-31", `"cycles":2`), "2027-02-27"),
     (member(3, "Chidi", "2027-04-01"), "2027-03-31"),
   )
 
   was_held = `line 2: the id "gym-3" was held as covered through 2027-03-30`
   after_holding(() => {
-    expect follow_up(2, changed_book([chidi]), [], "--today 2027-03-10")
+    expect follow_up(2, changed_book([change]), [], "--today 2027-03-10")
       == refused_for("{was_held}, but its dates now make that {last_day}")
     expect read_file("run2/plans.jsonl") is none
   })
@@ -849,16 +844,14 @@ test "a first billed day is kept at either end of the calendar" with scenarios {
     write_file("answers", "")
     expect run_command("in {options} --out run1").stdout.contains("1 held")
     expect run_command("{again} --out same").stdout.contains("1 held")
-    write_file("in", yearly(line(moved)))
+    write_file("in", Line { starts_on: moved }.yearly().text())
     was_held = "line 1: the id \"a\" was held as covered through {was_covered}"
     expect run_command("{again} --out moved")
       == refused_for("{was_held}, but its dates now make that {is_covered}")
   })
 }
 
-fn dearer_chidi() -> Text {
-  member(3, "Chidi", "2026-12-31").replace("1500000", "9000000")
-}
+fn dearer_chidi() -> Line { Line { ..chidi(), price_kobo: 9_000_000 } }
 
 fn summary_of(first_line: Str, second_line: Str) -> CommandResult {
   CommandResult { stdout: "{first_line}\n{second_line}\n" }
@@ -881,9 +874,9 @@ test "a decline that's enrolled on new terms is listed, in that run alone" with 
 
 test "new terms are listed if they're overdue, or need no approval" with scenarios {
   paused = member(3, "Chidi", "2026-12-31", `"pauses":[{"from":"2027-03-01"}]`)
-  (chidi, today) = each((dearer_chidi(), "2027-04-01"), (paused, "2027-03-10"))
+  (change, today) = each((dearer_chidi(), "2027-04-01"), (paused, "2027-03-10"))
   after_holding(() => {
-    expect follow_up(2, changed_book([chidi]), [], "--today {today}").exit_code == 0
+    expect follow_up(2, changed_book([change]), [], "--today {today}").exit_code == 0
     expect lines_in("run2/enrollments.jsonl")[0].contains("gym-3")
     expect lines_in("run2/to_check.csv")[1..] == ["gym-3,Lekki Fitness,Chidi,new_terms"]
   })
@@ -892,7 +885,7 @@ test "new terms are listed if they're overdue, or need no approval" with scenari
 test "a cancellation is listed once the first billed day has come, in that run alone"
     with scenarios {
   // Femi's first billed day is March 30, and Halima's is March 29.
-  gone = held_book()[2..4].map(text => text.replace("active", "canceled"))
+  gone: List<Line> = [femi().canceled(), halima().canceled()]
   after_holding(() => {
     expect follow_up(2, changed_book(gone), [], "--today 2027-03-29") == summary_of(
       "0 enrolled, 2 held for approval, 2 left behind, 0 plans",
@@ -916,7 +909,7 @@ test "a moved agreement can keep its true billed_through, whatever its dates bec
     with scenarios {
   given = [answer_line("gym-3", "approved", 10)]
   after_holding(() => {
-    expect follow_up(2, changed_book([yearly(held_book()[0])]), given, "--today 2027-03-10")
+    expect follow_up(2, changed_book([billed_ada().yearly()]), given, "--today 2027-03-10")
       == summary_of(
         "1 enrolled, 3 held for approval, 0 left behind, 0 plans",
         "1 approved, 0 declined, 0 overdue, 1 moved before, 1 to check",
@@ -927,16 +920,16 @@ test "a moved agreement can keep its true billed_through, whatever its dates bec
 }
 
 test "a moved agreement can't be billed through a later cycle" with scenarios {
-  ada = member(1, "Ada", "2026-06-10", `"billed_through":"2027-04-09"`)
+  change = Line { ..ada(), fields: `"billed_through":"2027-04-09"` }
   after_holding(() => {
-    expect follow_up(2, changed_book([ada]), [], "--today 2027-03-10") == refused_for(
+    expect follow_up(2, changed_book([change]), [], "--today 2027-03-10") == refused_for(
       "line 1: billed_through is 2027-04-09, but at this cutover it should be 2027-03-09"
     )
   })
 }
 
 test "an id or a customer can't turn into a date in a spreadsheet" with scenarios {
-  with_export([held_book()[4], line("2026-12-31", id: "SEP-2"), held_book()[1]], () => {
+  with_export([named_like_dates(), Line { id: "SEP-2", starts_on: "2026-12-31" }, chidi()], () => {
     expect run_command(usual).exit_code == 0
     expect read_file("out/approvals.csv") is some(sheet)
       and csv.rows(sheet, ',')[1..].map(row => row[..3].join(","))
@@ -948,7 +941,7 @@ test "an id or a customer can't turn into a date in a spreadsheet" with scenario
 
 // Open plans, on a gym's book in which Bola, Dayo and Efe have fixed terms.
 
-fn fixed_terms() -> List<Text> {
+fn fixed_terms() -> List<Line> {
   [
     member(1, "Ada", "2026-06-10"),
     member(2, "Bola", "2026-10-10", `"cycles":12`),
@@ -1003,14 +996,10 @@ test "open plans still differ by merchant, cycle and discount" with scenarios {
     member(2, "Bola", "2027-02-03", `"cycles":24` + discount),
     member(3, "Chidi", "2027-01-20", `"cycles":3` + discount),
     member(4, "Dayo", "2027-01-15", year),
-    member(5, "Efe", "2027-01-15", year).replace(`"every_months":1`, `"every_months":3`),
-    member(1, "Femi", "2027-01-15", year)
-      .replace("gym", "tv")
-      .replace("Lekki Fitness", "Kano Cable"),
-    member(6, "Gozie", "2026-03-15", year).replace("1500000", "900000"),
-    member(7, "Halima", "2027-01-15", year)
-      .replace("1500000", "700000")
-      .replace("active", "canceled"),
+    Line { ..member(5, "Efe", "2027-01-15", year), every_months: 3 },
+    Line { ..member(1, "Femi", "2027-01-15", year), id: "tv-1", merchant: "Kano Cable" },
+    Line { ..member(6, "Gozie", "2026-03-15", year), price_kobo: 900_000 },
+    Line { ..member(7, "Halima", "2027-01-15", year), price_kobo: 700_000 }.canceled(),
   ]
 
   with_export(lines, () => {

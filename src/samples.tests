@@ -9,11 +9,34 @@ import ./translation { Bridging, Translation }
 
 pub fn date(text: Str) -> Date { Date.parse(text) else panic("the test's date is valid") }
 
-// An active agreement for 3,000 naira a month, as a line of the export, with any further fields.
+// A line of the export. By default, it's an active agreement for 3,000 naira a month. Nothing is
+// checked or escaped, so a test can make a bad line too.
+pub data Line {
+  id: Text = "a",
+  merchant: Text = "gym",
+  customer: Text = "ada",
+  status: Text = "active",
+  starts_on: Text,
+  price_kobo: Int = 300_000,
+  every_months: Int = 1,
+  fields: Text = "",  // any further ones, as JSON
+}
+
+pub Line is Shown {
+  fn text(self) -> Text {
+    names = "\"id\":\"{@id}\",\"merchant\":\"{@merchant}\",\"customer\":\"{@customer}\""
+    dates = "\"status\":\"{@status}\",\"starts_on\":\"{@starts_on}\""
+    price = "\"price_kobo\":{@price_kobo},\"every_months\":{@every_months}"
+    "\{{names},{dates},{price}{if @fields.is_empty() { "" } else { "," }}{@fields}}"
+  }
+}
+
+pub fn Line.canceled(self) -> Line { Line { ..self, status: "canceled" } }
+pub fn Line.yearly(self) -> Line { Line { ..self, every_months: 12 } }
+
+// The text of a line that has the default names and price.
 pub fn line(starts_on: Str, fields: Str = "", id: Str = "a") -> Text {
-  names = `"id":"` + id + `","merchant":"gym","customer":"ada","status":"active"`
-  terms = `"starts_on":"` + starts_on + `","price_kobo":300000,"every_months":1`
-  "\{{names},{terms}{if fields.is_empty() { "" } else { "," }}{fields}}"
+  Line { id, starts_on, fields }.text()
 }
 
 pub fn sample(starts_on: Str, fields: Str = "") -> Agreement {
