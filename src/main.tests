@@ -16,6 +16,34 @@ fn with_export<T: Shown>(lines: [T], scene: fn()) {
   scenarios.run(main, autostart: false, files: [("in", file_of(lines))], scene)
 }
 
+// Follows the folder of the run before, which is run1 if this is run 2.
+fn follow_up<T: Shown>(run: Int, export: [T], answers: [Text], options: Str) -> CommandResult {
+  write_file("answers", file_of(answers))
+  run_command(
+    "- --cutover 2027-03-01 --out run{run} --after run{run - 1} --answers answers {options}",
+    input: file_of(export),
+  )
+}
+
+// How a run ends if it saves its results, and prints these lines.
+fn saved(summary: [Text]) -> CommandResult { CommandResult { stdout: "{summary.join("\n")}\n" } }
+
+fn failed(exit_code: Int, messages: [Text]) -> CommandResult {
+  CommandResult { exit_code, stderr: messages.map(message => "rebill: {message}\n").join("") }
+}
+
+// How a run ends if its export or its answers have just these problems.
+fn refused(problems: [Text]) -> CommandResult { failed(1, problems + ["nothing was written"]) }
+
+fn has_results(folder: Str) -> Bool { read_file("{folder}/plans.jsonl") is not none }
+
+fn lines_in(path: Str) -> List<Text> {
+  (read_file(path) else panic("the file is written")).lines().map(text => "{text}")
+}
+
+// A sheet's lines, without its header.
+fn rows_in(sheet: Str) -> List<Text> { copy lines_in(sheet)[1..] }
+
 fn canceled(id: Str, fields: Str = "") -> Text {
   Line { id, starts_on: "2026-01-05", fields }.canceled().text()
 }
@@ -33,8 +61,7 @@ fn mixed_export(customer: Str = "ada") -> List<Text> {
 
 test "each agreement is in one file, and equal terms share a plan" with scenarios {
   with_export(mixed_export(), () => {
-    expect run_command(usual)
-      == CommandResult { stdout: "2 enrolled, 1 held for approval, 2 left behind, 1 plan\n" }
+    expect run_command(usual) == saved(["2 enrolled, 1 held for approval, 2 left behind, 1 plan"])
     expect read_file("out/plans.jsonl")
       == """
         \{"id":"PLAN","merchant":"gym","every_months":1,"phases":[\{"price_kobo":300000}]}
@@ -60,21 +87,21 @@ const plan_id = "plan_c4a52d93c8f2dfc925b33de2"
 test "a run leaves a record of its options, its plans and each agreement" with scenarios {
   with_export(mixed_export(), () => {
     expect run_command(usual).exit_code == 0
-    saved = Record.decode(read_file_bytes("out/record.bin") else []) else panic("it's whole")
-    expect saved.changeover == usual_changeover() and saved.plans.keys() == [plan_id]
-    expect saved.entries.keys() == ["plain", "trial", "month-end", "gone", "done"]
-    expect saved.entries["plain"].standing is :enrolled(_, :prorated)
-    expect saved.entries["month-end"].standing is :held(_, none)
-    expect saved.entries["gone"].is_canceled and not saved.entries["done"].is_canceled
+    kept = Record.decode(read_file_bytes("out/record.bin") else []) else panic("it's whole")
+    expect kept.changeover == usual_changeover() and kept.plans.keys() == [plan_id]
+    expect kept.entries.keys() == ["plain", "trial", "month-end", "gone", "done"]
+    expect kept.entries["plain"].standing is :enrolled(_, :prorated)
+    expect kept.entries["month-end"].standing is :held(_, none)
+    expect kept.entries["gone"].is_canceled and not kept.entries["done"].is_canceled
   })
 }
 
 test "the options choose the billing days and the bridge's price" with scenarios {
   with_export(mixed_export(), () => {
-    expect run_command("in --cutover 2027-03-01 --out few --billing-days 1,10").stdout
-      == "1 enrolled, 2 held for approval, 2 left behind, 1 plan\n"
-    expect run_command("in --cutover 2027-03-01 --out free --billing-days 1 --bridge free").stdout
-      == "3 enrolled, 0 held for approval, 2 left behind, 1 plan\n"
+    expect run_command("in --cutover 2027-03-01 --out few --billing-days 1,10")
+      == saved(["1 enrolled, 2 held for approval, 2 left behind, 1 plan"])
+    expect run_command("in --cutover 2027-03-01 --out free --billing-days 1 --bridge free")
+      == saved(["3 enrolled, 0 held for approval, 2 left behind, 1 plan"])
   })
 }
 
@@ -211,7 +238,7 @@ test "an export from Windows gives the same results" with scenarios {
 test "by default, only the 29th, 30th and 31st have to move" with scenarios {
   lines = List.filled_by(31, at => line("2026-12-{(at + 1).zero_pad(2)}", id: "a{at}"))
   with_export(lines, () => {
-    expect run_command(usual).stdout == "28 enrolled, 3 held for approval, 0 left behind, 1 plan\n"
+    expect run_command(usual) == saved(["28 enrolled, 3 held for approval, 0 left behind, 1 plan"])
   })
 }
 
@@ -229,22 +256,17 @@ test "every bad line is reported, and nothing is written" with scenarios {
   ]
 
   with_export(lines, () => {
-    expect run_command(usual) == CommandResult {
-      exit_code: 1,
-      stderr: """
-        rebill: line 2: the id "a" is also on line 1
-        rebill: line 4: "starts_on": must be a date, such as 2026-01-02
-        rebill: line 5: billing_day doesn't fit the first charge, on 2026-01-05
-        rebill: line 6: its dates run past the year 9999
-        rebill: line 7: the name at column 125 isn't allowed here
-        rebill: line 8: "status": is needed
-        rebill: line 9: must be JSON, but ends too soon
-        rebill: nothing was written
+    expect run_command(usual) == refused([
+      `line 2: the id "a" is also on line 1`,
+      `line 4: "starts_on": must be a date, such as 2026-01-02`,
+      "line 5: billing_day doesn't fit the first charge, on 2026-01-05",
+      "line 6: its dates run past the year 9999",
+      "line 7: the name at column 125 isn't allowed here",
+      `line 8: "status": is needed`,
+      "line 9: must be JSON, but ends too soon",
+    ])
 
-        """,
-    }
-
-    expect read_file("out/plans.jsonl") is none
+    expect not has_results("out")
   })
 }
 
@@ -261,21 +283,16 @@ test "a line that could be read in two ways is refused" with scenarios {
   ]
 
   with_export(lines, () => {
-    expect run_command(usual) == CommandResult {
-      exit_code: 1,
-      stderr: """
-        rebill: line 1: "status": appears twice
-        rebill: line 2: "pauses[0]": the name at column 156 isn't allowed here
-        rebill: line 3: "discounts[0].percent": must have at most 2 digits after the point
-        rebill: line 4: "price_kobo": must be a whole number
-        rebill: line 5: "price_kobo": must be 0 to 999999999999999
-        rebill: line 6: "status": must be active or canceled
-        rebill: line 7: "id": can't be blank, or have control characters or outer spaces
-        rebill: line 8: must be JSON, but has a syntax error at byte 124
-        rebill: nothing was written
-
-        """,
-    }
+    expect run_command(usual) == refused([
+      `line 1: "status": appears twice`,
+      `line 2: "pauses[0]": the name at column 156 isn't allowed here`,
+      `line 3: "discounts[0].percent": must have at most 2 digits after the point`,
+      `line 4: "price_kobo": must be a whole number`,
+      `line 5: "price_kobo": must be 0 to 999999999999999`,
+      `line 6: "status": must be active or canceled`,
+      `line 7: "id": can't be blank, or have control characters or outer spaces`,
+      "line 8: must be JSON, but has a syntax error at byte 124",
+    ])
   })
 }
 
@@ -288,34 +305,23 @@ test "an id can't come back in a spelling that looks the same" with scenarios {
   ]
 
   with_export(lines, () => {
-    expect run_command(usual) == CommandResult {
-      exit_code: 1,
-      stderr: """
-        rebill: line 2: the id "ade\u{301}" is also on line 1
-        rebill: line 3: the id "ad\u{e9}\u{200b}" is also on line 1
-        rebill: line 4: "id": can't be blank, or have control characters or outer spaces
-        rebill: nothing was written
-
-        """,
-    }
+    expect run_command(usual) == refused([
+      "line 2: the id \"ade\u{301}\" is also on line 1",
+      "line 3: the id \"ad\u{e9}\u{200b}\" is also on line 1",
+      `line 4: "id": can't be blank, or have control characters or outer spaces`,
+    ])
   })
 }
 
 test "a cutover that would leave days out, or bill them twice, is refused" with scenarios {
   (cutover, expected) = each(("2027-05-01", "2027-05-30"), ("2027-02-28", "2027-02-27"))
   with_export([line("2026-12-31", `"billed_through":"2027-03-30"`)], () => {
-    expect run_command("in --cutover {cutover} --out out") == CommandResult {
-      exit_code: 1,
-      stderr: """
-        rebill: line 1: billed_through is 2027-03-30, but at this cutover it should be {expected}
-        rebill: nothing was written
+    expect run_command("in --cutover {cutover} --out out") == refused([
+      "line 1: billed_through is 2027-03-30, but at this cutover it should be {expected}",
+    ])
 
-        """,
-    }
-
-    expect read_file("out/plans.jsonl") is none
-    expect run_command(usual)
-      == CommandResult { stdout: "0 enrolled, 1 held for approval, 0 left behind, 1 plan\n" }
+    expect not has_results("out")
+    expect run_command(usual) == saved(["0 enrolled, 1 held for approval, 0 left behind, 1 plan"])
   })
 }
 
@@ -333,7 +339,7 @@ test "billed_through passes if it's right, is null or is on a canceled agreement
 
   with_export(lines, () => {
     expect run_command("{usual} --expect 6")
-      == CommandResult { stdout: "4 enrolled, 0 held for approval, 2 left behind, 1 plan\n" }
+      == saved(["4 enrolled, 0 held for approval, 2 left behind, 1 plan"])
   })
 }
 
@@ -346,31 +352,21 @@ test "each billed_through that's wrong, or isn't a date, is reported" with scena
   ]
 
   with_export(lines, () => {
-    expect run_command(usual) == CommandResult {
-      exit_code: 1,
-      stderr: """
-        rebill: line 1: billed_through is 2027-04-09, but at this cutover it should be 2027-03-09
-        rebill: line 2: billed_through is 2027-01-31, but at this cutover it should be 2027-02-28
-        rebill: line 3: "billed_through": must be a string
-        rebill: line 4: "billed_through": must be a date, such as 2026-01-02
-        rebill: nothing was written
-
-        """,
-    }
+    expect run_command(usual) == refused([
+      "line 1: billed_through is 2027-04-09, but at this cutover it should be 2027-03-09",
+      "line 2: billed_through is 2027-01-31, but at this cutover it should be 2027-02-28",
+      `line 3: "billed_through": must be a string`,
+      `line 4: "billed_through": must be a date, such as 2026-01-02`,
+    ])
   })
 }
 
 test "no billed_through will do if the right day is outside the calendar" with scenarios {
   (starts_on, day) = each(("0000-01-01", "0000-01-01"), ("9999-12-02", "9999-12-31"))
   with_export([line(starts_on, "\"cycles\":1,\"billed_through\":\"{day}\"")], () => {
-    expect run_command("in --cutover {day} --out out") == CommandResult {
-      exit_code: 1,
-      stderr: """
-        rebill: line 1: billed_through is {day}, but at this cutover it should be a day outside the years 0 to 9999
-        rebill: nothing was written
-
-        """,
-    }
+    expect run_command("in --cutover {day} --out out") == refused([
+      "line 1: billed_through is {day}, but at this cutover it should be a day outside the years 0 to 9999",
+    ])
   })
 }
 
@@ -378,10 +374,8 @@ test "an earlier run's results are never replaced" with scenarios {
   with_export(mixed_export(), () => {
     expect run_command(usual).exit_code == 0
     first = read_file("out/enrollments.jsonl")
-    expect run_command("{usual} --bridge free") == CommandResult {
-      exit_code: 3,
-      stderr: "rebill: couldn't save the results: \"out\": it already exists\n",
-    }
+    expect run_command("{usual} --bridge free")
+      == failed(3, [`couldn't save the results: "out": it already exists`])
 
     expect read_file("out/enrollments.jsonl") == first
   })
@@ -390,7 +384,7 @@ test "an earlier run's results are never replaced" with scenarios {
 test "a bad command line or a missing export exits with 2" with scenarios {
   with_export(List<Text>(), () => {
     expect run_command("x --cutover 2027-03-01 --out out")
-      == CommandResult { exit_code: 2, stderr: "rebill: \"x\": no such file or folder\n" }
+      == failed(2, [`"x": no such file or folder`])
     expect run_command("in --out out").exit_code == 2
     expect run_command("{usual} --billing-days 31").exit_code == 2
   })
@@ -400,14 +394,14 @@ test "an option that's given twice is refused" with scenarios {
   again = each("--cutover 2027-04-01", "--billing-days 1 --billing-days 15")
   with_export(mixed_export(), () => {
     expect run_command("{usual} {again}").exit_code == 2
-    expect read_file("out/plans.jsonl") is none
+    expect not has_results("out")
   })
 }
 
 test "an export can come from standard input" with scenarios {
   with_export(List<Text>(), () => {
-    expect run_command("- --cutover 2027-03-01 --out piped", input: line("2026-01-05")).stdout
-      == "1 enrolled, 0 held for approval, 0 left behind, 1 plan\n"
+    expect run_command("- --cutover 2027-03-01 --out piped", input: line("2026-01-05"))
+      == saved(["1 enrolled, 0 held for approval, 0 left behind, 1 plan"])
   })
 }
 
@@ -415,49 +409,33 @@ test "an export that's empty or all blank is refused" with scenarios {
   input = each("", "\n\n", "\u{feff}", "\u{feff} \t\r\n")
   with_export([input], () => {
     expect run_command("{each("in", "-")} --cutover 2027-03-01 --out out", input: input)
-      == CommandResult {
-        exit_code: 1,
-        stderr: "rebill: the export has no agreements\nrebill: nothing was written\n",
-      }
+      == refused(["the export has no agreements"])
 
-    expect read_file("out/plans.jsonl") is none
+    expect not has_results("out")
   })
 }
 
 test "an export that's cut short is refused" with scenarios {
   with_export(mixed_export()[..4], () => {
-    expect run_command("{usual} --expect 5") == CommandResult {
-      exit_code: 1,
-      stderr: "rebill: --expect is 5, but the export has 3\nrebill: nothing was written\n",
-    }
+    expect run_command("{usual} --expect 5") == refused(["--expect is 5, but the export has 3"])
 
-    expect read_file("out/plans.jsonl") is none
+    expect not has_results("out")
   })
 }
 
 test "with --expect, an empty export gets both messages" with scenarios {
   with_export(List<Text>(), () => {
-    expect run_command("{usual} --expect 5") == CommandResult {
-      exit_code: 1,
-      stderr: """
-        rebill: the export has no agreements
-        rebill: --expect is 5, but the export has 0
-        rebill: nothing was written
-
-        """,
-    }
+    expect run_command("{usual} --expect 5")
+      == refused(["the export has no agreements", "--expect is 5, but the export has 0"])
   })
 }
 
 test "a bad line counts, and is listed whether the count is right or not" with scenarios {
   count = each(5, 6, 7)
-  miscount = if count == 6 { "" } else { "rebill: --expect is {count}, but the export has 6\n" }
-
+  var problems: List<Text> = ["line 7: must be JSON, but ends too soon"]
+  if count != 6 { problems.push("--expect is {count}, but the export has 6") }
   with_export(mixed_export() + ["\{"], () => {
-    expect run_command("{usual} --expect {count}") == CommandResult {
-      exit_code: 1,
-      stderr: "rebill: line 7: must be JSON, but ends too soon\n{miscount}rebill: nothing was written\n",
-    }
+    expect run_command("{usual} --expect {count}") == refused(problems)
   })
 }
 
@@ -549,21 +527,13 @@ fn gym_answers(run: Int) -> List<Text> {
   early + [answer_line("gym-5", "approved", 30), answer_line("gym-7", "approved", 30)]
 }
 
-fn follow_up<T: Shown>(run: Int, export: [T], answers: [Text], options: Str) -> CommandResult {
-  write_file("answers", file_of(answers))
-  run_command(
-    "- --cutover 2027-03-01 --out run{run} --after run{run - 1} --answers answers {options}",
-    input: file_of(export),
-  )
-}
-
 table gym_options(run: Int) -> Str {
   2    => "--expect 7 --today 2027-03-10"
   3    => "--expect 7 --today 2027-03-29"
   else => "--expect 8 --today 2027-03-31"
 }
 
-table gym_summary(run: Int) -> [Str; 2] {
+table gym_summary(run: Int) -> List<Text> {
   2    => [
     "2 enrolled, 2 held for approval, 2 left behind, 2 plans",
     "1 approved, 1 declined, 0 overdue, 1 moved before, 1 to check",
@@ -582,18 +552,14 @@ table gym_summary(run: Int) -> [Str; 2] {
 fn after_gym_run(last: Int, scene: fn()) {
   with_export(gym_export(1), () => {
     expect run_command("in --cutover 2027-03-01 --expect 7 --out run1")
-      == CommandResult { stdout: "1 enrolled, 5 held for approval, 1 left behind, 2 plans\n" }
+      == saved(["1 enrolled, 5 held for approval, 1 left behind, 2 plans"])
     for run in 2..=last {
       expect follow_up(run, gym_export(run), gym_answers(run), gym_options(run))
-        == CommandResult { stdout: "{gym_summary(run).join("\n")}\n" }
+        == saved(gym_summary(run))
     }
 
     scene()
   })
-}
-
-fn lines_in(path: Str) -> List<Text> {
-  (read_file(path) else panic("the file is written")).lines().map(text => "{text}")
 }
 
 test "a follow-up enrolls what's approved as it was held, and lists the rest" with scenarios {
@@ -609,10 +575,10 @@ test "a follow-up enrolls what's approved as it was held, and lists the rest" wi
 
 test "a later follow-up waives what's overdue, and lists what has changed" with scenarios {
   after_gym_run(4, () => {
-    expect lines_in("run4/waived.csv")[1..] == ["gym-7,Lekki Fitness,Halima,overdue,145161"]
-    expect lines_in("run4/to_check.csv")[1..]
+    expect rows_in("run4/waived.csv") == ["gym-7,Lekki Fitness,Halima,overdue,145161"]
+    expect rows_in("run4/to_check.csv")
       == ["gym-1,Lekki Fitness,Ada,canceled", "gym-3,Lekki Fitness,Chidi,changed"]
-    expect lines_in("run4/left_behind.csv")[1..]
+    expect rows_in("run4/left_behind.csv")
       == ["gym-4,Lekki Fitness,Dayo,canceled", "gym-8,Lekki Fitness,Ify,canceled"]
     expect read_file("run4/plans.jsonl") == ""
   })
@@ -629,57 +595,51 @@ test "no name in a follow-up's sheets is run or changed" with scenarios {
   })
 }
 
-// Expects the gym's fifth run to write nothing, and list just these problems.
-fn expect_refusal(export: [Line], answers: [Text], problems: [Str]) {
-  stderr = problems.map(problem => "rebill: {problem}\n").join("") + "rebill: nothing was written\n"
-  expect follow_up(5, export, answers, "--today 2027-04-01")
-    == CommandResult { exit_code: 1, stderr }
-  expect read_file("run5/plans.jsonl") is none
+// The gym's fifth run, which must write nothing.
+fn failed_fifth_run(export: [Line], answers: [Text]) -> CommandResult {
+  outcome = follow_up(5, export, answers, "--today 2027-04-01")
+  expect not has_results("run5")
+  outcome
 }
 
 test "an earlier run's agreement can't be missing, whatever became of it" with scenarios {
   id = each("gym-1", "gym-4", "gym-7")
-  after_gym_run(
-    4,
-    () => expect_refusal(
-      gym_export(4).filter(each => each.id != id),
-      [],
-      ["the id \"{id}\" was in an earlier run, but is missing from the export"],
-    ),
-  )
+  after_gym_run(4, () => {
+    expect failed_fifth_run(gym_export(4).filter(each => each.id != id), [])
+      == refused(["the id \"{id}\" was in an earlier run, but is missing from the export"])
+  })
 }
 
 test "a canceled agreement can't be active again, even if it was moved before" with scenarios {
   export = gym_export(4).map(each => Line { ..each, status: "active" })
-  after_gym_run(4, () => expect_refusal(export, gym_answers(4), [
-    `line 1: the id "gym-1" was canceled, and is active again`,
-    `line 3: the id "gym-4" was canceled, and is active again`,
-    `line 7: the id "gym-8" was canceled, and is active again`,
-  ]))
+  after_gym_run(4, () => {
+    expect failed_fifth_run(export, gym_answers(4)) == refused([
+      `line 1: the id "gym-1" was canceled, and is active again`,
+      `line 3: the id "gym-4" was canceled, and is active again`,
+      `line 7: the id "gym-8" was canceled, and is active again`,
+    ])
+  })
 }
 
 test "an answer can't be dated after today" with scenarios {
-  answer = `{"agreement":"gym-3","answer":"approved","on":"2027-04-02"}`
-  after_gym_run(
-    4,
-    () => expect_refusal(
-      gym_export(4),
-      [answer],
-      ["answers, line 1: it's dated 2027-04-02, which is after today"],
-    ),
-  )
+  after_gym_run(4, () => {
+    expect failed_fifth_run(gym_export(4), [answer_line("gym-3", "approved", 33)])
+      == refused(["answers, line 1: it's dated 2027-04-02, which is after today"])
+  })
 }
 
 test "a follow-up lists all its problems, and a bad line isn't also missing" with scenarios {
   var export = gym_export(4)
   export[1].price_kobo = -1
   export.remove(3)
-  after_gym_run(4, () => expect_refusal(export, gym_answers(3) + ["\{"], [
-    `line 2: "price_kobo": must be 0 to 999999999999999`,
-    `the id "gym-5" was in an earlier run, but is missing from the export`,
-    `answers, line 3: the export has no agreement with the id "gym-5"`,
-    "answers, line 7: must be JSON, but ends too soon",
-  ]))
+  after_gym_run(4, () => {
+    expect failed_fifth_run(export, gym_answers(3) + ["\{"]) == refused([
+      `line 2: "price_kobo": must be 0 to 999999999999999`,
+      `the id "gym-5" was in an earlier run, but is missing from the export`,
+      `answers, line 3: the export has no agreement with the id "gym-5"`,
+      "answers, line 7: must be JSON, but ends too soon",
+    ])
+  })
 }
 
 test "a finished term that's made longer carries on, unless days went unbilled" with scenarios {
@@ -709,17 +669,13 @@ test "each option that doesn't fit the run before is named" with scenarios {
     expect run_command(
       "in --cutover 2027-03-02 --bridge free --out run5 --after run4 --answers answers --today 2027-03-30"
     )
-      == CommandResult {
-        exit_code: 2,
-        stderr: """
-          rebill: to follow that run, --cutover has to be 2027-03-01
-          rebill: to follow that run, --bridge has to be prorated
-          rebill: to follow that run, --today has to be 2027-03-31 or later
+      == failed(2, [
+        "to follow that run, --cutover has to be 2027-03-01",
+        "to follow that run, --bridge has to be prorated",
+        "to follow that run, --today has to be 2027-03-31 or later",
+      ])
 
-          """,
-      }
-
-    expect read_file("run5/plans.jsonl") is none
+    expect not has_results("run5")
   })
 }
 
@@ -740,19 +696,15 @@ test "the same billing days can come in any order, and today can stay the same" 
 test "a record that's missing or damaged, or unreadable answers, exit with 2" with scenarios {
   after_gym_run(1, () => {
     expect run_command("{usual} --after run1 --answers x --today 2027-03-10")
-      == CommandResult { exit_code: 2, stderr: "rebill: \"x\": no such file or folder\n" }
+      == failed(2, [`"x": no such file or folder`])
 
     write_file("run1/record.bin", (read_file_bytes("run1/record.bin") else [])[1..])
-    expect follow_up(2, gym_export(1), [], "--today 2027-03-10") == CommandResult {
-      exit_code: 2,
-      stderr: "rebill: the record in the --after folder is damaged\n",
-    }
+    expect follow_up(2, gym_export(1), [], "--today 2027-03-10")
+      == failed(2, ["the record in the --after folder is damaged"])
 
     remove_file("run1/record.bin")
-    expect follow_up(2, gym_export(1), [], "--today 2027-03-10") == CommandResult {
-      exit_code: 2,
-      stderr: "rebill: \"run1/record.bin\": no such file or folder\n",
-    }
+    expect follow_up(2, gym_export(1), [], "--today 2027-03-10")
+      == failed(2, [`"run1/record.bin": no such file or folder`])
   })
 }
 
@@ -780,8 +732,7 @@ test "a record from an earlier release can still be followed" with scenarios {
     write_file("run2/record.bin", old_record)
     expect follow_up(3, gym_export(3), gym_answers(3), "{gym_options(3)} --open-plans")
       == wrong_choice("left out")
-    expect follow_up(3, gym_export(3), gym_answers(3), gym_options(3))
-      == CommandResult { stdout: "{gym_summary(3).join("\n")}\n" }
+    expect follow_up(3, gym_export(3), gym_answers(3), gym_options(3)) == saved(gym_summary(3))
   })
 }
 
@@ -803,13 +754,9 @@ fn named_like_dates() -> Line { Line { ..member(0, "June 12", "2026-12-31"), id:
 fn after_holding(scene: fn()) {
   with_export(held_book(), () => {
     expect run_command("in --cutover 2027-03-01 --out run1")
-      == CommandResult { stdout: "1 enrolled, 4 held for approval, 0 left behind, 1 plan\n" }
+      == saved(["1 enrolled, 4 held for approval, 0 left behind, 1 plan"])
     scene()
   })
-}
-
-fn refused_for(problem: Str) -> CommandResult {
-  CommandResult { exit_code: 1, stderr: "rebill: {problem}\nrebill: nothing was written\n" }
 }
 
 test "a held agreement's dates can't move, so no day is billed twice or never" with scenarios {
@@ -826,8 +773,8 @@ test "a held agreement's dates can't move, so no day is billed twice or never" w
   was_held = `line 2: the id "gym-3" was held as covered through 2027-03-30`
   after_holding(() => {
     expect follow_up(2, changed_book([change]), [], "--today 2027-03-10")
-      == refused_for("{was_held}, but its dates now make that {last_day}")
-    expect read_file("run2/plans.jsonl") is none
+      == refused(["{was_held}, but its dates now make that {last_day}"])
+    expect not has_results("run2")
   })
 }
 
@@ -847,27 +794,23 @@ test "a first billed day is kept at either end of the calendar" with scenarios {
     write_file("in", Line { starts_on: moved }.yearly().text())
     was_held = "line 1: the id \"a\" was held as covered through {was_covered}"
     expect run_command("{again} --out moved")
-      == refused_for("{was_held}, but its dates now make that {is_covered}")
+      == refused(["{was_held}, but its dates now make that {is_covered}"])
   })
 }
 
 fn dearer_chidi() -> Line { Line { ..chidi(), price_kobo: 9_000_000 } }
 
-fn summary_of(first_line: Str, second_line: Str) -> CommandResult {
-  CommandResult { stdout: "{first_line}\n{second_line}\n" }
-}
-
 test "a decline that's enrolled on new terms is listed, in that run alone" with scenarios {
   export = changed_book([dearer_chidi(), member(5, "Femi", "2026-10-30", `"cycles":5`)])
   given = ["gym-3", "gym-7"].map(id => answer_line(id, "declined", 5))
   after_holding(() => {
-    expect follow_up(2, export, given, "--today 2027-03-10") == summary_of(
+    expect follow_up(2, export, given, "--today 2027-03-10") == saved([
       "2 enrolled, 1 held for approval, 1 left behind, 1 plan",
       "0 approved, 2 declined, 0 overdue, 1 moved before, 1 to check",
-    )
+    ])
 
-    expect lines_in("run2/to_check.csv")[1..] == ["gym-3,Lekki Fitness,Chidi,new_terms"]
-    expect lines_in("run2/waived.csv")[1] == "gym-3,Lekki Fitness,Chidi,declined,300000"
+    expect rows_in("run2/to_check.csv") == ["gym-3,Lekki Fitness,Chidi,new_terms"]
+    expect rows_in("run2/waived.csv")[0] == "gym-3,Lekki Fitness,Chidi,declined,300000"
     expect follow_up(3, export, given, "--today 2027-03-10").stdout.ends_with(" 0 to check\n")
   })
 }
@@ -878,7 +821,7 @@ test "new terms are listed if they're overdue, or need no approval" with scenari
   after_holding(() => {
     expect follow_up(2, changed_book([change]), [], "--today {today}").exit_code == 0
     expect lines_in("run2/enrollments.jsonl")[0].contains("gym-3")
-    expect lines_in("run2/to_check.csv")[1..] == ["gym-3,Lekki Fitness,Chidi,new_terms"]
+    expect rows_in("run2/to_check.csv") == ["gym-3,Lekki Fitness,Chidi,new_terms"]
   })
 }
 
@@ -887,21 +830,20 @@ test "a cancellation is listed once the first billed day has come, in that run a
   // Femi's first billed day is March 30, and Halima's is March 29.
   gone: List<Line> = [femi().canceled(), halima().canceled()]
   after_holding(() => {
-    expect follow_up(2, changed_book(gone), [], "--today 2027-03-29") == summary_of(
+    expect follow_up(2, changed_book(gone), [], "--today 2027-03-29") == saved([
       "0 enrolled, 2 held for approval, 2 left behind, 0 plans",
       "0 approved, 0 declined, 0 overdue, 1 moved before, 1 to check",
-    )
+    ])
 
-    expect lines_in("run2/to_check.csv")[1..] == ["gym-7,Lekki Fitness,Halima,unbilled"]
-    expect lines_in("run2/left_behind.csv")[1..]
+    expect rows_in("run2/to_check.csv") == ["gym-7,Lekki Fitness,Halima,unbilled"]
+    expect rows_in("run2/left_behind.csv")
       == ["gym-5,Lekki Fitness,Femi,canceled", "gym-7,Lekki Fitness,Halima,canceled"]
-    expect follow_up(3, changed_book(gone + [dearer_chidi()]), [], "--today 2027-04-01")
-      == summary_of(
-        "2 enrolled, 0 held for approval, 2 left behind, 1 plan",
-        "0 approved, 0 declined, 2 overdue, 1 moved before, 1 to check",
-      )
+    expect follow_up(3, changed_book(gone + [dearer_chidi()]), [], "--today 2027-04-01") == saved([
+      "2 enrolled, 0 held for approval, 2 left behind, 1 plan",
+      "0 approved, 0 declined, 2 overdue, 1 moved before, 1 to check",
+    ])
 
-    expect lines_in("run3/to_check.csv")[1..] == ["gym-3,Lekki Fitness,Chidi,new_terms"]
+    expect rows_in("run3/to_check.csv") == ["gym-3,Lekki Fitness,Chidi,new_terms"]
   })
 }
 
@@ -910,21 +852,21 @@ test "a moved agreement can keep its true billed_through, whatever its dates bec
   given = [answer_line("gym-3", "approved", 10)]
   after_holding(() => {
     expect follow_up(2, changed_book([billed_ada().yearly()]), given, "--today 2027-03-10")
-      == summary_of(
+      == saved([
         "1 enrolled, 3 held for approval, 0 left behind, 0 plans",
         "1 approved, 0 declined, 0 overdue, 1 moved before, 1 to check",
-      )
+      ])
 
-    expect lines_in("run2/to_check.csv")[1..] == ["gym-1,Lekki Fitness,Ada,changed"]
+    expect rows_in("run2/to_check.csv") == ["gym-1,Lekki Fitness,Ada,changed"]
   })
 }
 
 test "a moved agreement can't be billed through a later cycle" with scenarios {
   change = Line { ..ada(), fields: `"billed_through":"2027-04-09"` }
   after_holding(() => {
-    expect follow_up(2, changed_book([change]), [], "--today 2027-03-10") == refused_for(
-      "line 1: billed_through is 2027-04-09, but at this cutover it should be 2027-03-09"
-    )
+    expect follow_up(2, changed_book([change]), [], "--today 2027-03-10") == refused([
+      "line 1: billed_through is 2027-04-09, but at this cutover it should be 2027-03-09",
+    ])
   })
 }
 
@@ -952,18 +894,17 @@ fn fixed_terms() -> List<Line> {
 }
 
 fn wrong_choice(needed: Str) -> CommandResult {
-  stderr = "rebill: to follow that run, --open-plans has to be {needed}\n"
-  CommandResult { exit_code: 2, stderr }
+  failed(2, ["to follow that run, --open-plans has to be {needed}"])
 }
 
 test "without --open-plans each term has a plan, and a follow-up can't add it" with scenarios {
   with_export(fixed_terms(), () => {
     expect run_command("in --cutover 2027-03-01 --out run1")
-      == CommandResult { stdout: "4 enrolled, 1 held for approval, 0 left behind, 4 plans\n" }
+      == saved(["4 enrolled, 1 held for approval, 0 left behind, 4 plans"])
     given = [answer_line("gym-3", "approved", 10)]
     expect follow_up(2, fixed_terms(), given, "--today 2027-03-10 --open-plans")
       == wrong_choice("left out")
-    expect read_file("run2/plans.jsonl") is none
+    expect not has_results("run2")
   })
 }
 
@@ -972,19 +913,16 @@ test "with --open-plans they share one plan, and a follow-up can't drop it" with
   later[3] = member(4, "Dayo", "2026-11-05", `"cycles":24`)
   with_export(fixed_terms(), () => {
     expect run_command("in --cutover 2027-03-01 --out run1 --open-plans")
-      == CommandResult { stdout: "4 enrolled, 1 held for approval, 0 left behind, 1 plan\n" }
+      == saved(["4 enrolled, 1 held for approval, 0 left behind, 1 plan"])
     given = [answer_line("gym-3", "approved", 10)]
     expect follow_up(2, later, given, "--today 2027-03-10") == wrong_choice("given")
-    expect read_file("run2/plans.jsonl") is none
-    expect follow_up(2, later, given, "--today 2027-03-10 --open-plans") == CommandResult {
-      stdout: """
-        2 enrolled, 0 held for approval, 0 left behind, 0 plans
-        1 approved, 0 declined, 0 overdue, 4 moved before, 1 to check
+    expect not has_results("run2")
+    expect follow_up(2, later, given, "--today 2027-03-10 --open-plans") == saved([
+      "2 enrolled, 0 held for approval, 0 left behind, 0 plans",
+      "1 approved, 0 declined, 0 overdue, 4 moved before, 1 to check",
+    ])
 
-        """,
-    }
-
-    expect lines_in("run2/to_check.csv")[1..] == ["gym-4,Lekki Fitness,Dayo,changed"]
+    expect rows_in("run2/to_check.csv") == ["gym-4,Lekki Fitness,Dayo,changed"]
   })
 }
 
@@ -1004,7 +942,7 @@ test "open plans still differ by merchant, cycle and discount" with scenarios {
 
   with_export(lines, () => {
     expect run_command("{usual} --open-plans")
-      == CommandResult { stdout: "6 enrolled, 0 held for approval, 2 left behind, 4 plans\n" }
+      == saved(["6 enrolled, 0 held for approval, 2 left behind, 4 plans"])
   })
 }
 
@@ -1017,7 +955,7 @@ test "fixed terms with a free bridge share the open plan" with scenarios {
 
   with_export(lines, () => {
     expect run_command("{usual} --open-plans --bridge free")
-      == CommandResult { stdout: "3 enrolled, 0 held for approval, 0 left behind, 1 plan\n" }
+      == saved(["3 enrolled, 0 held for approval, 0 left behind, 1 plan"])
   })
 }
 
@@ -1033,7 +971,7 @@ test "a fixed term keeps its own plan with a paid bridge, and shares if that's w
       and approved == lines_in("out/held.jsonl")[0]
       and declined.contains(plan_id)
     expect lines_in("run2/plans.jsonl") is [plan] and plan.contains(plan_id)
-    expect lines_in("run2/waived.csv")[1..] == ["no,gym,ada,declined,0"]
+    expect rows_in("run2/waived.csv") == ["no,gym,ada,declined,0"]
   })
 }
 
