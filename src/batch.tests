@@ -1,13 +1,14 @@
 // A slow model of both engines, which walks the calendar a day at a time. It's given the export's
 // text and the files that were written, and calls none of the rules.
 import csv
+import tasks
 import time { Date }
 import ./calendar
 import ./translation
 import ./billing_days { BillingDays }
 import ./migration { Changeover }
 import ./record { Record }
-import ./samples { date }
+import ./samples { date, line, usual_changeover }
 
 // Every pause and discount starts and stops well before the horizon.
 fn base() -> Date { date("2027-11-01") }
@@ -197,7 +198,7 @@ fn text_of(files: [reports.File], name: Str) -> Text {
 }
 
 fn records<T: json.Json + Owned>(text: Str) -> List<T> {
-  text.lines().map(line => json.decode<T>(line) catch e { panic("{e}") })
+  text.lines().map(each => json.decode<T>(each) catch e { panic("{e}") })
 }
 
 fn rows_of(files: [reports.File], name: Str, id: Str) -> List<List<Text>> {
@@ -212,7 +213,7 @@ fn run_batch(lines: [Text], run: Run) -> Reports {
   bridging: translation.Bridging = if run.is_free { :free } else { :prorated }
   changeover = Changeover { cutover, billing_days, bridging, open_plans: run.open_plans }
   var pending = Batch(Reports(Record { changeover }, compared))
-  for line in lines { pending.add_line(line) }
+  for text in lines { pending.add_line(text) }
   pending.finish(lines.size)
 }
 
@@ -516,7 +517,20 @@ test "two ids clash if, and only if, they read the same" (
   second = List.filled_by(3, at => others[at].spellings[spellings[at + 3]]).join("")
   changeover = Changeover { cutover: base(), billing_days: BillingDays.all(), bridging: :free }
   var pending = Batch(Reports(Record { changeover }, 1))
-  pending.add_line(samples.line("2027-01-05", id: first))
-  pending.add_line(samples.line("2027-01-05", id: second + each("", " \u{200b}")))
+  pending.add_line(line("2027-01-05", id: first))
+  pending.add_line(line("2027-01-05", id: second + each("", " \u{200b}")))
   expect pending.problems.map(problem => problem.line) == if others == symbols { [2] } else { [] }
+}
+
+test "a damaged line doesn't hang or panic" (position: u16, new_byte: u8?) {
+  terms = `"trial_days":9,"cycles":30,"pauses":[{"from":"2027-05-01","through":"2027-06-01"}],`
+    + `"discounts":[{"from":"2027-04-01","percent":12.5},{"from":"2027-08-01","kobo":900}]`
+  var input = copy line("2027-01-22", terms).bytes
+  index = Int(position) % input.size
+  if new_byte is some(byte) { input[index] = byte } else { input.truncate(index) }
+  _ = tasks.isolated(limits: tasks.Limits { cpu: :total(1s), memory: 1 << 28 }, () => {
+    var pending = Batch(Reports(Record { changeover: usual_changeover() }, 12))
+    pending.add_line(input)
+    true
+  })
 }
