@@ -2,9 +2,11 @@
 import server/scenarios {
   CommandResult, read_file, read_file_bytes, remove_file, run_command, write_file,
 }
-import ../main { failed, follow_up, has_results, lines_in, refused, rows_in, saved, usual }
+import ../main {
+  failed, follow_up, has_results, lines_in, refused, rows_in, saved, usual, with_export,
+}
 import ../record { Record }
-import ../samples { Line, answer_line }
+import ../samples { Line, answer_line, line }
 import ./gym { after_gym_run, gym_answers, gym_export, gym_options, gym_summary }
 
 test "a follow-up enrolls what's approved as it was held, and lists the rest" with scenarios {
@@ -76,14 +78,33 @@ test "a follow-up lists all its problems, and a bad line isn't also missing" wit
   })
 }
 
+test "an id that's a number, or is given twice, is also reported as missing" with scenarios {
+  good = line("2026-12-31", id: "123")
+  (bad, problem) = each(
+    (good.replace(`"123"`, "123"), "must be a string"),
+    (line("2026-12-31", `"id":"123"`, id: "123"), "appears twice"),
+  )
+
+  with_export([good], () => {
+    expect run_command("in --cutover 2027-03-01 --out run1").exit_code == 0
+    expect follow_up(2, [bad], [], "--today 2027-03-10") == refused([
+      "line 1: \"id\": {problem}",
+      `the id "123" was in an earlier run, but is missing from the export`,
+    ])
+  })
+}
+
 test "a record that's missing or damaged, or unreadable answers, exit with 2" with scenarios {
   after_gym_run(1, () => {
     expect run_command("{usual} --after run1 --answers x --today 2027-03-10")
       == failed(2, [`"x": no such file or folder`])
 
-    write_file("run1/record.bin", (read_file_bytes("run1/record.bin") else [])[1..])
-    expect follow_up(2, gym_export(1), [], "--today 2027-03-10")
-      == failed(2, ["the record in the --after folder is damaged"])
+    whole = read_file_bytes("run1/record.bin") else []
+    for damaged in [whole[1..], "This is no record, though it is longer than a checksum.\n".bytes] {
+      write_file("run1/record.bin", damaged)
+      expect follow_up(2, gym_export(1), [], "--today 2027-03-10")
+        == failed(2, ["the record in the --after folder is damaged"])
+    }
 
     remove_file("run1/record.bin")
     expect follow_up(2, gym_export(1), [], "--today 2027-03-10")

@@ -39,6 +39,14 @@ test "a bad command line or a missing export exits with 2" with scenarios {
   })
 }
 
+test "the 28th can't be the only billing day" with scenarios {
+  with_export(mixed_export(), () => {
+    refusal = run_command("{usual} --billing-days 28")
+    expect refusal.exit_code == 2 and refusal.stdout == ""
+    expect refusal.stderr.contains("--billing-days")
+  })
+}
+
 test "an option that's given twice is refused" with scenarios {
   again = each("--cutover 2027-04-01", "--billing-days 1 --billing-days 15")
   with_export(mixed_export(), () => {
