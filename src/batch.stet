@@ -4,8 +4,8 @@ import time { Date }
 import ./agreement { Agreement, WrongBillingDay, as_read }
 import ./answers { Answers }
 import ./calendar { PastCalendar }
-import ./decision { Decision, decide }
-import ./projection { MovedFirstDay, WrongBilledThrough }
+import ./decision { Decision, MovedFirstDay, decide }
+import ./projection { WrongBilledThrough }
 import ./record { Entry }
 import ./reports { PlanIdClash, Reports }
 

@@ -22,6 +22,9 @@ pub data Decision {
   standing: Standing,  // what the next run is told
 }
 
+// The last covered day as it was and as it now is. Either is none if it's outside the calendar.
+pub data MovedFirstDay { id: Text, was_covered: Date?, is_covered: Date? }
+
 // `today` is none in a first run, and `earlier` is none if the run before didn't have the
 // agreement.
 pub fn decide(
@@ -139,7 +142,7 @@ pub fn decide(
 
   // The old engine has stopped, so new dates can't change which days it covered.
   if earlier is some(:held(asked, _)) and agreement.status == :active {
-    projection.check_first_day(agreement, changeover.cutover, asked.first_day())
+    check_first_day(agreement, changeover.cutover, asked.first_day())
     spec free = Changeover { ..changeover, bridging: :free }
     proof migration.a_move_starts_uncovered(agreement, changeover, asked.first_day())
     proof migration.a_move_starts_uncovered(agreement, free, asked.first_day())
@@ -161,6 +164,23 @@ pub fn decide(
   }
 
   decision
+}
+
+// Fails unless the agreement's dates have the old engine covering it until just before this day.
+fn check_first_day(agreement: Agreement, cutover: Date, first_day: Date) {
+  claim succeeds
+    == (agreement.cadence() returns whole
+      and projection.first_uncovered(agreement, whole, cutover) == calendar.rank(first_day))
+
+  whole = agreement.cadence()
+  covered = projection.covered_cycles(agreement, whole, cutover)
+  if not whole.starts_on(covered, first_day) {
+    fail MovedFirstDay {
+      id: agreement.id,
+      was_covered: first_day.plus_days(-1),
+      is_covered: whole.day_before_cycle(covered),
+    }
+  }
 }
 
 // Nobody bills a held agreement, even once its first billed day has come.

@@ -73,7 +73,7 @@ test "a held agreement can't get another first billed day, whatever its customer
   terms = each(sample("2026-12-30"), sample("2026-06-10"), month_end(`"cycles":2`))
   held = first_run(month_end())
   (today, given) = (each(10, 40), [(each(Choice.all), 5)])
-  expect held.then(terms, today, given) fails projection.MovedFirstDay { .. }
+  expect held.then(terms, today, given) fails MovedFirstDay { .. }
   expect held.then(canceled(terms), today, given).outcome == :left_behind(:canceled)
 }
 

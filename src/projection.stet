@@ -13,9 +13,6 @@ pub type Outlook = ended(Ended) | running(Schedule)
 // `expected` is none if that day is outside the calendar.
 pub data WrongBilledThrough { given: Date, expected: Date? }
 
-// The last covered day as it was and as it now is. Either is none if it's outside the calendar.
-pub data MovedFirstDay { id: Text, was_covered: Date?, is_covered: Date? }
-
 // The old engine charges for the cycles that start before the cutover. The schedule has the rest.
 pub fn project(agreement: Agreement, cutover: Date) -> Outlook {
   claim succeeds
@@ -60,26 +57,10 @@ pub fn project(agreement: Agreement, cutover: Date) -> Outlook {
   :running(schedule)
 }
 
-fn covered_cycles(agreement: Agreement, whole: Cadence, cutover: Date) -> Size {
+// How many of the agreement's cycles the old engine has covered.
+pub fn covered_cycles(agreement: Agreement, whole: Cadence, cutover: Date) -> Size {
   billed = whole.first_from(cutover)
   min(billed, agreement.cycles else billed)
-}
-
-// Fails unless the agreement's dates have the old engine covering it until just before this day.
-pub fn check_first_day(agreement: Agreement, cutover: Date, first_day: Date) {
-  claim succeeds
-    == (agreement.cadence() returns whole
-      and first_uncovered(agreement, whole, cutover) == rank(first_day))
-
-  whole = agreement.cadence()
-  covered = covered_cycles(agreement, whole, cutover)
-  if not whole.starts_on(covered, first_day) {
-    fail MovedFirstDay {
-      id: agreement.id,
-      was_covered: first_day.plus_days(-1),
-      is_covered: whole.day_before_cycle(covered),
-    }
-  }
 }
 
 // The schedule that a running agreement would have if it had no fixed term.
