@@ -132,12 +132,37 @@ pub fn decide(
     }
   }
 
-  if earlier is some(:enrolled(enrollment, bridging)) {
-    return Decision {
-      outcome: none,
-      to_check: recheck(agreement, Changeover { ..changeover, bridging }, enrollment),
-      standing: :enrolled(enrollment, bridging),
+  usual = usual_outcome(agreement, changeover, earlier)
+  has_same_terms = gives_recorded_terms(usual, earlier)
+  if earlier is some(:enrolled(imported, bridging)) {
+    to_check = reason_to_check(earlier, usual, has_same_terms, today)
+    return Decision { outcome: none, to_check, standing: :enrolled(imported, bridging) }
+  }
+
+  // An approval covers only what was asked, so other terms void all of them up to today.
+  void_through = if has_same_terms and earlier is some(:held(_, day)) { day } else { today }
+  (outcome, settlement) = settle(agreement, changeover, usual, today, void_through, given)
+  bridging = if settlement is some(:waived(_, _)) { :free } else { changeover.bridging }
+  Decision {
+    to_check: reason_to_check(earlier, outcome, has_same_terms, today),
+    standing: Standing.of(outcome, bridging, void_through),
+    outcome,
+    settlement,
+  }
+}
+
+// What the agreement would get before any answer is looked at. One that was moved before gets the
+// kind of bridge that it was moved with.
+fn usual_outcome(agreement: Agreement, changeover: Changeover, earlier: read Standing?) -> Outcome {
+  if earlier is some(:enrolled(imported, bridging)) {
+    as_moved = Changeover { ..changeover, bridging }
+
+    // The day before the new platform took over is the right `billed_through`, even for new dates.
+    if agreement.billed_through is some(last) and last.plus_days(1) == imported.first_day() {
+      return migrate(Agreement { ..agreement, billed_through: none }, as_moved)
     }
+
+    return migrate(agreement, as_moved)
   }
 
   // The old engine has stopped, so new dates can't change which days it covered.
@@ -148,22 +173,8 @@ pub fn decide(
     proof migration.a_move_starts_uncovered(agreement, free, asked.first_day())
   }
 
-  outcome = migrate(agreement, changeover)
   proof migration.a_move_has_sound_terms(agreement, changeover)
-  has_changed = earlier is some(:held(asked, _)) and not gives_terms(outcome, asked)
-  var decision = if today is some(day) and outcome is :held(_, _) {
-    settle(agreement, changeover, outcome, day, earlier, given)
-  } else {
-    Decision { standing: Standing.of(outcome, changeover.bridging, none), outcome }
-  }
-
-  match decision.outcome {
-    some(:enrolled(_)) if has_changed => decision.to_check = :new_terms
-    some(:left_behind(:canceled)) if is_due(earlier, today) => decision.to_check = :unbilled
-    else => {}
-  }
-
-  decision
+  migrate(agreement, changeover)
 }
 
 // Fails unless the agreement's dates have the old engine covering it until just before this day.
@@ -183,13 +194,59 @@ fn check_first_day(agreement: Agreement, cutover: Date, first_day: Date) {
   }
 }
 
-// Nobody bills a held agreement, even once its first billed day has come.
-fn is_due(earlier: read Standing?, today: Date?) -> Bool {
-  earlier is some(:held(asked, _)) and today is some(day) and day >= asked.first_day()
+// Whether the outcome has just the terms that an earlier run enrolled, or that the run before held.
+fn gives_recorded_terms(outcome: Outcome, earlier: read Standing?) -> Bool {
+  outcome is :enrolled(move) | :held(move, _)
+    and earlier is some(:enrolled(terms, _) | :held(terms, _))
+    and move.enrollment.has_terms_of(terms)
 }
 
-fn gives_terms(outcome: Outcome, terms: Enrollment) -> Bool {
-  outcome is :enrolled(move) | :held(move, _) and move.enrollment.has_terms_of(terms)
+// A follow-up enrolls an agreement that needs approval once it's approved, declined or overdue.
+fn settle(
+  agreement: Agreement,
+  changeover: Changeover,
+  take usual: Outcome,
+  today: Date?,
+  void_through: Date?,
+  given: [Answer],
+) -> (Outcome, Settlement?) {
+  day = today else return (usual, none)
+  :held(move, _) = usual else return (usual, none)
+  approve_by = move.enrollment.first_day()
+  window = Window { after: void_through, through: min(approve_by, day) }
+  why: Waiver = match answers.standing_choice(given, window) {
+    some(:approved) => return (:enrolled(move), :approved)
+    some(:declined) => :declined
+    none if day > approve_by => :overdue
+    none => return (usual, none)
+  }
+
+  // A fixed term's total is the same with either bridge.
+  kobo = if agreement.cycles is none { move.translation.bridge_kobo } else { 0 }
+  (migrate(agreement, Changeover { ..changeover, bridging: :free }), :waived(why, kobo))
+}
+
+// For an agreement that was moved before, the outcome is the one that it would get now.
+fn reason_to_check(
+  earlier: read Standing?,
+  outcome: Outcome,
+  has_same_terms: Bool,
+  today: Date?,
+) -> Check? {
+  match (earlier, outcome) {
+    (some(:enrolled(_, _)), :left_behind(:canceled)) => :canceled
+    (some(:held(asked, _)), :left_behind(:canceled)) if is_due(asked, today) => :unbilled
+    _ if has_same_terms => none
+    (some(:enrolled(_, _)), _) => :changed
+    (some(:held(_, _)), :enrolled(_)) => :new_terms
+    (_, :held(_, _)) if today is not none => :ask
+    else => none
+  }
+}
+
+// Nobody bills a held agreement, even once its first billed day has come.
+fn is_due(asked: Enrollment, today: Date?) -> Bool {
+  today is some(day) and day >= asked.first_day()
 }
 
 spec fn is_eve_of(day: Date, enrollment: Enrollment) -> Bool {
@@ -250,57 +307,4 @@ spec fn Decision.settles(
   } else {
     @outcome == held and @settlement is none
   }
-}
-
-// Whether an agreement that was moved before is still what the new platform has.
-fn recheck(agreement: Agreement, changeover: Changeover, imported: Enrollment) -> Check? {
-  // The day before the new platform took over is the right `billed_through`, even for new dates.
-  outcome = if agreement.billed_through is some(last)
-      and last.plus_days(1) == imported.first_day() {
-    migrate(Agreement { ..agreement, billed_through: none }, changeover)
-  } else {
-    migrate(agreement, changeover)
-  }
-
-  if outcome is :left_behind(:canceled) { return :canceled }
-  if gives_terms(outcome, imported) { none } else { :changed }
-}
-
-// A follow-up's decision on an agreement that needs approval.
-fn settle(
-  agreement: Agreement,
-  changeover: Changeover,
-  take outcome: Outcome,
-  today: Date,
-  earlier: read Standing?,
-  given: [Answer],
-) -> Decision {
-  :held(move, _) = outcome else never
-  var void_through: Date? = today, to_check: Check? = :ask
-  if earlier is some(:held(asked, day)) and move.enrollment.has_terms_of(asked) {
-    void_through = day
-    to_check = none
-  }
-
-  approve_by = move.enrollment.first_day()
-  window = Window { after: void_through, through: min(approve_by, today) }
-  match answers.standing_choice(given, window) {
-    some(:approved) => Decision {
-      outcome: :enrolled(move),
-      settlement: :approved,
-      standing: :enrolled(move.enrollment, changeover.bridging),
-    }
-    some(:declined) => waive(agreement, changeover, move, :declined)
-    none if today > approve_by => waive(agreement, changeover, move, :overdue)
-    none => Decision { standing: :held(move.enrollment, void_through), outcome, to_check }
-  }
-}
-
-fn waive(agreement: Agreement, changeover: Changeover, paid: Move, why: Waiver) -> Decision {
-  outcome = migrate(agreement, Changeover { ..changeover, bridging: :free })
-  standing = Standing.of(outcome, :free, none)
-
-  // A fixed term's total is the same with either bridge.
-  kobo = if agreement.cycles is none { paid.translation.bridge_kobo } else { 0 }
-  Decision { outcome, settlement: :waived(why, kobo), standing }
 }
