@@ -1,4 +1,7 @@
 // Decides what a run does with one agreement, given the run before and the customer's answers.
+// decision_spec.stet spells out the terms that the claims use.
+part decision_spec
+
 import time { Date, epoch_day }
 import ./agreement { Agreement, Kobo }
 import ./answers { Answer, Window }
@@ -34,72 +37,17 @@ pub fn decide(
   earlier: read Standing?,
   given: [Answer],
 ) -> Decision {
-  // An agreement that was moved before still has to have sound terms. But whatever they've become,
-  // the old engine did cover it until the new platform took over.
-  claim if earlier is some(:enrolled(imported, bridging)) {
-    as_moved = Changeover { ..changeover, bridging }
-    if agreement.billed_through is some(last) and is_eve_of(last, imported) {
-      succeeds == (migrate(Agreement { ..agreement, billed_through: none }, as_moved) succeeds)
-    } else {
-      succeeds == (migrate(agreement, as_moved) succeeds)
-    }
-  }
-
-  // If it's billed through any other day, it doesn't pass unlisted.
-  claim if succeeds and earlier is some(:enrolled(imported, _)) and result.to_check is none {
-    if agreement.billed_through is some(last) { is_eve_of(last, imported) }
-  }
+  // It's refused only for a cause.
+  claim succeeds == is_acceptable(agreement, changeover, earlier)
 
   // What was enrolled is never enrolled again, or forgotten, and nothing else is passed over.
   claim if succeeds {
     (result.outcome is none) == (earlier is some(:enrolled(_, _)))
-  }
-
-  claim if succeeds and result.outcome is none { earlier == result.standing }
-  claim if succeeds and result.outcome is some(outcome) { result.standing.tells_of(outcome) }
-
-  // A held agreement is still billed from the same day, unless its term now ends on the day before.
-  claim if succeeds and earlier is some(:held(asked, _)) and agreement.status == :active {
-    if result.standing is :enrolled(terms, _) | :held(terms, _) {
-      terms.first_day() == asked.first_day()
-    } else {
-      agreement.cycles is some(term)
-        and agreement.cadence().start_rank(term) == calendar.rank(asked.first_day())
-    }
-  }
-
-  // A held agreement is listed if it's enrolled, and the same bridge would now give it other terms.
-  claim if succeeds {
-    (result.to_check == :new_terms)
-      == (result.outcome is some(:enrolled(_)) and has_new_terms(agreement, changeover, earlier))
-  }
-
-  // A held agreement is listed if it's canceled once its first billed day has come.
-  claim if succeeds {
-    (result.to_check == :unbilled)
-      == (agreement.status == :canceled
-        and earlier is some(:held(asked, _))
-        and today is some(day)
-        and epoch_day(day) >= epoch_day(asked.first_day()))
-  }
-
-  // Each reason to check goes with its own kind of outcome.
-  claim if succeeds and result.to_check is some(why) {
-    match why {
-      :canceled | :changed => result.outcome is none
-      :ask => today is not none and result.outcome is some(:held(_, _))
-      :new_terms => result.outcome is some(:enrolled(_))
-      :unbilled => result.outcome is some(:left_behind(:canceled))
-    }
-  }
-
-  // Unless one of the sheets says otherwise, it gets just what its customer was shown.
-  claim if succeeds
-      and earlier is some(:held(asked, _))
-      and result.standing is :enrolled(terms, _) {
-    terms.has_terms_of(asked)
-      or result.to_check is not none
-      or result.settlement is some(:waived(_, _))
+      and if result.outcome is some(outcome) {
+        result.standing.tells_of(outcome)
+      } else {
+        earlier == result.standing
+      }
   }
 
   // Nobody is enrolled to pay earlier or more, unless they approved just those terms in time.
@@ -108,28 +56,26 @@ pub fn decide(
       or (today is some(day) and has_approved(move.enrollment, day, earlier, given))
   }
 
-  // If the run before didn't ask about these terms, no approval up to today can count later.
-  claim if succeeds and today is some(day) and result.standing is :held(terms, void_through) {
-    if earlier is some(:held(asked, already_void)) and terms.has_terms_of(asked) {
-      void_through == already_void and result.to_check is none
-    } else {
-      void_through == day and result.to_check == :ask
-    }
+  // Each reason to check goes with its own kind of agreement.
+  claim if succeeds and result.to_check is some(why) { result.can_have(why, today, earlier) }
+
+  // If it was moved before, no other `billed_through` than the true one passes unlisted.
+  claim if succeeds and earlier is some(:enrolled(imported, _)) {
+    result.to_check is not none or is_billed_up_to(agreement, imported)
   }
 
-  // Only a follow-up changes an outcome, and only if it needs approval.
-  claim if earlier is not some(:enrolled(_, _)) {
-    if migrate(agreement, changeover) returns usual
-        and not has_moved_first_day(agreement, changeover.cutover, earlier) {
-      succeeds
-        and if today is some(day) and usual is :held(_, _) {
-          result.settles(agreement, changeover, usual, day, earlier, given)
-        } else {
-          result.outcome == usual and result.settlement is none
-        }
-    } else {
-      fails
-    }
+  // Any other agreement goes by its terms and its answers.
+  claim if succeeds and earlier is not some(:enrolled(_, _)) {
+    result.has_right_outcome(agreement, changeover, today, earlier, given)
+      and result.asks_when_needed(today, earlier)
+  }
+
+  // If the run before held it, nothing about it changes unnoticed.
+  claim if succeeds and earlier is some(:held(asked, _)) {
+    result.keeps_first_day(agreement, asked)
+      and result.lists_new_terms(agreement, changeover, asked)
+      and result.lists_unbilled_days(agreement, today, asked)
+      and result.hides_no_change(asked)
   }
 
   usual = usual_outcome(agreement, changeover, earlier)
@@ -247,64 +193,4 @@ fn reason_to_check(
 // Nobody bills a held agreement, even once its first billed day has come.
 fn is_due(asked: Enrollment, today: Date?) -> Bool {
   today is some(day) and day >= asked.first_day()
-}
-
-spec fn is_eve_of(day: Date, enrollment: Enrollment) -> Bool {
-  epoch_day(day) + 1 == epoch_day(enrollment.first_day())
-}
-
-spec fn has_moved_first_day(agreement: Agreement, cutover: Date, earlier: read Standing?) -> Bool {
-  earlier is some(:held(asked, _))
-    and agreement.status == :active
-    and agreement.cadence() returns whole
-    and projection.first_uncovered(agreement, whole, cutover) != calendar.rank(asked.first_day())
-}
-
-spec fn has_new_terms(
-  agreement: Agreement,
-  changeover: Changeover,
-  earlier: read Standing?,
-) -> Bool {
-  earlier is some(:held(asked, _))
-    and migrate(agreement, changeover) returns usual
-    and usual.move() is some(move)
-    and not move.enrollment.has_terms_of(asked)
-}
-
-// The run before held these very terms. The customer approved them after being asked, and by their
-// first billed day, and hasn't declined on the same day or since.
-spec fn has_approved(
-  terms: Enrollment,
-  today: Date,
-  earlier: read Standing?,
-  given: [Answer],
-) -> Bool {
-  some(:held(asked, void_through)) = earlier else return false
-  window = Window { after: void_through, through: min(terms.first_day(), today) }
-  terms.has_terms_of(asked) and answers.is_approved(given, window)
-}
-
-// It's enrolled as it was held, or else with a free bridge, or else it's still held.
-spec fn Decision.settles(
-  self,
-  agreement: Agreement,
-  changeover: Changeover,
-  held: Outcome,
-  today: Date,
-  earlier: read Standing?,
-  given: [Answer],
-) -> Bool {
-  :held(move, _) = held else return false
-  has_declined = given.any(answer => answer.choice == :declined)
-  if has_approved(move.enrollment, today, earlier, given) {
-    @outcome == :enrolled(move) and @settlement == :approved
-  } else if has_declined or today > move.enrollment.first_day() {
-    migrate(agreement, Changeover { ..changeover, bridging: :free }) returns free
-      and free is :enrolled(_)
-      and @outcome == free
-      and @settlement is some(:waived(why, _))
-      and (why == :declined) == has_declined
-  } else {
-    @outcome == held and @settlement is none
-  }
 }
