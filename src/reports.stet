@@ -24,11 +24,19 @@ pub type Reports {
   waived: Sheet,
   to_check: Sheet,
   counts: Counts = Counts {},
-  remarks: RemarkCounts = RemarkCounts {},
 }
 
-data Counts { enrolled: Int = 0, held: Int = 0, left_behind: Int = 0, moved_before: Int = 0 }
-data RemarkCounts { approved: Int = 0, declined: Int = 0, overdue: Int = 0, to_check: Int = 0 }
+// Each agreement is in just one of the first four. The rest are among those.
+data Counts {
+  enrolled: Int = 0,
+  held: Int = 0,
+  left_behind: Int = 0,
+  moved_before: Int = 0,
+  approved: Int = 0,
+  declined: Int = 0,
+  overdue: Int = 0,
+  to_check: Int = 0,
+}
 
 pub data File { name: Text, contents: List<u8> }
 
@@ -130,12 +138,12 @@ fn Reports.add_outcome(edit self, agreement: Agreement, outcome: Outcome) {
 
 fn Reports.add_settlement(edit self, agreement: Agreement, settlement: Settlement) {
   match settlement {
-    :approved => @remarks.approved += 1
+    :approved => @counts.approved += 1
     :waived(why, kobo) => {
       @waived.add_row(names(agreement), [why.name, "{kobo}"])
       match why {
-        :declined => @remarks.declined += 1
-        :overdue => @remarks.overdue += 1
+        :declined => @counts.declined += 1
+        :overdue => @counts.overdue += 1
       }
     }
   }
@@ -143,7 +151,7 @@ fn Reports.add_settlement(edit self, agreement: Agreement, settlement: Settlemen
 
 fn Reports.add_check(edit self, agreement: Agreement, why: Check) {
   @to_check.add_row(names(agreement), [why.name])
-  @remarks.to_check += 1
+  @counts.to_check += 1
 }
 
 // The agreement is counted once, and its enrollment is a new line in just the file that it belongs
@@ -242,8 +250,8 @@ pub fn Reports.summary(self) -> Text {
   first_line = "{@counts.enrolled} enrolled, {@counts.held} held for approval, "
     + "{@counts.left_behind} left behind, {plans}"
   if not @record.is_follow_up() { return first_line }
-  "{first_line}\n{@remarks.approved} approved, {@remarks.declined} declined, "
-    + "{@remarks.overdue} overdue, {@counts.moved_before} moved before, {@remarks.to_check} to check"
+  "{first_line}\n{@counts.approved} approved, {@counts.declined} declined, "
+    + "{@counts.overdue} overdue, {@counts.moved_before} moved before, {@counts.to_check} to check"
 }
 
 pub fn Reports.into_files(take self) -> List<File> {
