@@ -6,8 +6,8 @@ import ./answers { Answers }
 import ./calendar { PastCalendar }
 import ./decision { Decision, MovedFirstDay, decide }
 import ./projection { WrongBilledThrough }
-import ./record { Entry }
-import ./reports { PlanIdClash, Reports }
+import ./record { Entry, PlanIdClash, Record }
+import ./reports { Reports }
 
 pub type Count = Int where it >= 1
 
@@ -16,6 +16,7 @@ pub data Problem { line: Int?, message: Text }
 pub data InvalidExport { problems: List<Problem> }
 
 pub type Batch {
+  record: Record,  // the run before's, which is brought up to date as this one goes
   reports: Reports,
   answers: Answers,
   line_number: Int = 0,
@@ -29,8 +30,14 @@ data RepeatedId { id: Text, first_line: Int }
 data ActiveAgain { id: Text }
 data JustId is json.Json { id: Text }
 
-pub fn Batch.new(take reports: Reports, take answers: Answers = Answers()) -> Batch {
-  Batch { reports, answers }
+pub fn Batch.new(
+  take record: Record,
+  compared_cycles: Size,
+  take answers: Answers = Answers(),
+) -> Batch {
+  claim identical(result.record, old record) and result.size() == 0
+
+  Batch { reports: Reports(record.plans.size, compared_cycles), record, answers }
 }
 
 // How many agreements have been read, good or bad.
@@ -38,23 +45,23 @@ fn Batch.size(self) -> Int { @reports.size() + @problems.size }
 
 pub fn Batch.add_line(edit self, line: [u8]) {
   // No line is passed over, and no problem or id is forgotten.
-  claim @reports.record.changeover == old @reports.record.changeover
-  claim @reports.record.today == old @reports.record.today and identical(@answers, old @answers)
+  claim @record.changeover == old @record.changeover
+  claim @record.today == old @record.today and identical(@answers, old @answers)
   claim (old @problems).is_prefix_of(@problems)
   claim every id, _ in old @lines_by_id { @lines_by_id.has(id) }
   claim if line.trim().is_empty() {
-    identical(@reports, old @reports)
+    identical(@reports, old @reports) and identical(@record, old @record)
   } else {
     @problems.size > old @problems.size or @has_migrated(old self, line)
   }
 
   // No agreement is enrolled twice, since the record has each one that's enrolled, and keeps it.
   claim @enrolls_only_once(old self, line)
-  claim @reports.record.keeps(old @reports.record)
+  claim @record.keeps(old @record)
 
   // Only an earlier run can have moved an agreement whose line is still to come.
-  claim every id, entry in @reports.record.entries {
-    @lines_by_id.has(id) or (old @reports.record).entries.get(id) == entry
+  claim every id, entry in @record.entries {
+    @lines_by_id.has(id) or (old @record).entries.get(id) == entry
   }
 
   // Every line that isn't blank counts once, even a bad one.
@@ -101,7 +108,7 @@ fn Batch.add_agreement(edit self, line: [u8]) {
   claim if succeeds { @has_migrated(old self, line) }
   claim if (old self).is_sound(line) { succeeds }
   claim @enrolls_only_once(old self, line)
-  claim @reports.record.keeps(old @reports.record)
+  claim @record.keeps(old @record)
 
   // An unknown field may be a term that affects the price, so it isn't skipped.
   agreement = json.decode_strict<Agreement>(line)
@@ -111,21 +118,25 @@ fn Batch.add_agreement(edit self, line: [u8]) {
   if @lines_by_id.get(id) is some(first_line) { fail RepeatedId { id: agreement.id, first_line } }
 
   @lines_by_id[id] = @line_number
-  if @reports.record.was_canceled(id) and agreement.status == :active {
+  if @record.was_canceled(id) and agreement.status == :active {
     fail ActiveAgain { id: agreement.id }
   }
 
-  @reports.add(id, agreement, @decision_for(id, agreement))
+  // The record goes first, since it can still refuse the line.
+  Decision { outcome, settlement, to_check, standing } = @decision_for(id, agreement)
+  @record.add(id, Entry(agreement, standing), outcome)
+  @reports.add_outcome(agreement, outcome)
+  if settlement is some(how) { @reports.add_settlement(agreement, how) }
+  if to_check is some(why) { @reports.add_check(agreement, why) }
 }
 
 fn Batch.decision_for(self, id: Str, agreement: Agreement) -> Decision {
   // It's decided with the run's options, and its own standing and answers.
-  spec run = @reports.record
   claim if decide(
     agreement,
-    run.changeover,
-    run.today,
-    run.entries.get(id)?.standing,
+    @record.changeover,
+    @record.today,
+    @record.entries.get(id)?.standing,
     @answers.by_id.get(id) else [],
   ) returns decision {
     succeeds and result == decision
@@ -133,35 +144,35 @@ fn Batch.decision_for(self, id: Str, agreement: Agreement) -> Decision {
     fails
   }
 
-  record = @reports.record
-  earlier = record.entries.get(id)
-  decide(agreement, record.changeover, record.today, earlier?.standing, @answers.about(id))
+  earlier = @record.entries.get(id)
+  decide(agreement, @record.changeover, @record.today, earlier?.standing, @answers.about(id))
 }
 
 spec fn Batch.is_sound(self, line: [u8]) -> Bool {
   json.decode_strict<Agreement>(line) returns agreement
     and not @lines_by_id.has(as_read(agreement.id))
-    and not (@reports.record.was_canceled(as_read(agreement.id)) and agreement.status == :active)
+    and not (@record.was_canceled(as_read(agreement.id)) and agreement.status == :active)
     and @decision_for(as_read(agreement.id), agreement) returns decision
-    and not (decision.outcome is some(outcome) and @reports.clashes_with(outcome))
+    and not @record.clashes_with(decision.outcome)
 }
 
-// The line is an agreement with a new id, and the reports have gained its outcome.
+// The line is an agreement with a new id, and the reports and the record have gained its outcome.
 spec fn Batch.has_migrated(self, before: Batch, line: [u8]) -> Bool {
   json.decode_strict<Agreement>(line) returns agreement
     and not before.lines_by_id.has(as_read(agreement.id))
     and @lines_by_id.has(as_read(agreement.id))
     and before.decision_for(as_read(agreement.id), agreement) returns decision
     and @reports.has_added(before.reports, decision.outcome)
-    and @reports.record.entries.get(as_read(agreement.id)) == Entry(agreement, decision.standing)
+    and @record.entries.get(as_read(agreement.id)) == Entry(agreement, decision.standing)
+    and @record.has_plan_of(decision.outcome)
 }
 
 // If there's anything new to import, the line's agreement wasn't enrolled before, and now is.
 spec fn Batch.enrolls_only_once(self, before: Batch, line: [u8]) -> Bool {
   @reports.enrollments == before.reports.enrollments
     or (json.decode_strict<Agreement>(line) returns agreement
-      and not before.reports.record.has_enrolled(as_read(agreement.id))
-      and @reports.record.has_enrolled(as_read(agreement.id)))
+      and not before.record.has_enrolled(as_read(agreement.id))
+      and @record.has_enrolled(as_read(agreement.id)))
 }
 
 // An id on a bad line counts, so that its line isn't also taken for a missing one.
@@ -172,7 +183,7 @@ fn Batch.follow_up_problems(self) -> List<Problem> {
   claim if @unread_ids.is_empty() { result.is_empty() == @is_complete() }
 
   var problems = List<Problem>()
-  for id, entry in @reports.record.entries {
+  for id, entry in @record.entries {
     if @has_seen(id) { continue }
     message = "the id {json.quote(entry.id)} was in an earlier run, but is missing from the export"
     problems.push(Problem { line: none, message })
@@ -187,19 +198,21 @@ fn Batch.follow_up_problems(self) -> List<Problem> {
 
 // The export has every agreement that the record or the answers name, and no answer is bad.
 spec fn Batch.is_complete(self) -> Bool {
-  (every id, _ in @reports.record.entries { @lines_by_id.has(id) })
+  (every id, _ in @record.entries { @lines_by_id.has(id) })
     and (every id, given in @answers.by_id { given.is_empty() or @lines_by_id.has(id) })
     and @answers.bad.is_empty()
 }
 
 // One bad or missing line spoils the batch, since its agreement would otherwise go unbilled.
-pub fn Batch.finish(take self, expected_count: Count?) -> Reports {
+pub fn Batch.finish(take self, expected_count: Count?) -> (Reports, Record) {
   claim succeeds
     == ((old @problems).is_empty()
       and (old self).is_complete()
       and (old @reports).size() > 0
       and if expected_count is some(count) { (old @reports).size() == count })
-  claim if succeeds { identical(result, old @reports) }
+  claim if succeeds {
+    identical(result.0, old @reports) and identical(result.1, old @record)
+  }
 
   size = @size()
   if size < 1 {
@@ -213,5 +226,5 @@ pub fn Batch.finish(take self, expected_count: Count?) -> Reports {
 
   @problems.append(@follow_up_problems())
   if not @problems.is_empty() { fail InvalidExport { problems: take @problems } }
-  take @reports
+  (take @reports, take @record)
 }

@@ -7,7 +7,6 @@ import ./calendar
 import ./translation
 import ./billing_days { BillingDays }
 import ./migration { Changeover }
-import ./record { Record }
 import ./samples { date, line, usual_changeover }
 
 // Every pause and discount starts and stops well before the horizon.
@@ -207,21 +206,24 @@ fn rows_of(files: [reports.File], name: Str, id: Str) -> List<List<Text>> {
 
 const compared = 2
 
-fn run_batch(lines: [Text], run: Run) -> Reports {
+data Output { summary: Text, files: List<reports.File> }
+
+fn run_batch(lines: [Text], run: Run) -> Output {
   cutover = after(base(), run.cutover)
   billing_days = BillingDays.read(run.platform.days) else panic("those are billing days")
   bridging: translation.Bridging = if run.is_free { :free } else { :prorated }
   changeover = Changeover { cutover, billing_days, bridging, open_plans: run.open_plans }
-  var pending = Batch(Reports(Record { changeover }, compared))
+  var pending = Batch(Record { changeover }, compared)
   for text in lines { pending.add_line(text) }
-  pending.finish(lines.size)
+  (results, latest) = pending.finish(lines.size)
+  Output { summary: results.summary(latest), files: results.into_files(latest) }
 }
 
 fn check_run(export: [Terms], run: Run) {
   cutover = after(base(), run.cutover)
   results = run_batch(List.filled_by(export.size, at => export_line(at, export[at])), run)
-  summary = results.summary()
-  files = results.into_files()
+  summary = results.summary
+  files = results.files
   check_whole_files(files, summary, export.size)
 
   plans = records<WrittenPlan>(text_of(files, "plans.jsonl"))
@@ -440,15 +442,15 @@ fn WrittenPlan.prices(self, count: Size) -> List<Int> {
 
 fn check_open_plan(terms: Terms, run: Run) {
   usual = Run { ..run, open_plans: false }
-  before = run_batch([export_line(0, terms)], usual).into_files()
-  files = run_batch([export_line(0, terms)], Run { ..run, open_plans: true }).into_files()
+  before = run_batch([export_line(0, terms)], usual).files
+  files = run_batch([export_line(0, terms)], Run { ..run, open_plans: true }).files
   for name in ["approvals.csv", "comparison.csv", "left_behind.csv"] {
     expect text_of(files, name) == text_of(before, name)
   }
 
   var expected = only_move(before)
   if only_move(before) is some((written, own)) and terms.cycles is not none {
-    endless = run_batch([export_line(0, Terms { ..terms, cycles: none })], usual).into_files()
+    endless = run_batch([export_line(0, Terms { ..terms, cycles: none })], usual).files
     (_, ordinary) = only_move(endless) else panic("it's running")
     left = own.phases.sum(phase => phase.cycles else panic("a fixed term's own plan ends"))
     if ordinary.prices(left) == own.prices(left) {
@@ -489,8 +491,8 @@ test "billed_through changes nothing, unless the old engine stopped in another c
   if terms.is_canceled or last == terms.billed_through(after(base(), run.cutover)) {
     checked = run_batch([dated], run)
     unchecked = run_batch([plain], run)
-    expect checked.summary() == unchecked.summary()
-    expect checked.into_files() == unchecked.into_files()
+    expect checked.summary == unchecked.summary
+    expect checked.files == unchecked.files
   } else {
     expect run_batch([dated], run) fails InvalidExport { .. }
   }
@@ -516,7 +518,7 @@ test "two ids clash if, and only if, they read the same" (
   first = List.filled_by(3, at => symbols[at].spellings[spellings[at]]).join("")
   second = List.filled_by(3, at => others[at].spellings[spellings[at + 3]]).join("")
   changeover = Changeover { cutover: base(), billing_days: BillingDays.all(), bridging: :free }
-  var pending = Batch(Reports(Record { changeover }, 1))
+  var pending = Batch(Record { changeover }, 1)
   pending.add_line(line("2027-01-05", id: first))
   pending.add_line(line("2027-01-05", id: second + each("", " \u{200b}")))
   expect pending.problems.map(problem => problem.line) == if others == symbols { [2] } else { [] }
@@ -529,7 +531,7 @@ test "a damaged line doesn't hang or panic" (position: u16, new_byte: u8?) {
   index = Int(position) % input.size
   if new_byte is some(byte) { input[index] = byte } else { input.truncate(index) }
   _ = tasks.isolated(limits: tasks.Limits { cpu: :total(1s), memory: 1 << 28 }, () => {
-    var pending = Batch(Reports(Record { changeover: usual_changeover() }, 12))
+    var pending = Batch(Record { changeover: usual_changeover() }, 12)
     pending.add_line(input)
     true
   })

@@ -7,7 +7,6 @@ import ./answers { Answers, Choice }
 import ./batch { Batch }
 import ./migration { Changeover }
 import ./record { Record }
-import ./reports { Reports }
 import ./samples { Line, answer_line, date, march, usual_changeover }
 
 // What an export says of an agreement, and the last day that the old engine has then covered. Those
@@ -50,12 +49,12 @@ fn run(take start: Record, export: [Text], given: [Text] = []) -> Results {
     answers.add_line(text, start.today else panic("it's a follow-up"))
   }
 
-  var pending = Batch(Reports(start, 2), answers)
+  var pending = Batch(start, 2, answers)
   for text in export { pending.add_line(text) }
-  reports = pending.finish(export.size)
-  summary = reports.summary().lines().map(text => "{text}")
+  (reports, latest) = pending.finish(export.size)
+  summary = reports.summary(latest).lines().map(text => "{text}")
   var results = Results { summary, files: Map(), record: [] }
-  for file in reports.into_files() {
+  for file in reports.into_files(latest) {
     if file.name == "record.bin" {
       results.record = file.contents
     } else {

@@ -52,18 +52,18 @@ fn start_batch(options: Options) -> Batch {
     open_plans: options.open_plans,
   }
 
-  after = options.after else return Batch(Reports(Record { changeover }, options.compare))
+  after = options.after else return Batch(Record { changeover }, options.compare)
   today = options.today else never
   contents = io.read("{after.path()}/{record.file_name}")
   earlier = Record.decode(contents) else fail DamagedRecord {}
-  results = Reports(earlier.follow(changeover, today), options.compare)
+  start = earlier.follow(changeover, today)
 
   var given = Answers()
   io.reader((options.answers else never).path()).each_line(line => given.add_line(line, today))
-  Batch(results, given)
+  Batch(start, options.compare, given)
 }
 
-fn read_export(options: Options) -> Reports {
+fn read_export(options: Options) -> (Reports, Record) {
   var pending = start_batch(options)
   io.reader_or_stdin(options.agreements.path()).each_line(line => pending.add_line(line))
   pending.finish(options.expected_count)
@@ -106,7 +106,7 @@ fn report_mismatches(mismatches: [record.Mismatch]) -> u8 {
 fn main() -> u8 {
   // What's saved accounts for somebody, and for just as many agreements as the old engine has.
   claim before save(_, saved) {
-    any Reports.into_files(results) returned files {
+    any Reports.into_files(results, _) returned files {
       saved == files
         and results.size() > 0
         and any cli.read<Options>(_, _, _, _, _) returned options {
@@ -122,7 +122,7 @@ fn main() -> u8 {
     return cli.report(cli.invalid("rebill", "--open-plans was given twice"))
   }
 
-  results = read_export(options) catch e {
+  (results, latest) = read_export(options) catch e {
     return match e {
       batch.InvalidExport(invalid) => report_problems(invalid.problems)
       record.WrongOptions(wrong) => report_mismatches(wrong.mismatches)
@@ -131,8 +131,8 @@ fn main() -> u8 {
     }
   }
 
-  summary = results.summary()
-  save(options.out.path(), results.into_files()) catch e {
+  summary = results.summary(latest)
+  save(options.out.path(), results.into_files(latest)) catch e {
     return io.report(3, "rebill: couldn't save the results: {e}")
   }
 

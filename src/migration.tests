@@ -1,7 +1,7 @@
 import json
 import ./decision { decide }
 import ./enrollment { Bridge, Trial }
-import ./record { Record }
+import ./record { Entry, Record }
 import ./reports
 import ./samples { date, sample, usual_changeover }
 
@@ -108,7 +108,7 @@ test "one kobo is enough to keep a fixed term off the open plan" {
 }
 
 test "no terms or dates make it panic" (agreement: Agreement, changeover: Changeover) {
-  var results = reports.Reports(Record { changeover }, 3)
+  var record = Record { changeover }, results = reports.Reports(0, 3)
   active = Agreement {
     ..agreement,
     status: :active,
@@ -116,6 +116,9 @@ test "no terms or dates make it panic" (agreement: Agreement, changeover: Change
     trial_days: agreement.trial_days % 400,
   }
 
-  _ = results.add("a", agreement, decide(agreement, changeover, none, none, [])) catch _ {}
-  _ = results.add("b", active, decide(active, changeover, none, none, [])) catch _ {}
+  for (id, terms) in [("a", agreement), ("b", active)] {
+    decision = decide(terms, changeover, none, none, []) catch _ { continue }
+    record.add(id, Entry(terms, decision.standing), decision.outcome)
+    results.add_outcome(terms, decision.outcome)
+  }
 }

@@ -55,13 +55,59 @@ pub spec fn Record.has_enrolled(self, id: Str) -> Bool {
   @entries.get(id) is some(entry) and entry.standing is :enrolled(_, _)
 }
 
-// No agreement is forgotten, and none stops being enrolled or canceled.
+// No plan or agreement is forgotten, and no agreement stops being enrolled or canceled.
 pub spec fn Record.keeps(self, earlier: Record) -> Bool {
-  every id, entry in earlier.entries {
-    @entries.get(id) is some(now)
-      and (if entry.standing is :enrolled(_, _) { now.standing == entry.standing })
-      and if entry.is_canceled { now.is_canceled }
+  (every id, plan in earlier.plans { @plans.get(id) == plan })
+    and every id, entry in earlier.entries {
+      @entries.get(id) is some(now)
+        and (if entry.standing is :enrolled(_, _) { now.standing == entry.standing })
+        and if entry.is_canceled { now.is_canceled }
+    }
+}
+
+// Two different plans have this id.
+pub data PlanIdClash { id: Text }
+
+// Records where an agreement now stands, and its plan. `id` is its id as it's read, and it has no
+// outcome if it was moved before.
+pub fn Record.add(edit self, id: Str, take entry: Entry, outcome: read Outcome?) {
+  claim fails == (old self).clashes_with(outcome)
+
+  // The record changes for this agreement alone.
+  claim @changeover == old @changeover and @today == old @today
+  claim if succeeds { @entries.get(id) == old entry }
+  claim every other: Text {
+    if fails or other != id { @entries.get(other) == (old @entries).get(other) }
   }
+
+  // An enrollment's id leads to its own plan, whatever is added later.
+  claim if succeeds { @has_plan_of(outcome) }
+  claim every plan_id, plan in old @plans { @plans.get(plan_id) == plan }
+
+  // An id is a short hash, so it's very unlikely that two plans have the same one, but not
+  // impossible.
+  if outcome is some(:enrolled(move) | :held(move, _)) {
+    plan_id = move.enrollment.plan
+    if @plans.get_or_insert_by(plan_id, () => move.plan) != move.plan {
+      fail PlanIdClash { id: plan_id }
+    }
+  }
+
+  @entries[id] = entry
+}
+
+pub spec fn Record.has_plan_of(self, outcome: read Outcome?) -> Bool {
+  if outcome is some(known) and known.move() is some(move) {
+    @plans.get(move.enrollment.plan) == move.plan
+  }
+}
+
+// A different plan already has the id of the outcome's plan.
+pub spec fn Record.clashes_with(self, outcome: read Outcome?) -> Bool {
+  outcome is some(known)
+    and known.move() is some(move)
+    and @plans.get(move.enrollment.plan) is some(other)
+    and other != move.plan
 }
 
 pub fn Record.is_follow_up(self) -> Bool { @today is not none }

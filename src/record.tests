@@ -6,11 +6,25 @@ fn small_record() -> Record {
   for at, starts_on in ["2026-06-10", "2026-12-31", "2025-01-01"] {
     terms = sample(starts_on, `"cycles":12`)
     outcome = migration.migrate(terms, record.changeover)
-    record.entries["a{at}"] = Entry(terms, Standing.of(outcome, :prorated, record.today))
-    if outcome is :enrolled(move) | :held(move, _) { record.plans[move.plan.id()] = move.plan }
+    record.add("a{at}", Entry(terms, Standing.of(outcome, :prorated, record.today)), outcome)
   }
 
   record
+}
+
+test "a plan is refused if a different one has its id" {
+  terms = sample(each("2026-06-10", "2026-12-31"))  // one to enroll, and one to hold
+  var record = Record { changeover: usual_changeover() }
+  outcome = migration.migrate(terms, record.changeover)
+  entry = Entry(terms, Standing.of(outcome, :prorated, none))
+  record.add("a", entry, outcome)
+  record.add("b", entry, outcome)
+  [id] = record.plans.keys() else panic("equal plans are shared")
+
+  // Nobody has two plans whose hashes match, so this makes one up.
+  edit plan = record.plans.get(id) else panic("that's its id")
+  plan.every_months = 12
+  expect record.add("c", entry, outcome) fails PlanIdClash { .. }
 }
 
 test "a record reads back as it was written" (record: Record) {

@@ -6,16 +6,15 @@ import ./agreement { Agreement }
 import ./approval { Concerns }
 import ./calendar { Cadence, PastCalendar }
 import ./comparison { Charge }
-import ./decision { Check, Decision, Settlement }
+import ./decision { Check, Settlement }
 import ./migration { Move, Outcome }
 import ./plan { Plan }
-import ./record { Entry, Record }
+import ./record { Record }
 import ./sheet { Sheet }
 
 pub type Reports {
   compared_cycles: Size,
-  pub readonly record: Record,  // the run before's, which is brought up to date as this one goes
-  earlier_plans: Size,          // how many of the record's plans an earlier run listed
+  earlier_plans: Size,  // how many of the record's plans an earlier run listed
   pub readonly enrollments: Text = "",
   held_enrollments: Text = "",
   approvals: Sheet,
@@ -40,20 +39,15 @@ data Counts {
 
 pub data File { name: Text, contents: List<u8> }
 
-// Two different plans have this id.
-pub data PlanIdClash { id: Text }
-
 const comparison_header =
   "agreement,status,date,old_kobo,old_through,new_kobo,new_through,old_total_kobo,new_total_kobo"
 
-pub fn Reports.new(take record: Record, compared_cycles: Size) -> Reports {
+pub fn Reports.new(earlier_plans: Size, compared_cycles: Size) -> Reports {
   claim result.enrollments == "" and result.held_enrollments == "" and result.size() == 0
-  claim identical(result.record, old record)
 
   Reports {
     compared_cycles,
-    earlier_plans: record.plans.size,
-    record,
+    earlier_plans,
     approvals: Sheet("agreement,merchant,customer,approve_by,reason,detail"),
     comparison: Sheet(comparison_header),
     left_behind: Sheet("agreement,merchant,customer,reason"),
@@ -62,81 +56,33 @@ pub fn Reports.new(take record: Record, compared_cycles: Size) -> Reports {
   }
 }
 
-// `id` is the agreement's id as it's read.
-pub fn Reports.add(edit self, id: Str, agreement: Agreement, take decision: Decision) {
-  claim if (old decision).outcome is not some(:enrolled(_)) { @enrollments == old @enrollments }
-  claim if succeeds { @has_added(old self, (old decision).outcome) }
-  claim fails == ((old decision).outcome is some(outcome) and (old self).clashes_with(outcome))
-  claim if fails {
-    @size() == (old self).size() and @enrollments == old @enrollments
-  }
-
-  // The record changes for this agreement alone.
-  claim @record.changeover == old @record.changeover and @record.today == old @record.today
-  claim if succeeds {
-    @record.entries.get(id) == Entry(agreement, (old decision).standing)
-  }
-
-  claim every other: Text {
-    if fails or other != id {
-      @record.entries.get(other) == (old @record.entries).get(other)
-    }
-  }
-
-  // An enrollment's id leads to its own plan, whatever is added later.
-  claim if succeeds and (old decision).outcome is some(outcome) and outcome.move() is some(move) {
-    @record.plans.get(move.enrollment.plan) == move.plan
-  }
-
-  claim every plan_id, plan in old @record.plans { @record.plans.get(plan_id) == plan }
-
-  match decision.outcome {
-    some(outcome) => @add_outcome(agreement, outcome)
-    none => @counts.moved_before += 1
-  }
-
-  if decision.settlement is some(settlement) { @add_settlement(agreement, settlement) }
-  if decision.to_check is some(why) { @add_check(agreement, why) }
-  @record.entries[id] = Entry(agreement, take decision.standing)
-}
-
-fn Reports.add_outcome(edit self, agreement: Agreement, outcome: Outcome) {
+// An agreement has no outcome if it was moved before.
+pub fn Reports.add_outcome(edit self, agreement: Agreement, outcome: read Outcome?) {
   // Only an enrolled agreement gets into the file that's imported.
-  claim if outcome is not :enrolled(_) { @enrollments == old @enrollments }
-  claim if succeeds { @has_added(old self, outcome) }
-
-  // Only a clash of plan ids can keep an outcome out of the files.
-  claim fails == (old self).clashes_with(outcome)
-
-  // An enrollment's id leads to its own plan, whatever is added later.
-  claim if succeeds and outcome.move() is some(move) {
-    @record.plans.get(move.enrollment.plan) == move.plan
-  }
-
-  claim every id, plan in old @record.plans { @record.plans.get(id) == plan }
+  claim if outcome is not some(:enrolled(_)) { @enrollments == old @enrollments }
+  claim succeeds and @has_added(old self, outcome)
 
   match outcome {
-    :enrolled(move) => {
-      @add_plan(move)
+    some(:enrolled(move)) => {
       @enrollments.add(enrollment_line(move))
       write_comparison(edit @comparison, move, "enrolled", @compared_cycles)
       @counts.enrolled += 1
     }
-    :held(move, concerns) => {
-      @add_plan(move)
+    some(:held(move, concerns)) => {
       @held_enrollments.add(enrollment_line(move))
       @approvals.add_row(names(agreement), approval_cells(move, concerns))
       write_comparison(edit @comparison, move, "held", @compared_cycles)
       @counts.held += 1
     }
-    :left_behind(why) => {
+    some(:left_behind(why)) => {
       @left_behind.add_row(names(agreement), [why.name])
       @counts.left_behind += 1
     }
+    none => @counts.moved_before += 1
   }
 }
 
-fn Reports.add_settlement(edit self, agreement: Agreement, settlement: Settlement) {
+pub fn Reports.add_settlement(edit self, agreement: Agreement, settlement: Settlement) {
   match settlement {
     :approved => @counts.approved += 1
     :waived(why, kobo) => {
@@ -149,14 +95,14 @@ fn Reports.add_settlement(edit self, agreement: Agreement, settlement: Settlemen
   }
 }
 
-fn Reports.add_check(edit self, agreement: Agreement, why: Check) {
+pub fn Reports.add_check(edit self, agreement: Agreement, why: Check) {
   @to_check.add_row(names(agreement), [why.name])
   @counts.to_check += 1
 }
 
 // The agreement is counted once, and its enrollment is a new line in just the file that it belongs
-// in. It has no outcome if it was moved before.
-pub spec fn Reports.has_added(self, before: Reports, outcome: Outcome?) -> Bool {
+// in.
+pub spec fn Reports.has_added(self, before: Reports, outcome: read Outcome?) -> Bool {
   enrolled = if outcome is some(:enrolled(move)) { enrollment_line(move) } else { "" }
   held = if outcome is some(:held(move, _)) { enrollment_line(move) } else { "" }
   @enrollments == before.enrollments + enrolled
@@ -167,23 +113,9 @@ pub spec fn Reports.has_added(self, before: Reports, outcome: Outcome?) -> Bool 
     and @size() == before.size() + 1
 }
 
-// A different plan already has the id of the outcome's plan.
-pub spec fn Reports.clashes_with(self, outcome: Outcome) -> Bool {
-  outcome.move() is some(move)
-    and @record.plans.get(move.enrollment.plan) is some(other)
-    and other != move.plan
-}
-
 // How many agreements are accounted for.
 pub fn Reports.size(self) -> Int {
   @counts.enrolled + @counts.held + @counts.left_behind + @counts.moved_before
-}
-
-// An id is a short hash, so it's very unlikely that two plans have the same one, but not
-// impossible.
-fn Reports.add_plan(edit self, move: Move) {
-  id = move.enrollment.plan
-  if @record.plans.get_or_insert_by(id, () => move.plan) != move.plan { fail PlanIdClash { id } }
 }
 
 fn enrollment_line(move: Move) -> Text {
@@ -245,22 +177,23 @@ fn write_charge(edit writer: csv.Writer, charge: Charge?) {
 
 data PlanLine is json.Json { id: Text, terms: format.Flat<Plan> }
 
-pub fn Reports.summary(self) -> Text {
-  plans = (@record.plans.size - @earlier_plans).with_noun("plan", "plans")
+// `latest` is the record as this run leaves it, here and below.
+pub fn Reports.summary(self, latest: Record) -> Text {
+  plans = (latest.plans.size - @earlier_plans).with_noun("plan", "plans")
   first_line = "{@counts.enrolled} enrolled, {@counts.held} held for approval, "
     + "{@counts.left_behind} left behind, {plans}"
-  if not @record.is_follow_up() { return first_line }
+  if not latest.is_follow_up() { return first_line }
   "{first_line}\n{@counts.approved} approved, {@counts.declined} declined, "
     + "{@counts.overdue} overdue, {@counts.moved_before} moved before, {@counts.to_check} to check"
 }
 
-pub fn Reports.into_files(take self) -> List<File> {
+pub fn Reports.into_files(take self, take latest: Record) -> List<File> {
   claim has_file(result, "enrollments.jsonl", (old @enrollments).bytes)
   claim has_file(result, "held.jsonl", (old @held_enrollments).bytes)
-  claim has_file(result, record.file_name, (old @record).encode())
+  claim has_file(result, record.file_name, (old latest).encode())
 
   var plans = ""
-  for MapEntry { key: id, value: plan } in @record.plans.entry_list()[@earlier_plans..] {
+  for MapEntry { key: id, value: plan } in latest.plans.entry_list()[@earlier_plans..] {
     plans.add("{json.encode(PlanLine { id, terms: format.Flat { value: plan } })}\n")
   }
 
@@ -271,10 +204,10 @@ pub fn Reports.into_files(take self) -> List<File> {
     File { name: "approvals.csv", contents: (take @approvals).into_bytes() },
     File { name: "comparison.csv", contents: (take @comparison).into_bytes() },
     File { name: "left_behind.csv", contents: (take @left_behind).into_bytes() },
-    File { name: record.file_name, contents: @record.encode() },
+    File { name: record.file_name, contents: latest.encode() },
   ]
 
-  if @record.is_follow_up() {
+  if latest.is_follow_up() {
     files.push(File { name: "waived.csv", contents: (take @waived).into_bytes() })
     files.push(File { name: "to_check.csv", contents: (take @to_check).into_bytes() })
   }

@@ -61,15 +61,18 @@ test "an id or a customer can't turn into a date in a spreadsheet" with scenario
 // Every sheet's rows, for an agreement that has this id, merchant and customer.
 fn sheet_rows(names: [Text]) -> List<(Text, List<Text>)> {
   terms = Agreement { ..sample("2026-12-31"), id: names[0], merchant: names[1], customer: names[2] }
+  gone = Agreement { ..terms, status: :canceled }
   changeover = usual_changeover()
-  var results = Reports(Record { changeover, today: march(32) }, 1)
-  for today in [march(1), march(32)] {
-    results.add("a", terms, decide(terms, changeover, today, none, []))
+  var results = Reports(0, 1)
+  for (version, today) in [(terms, march(1)), (terms, march(32)), (gone, march(32))] {
+    decision = decide(version, changeover, today, none, [])
+    results.add_outcome(version, decision.outcome)
+    if decision.settlement is some(how) { results.add_settlement(version, how) }
+    if decision.to_check is some(why) { results.add_check(version, why) }
   }
 
-  gone = Agreement { ..terms, status: :canceled }
-  results.add("a", gone, decide(gone, changeover, none, none, []))
-  results.into_files().filter(file => file.name.ends_with(".csv")).flat_map(file => {
+  files = results.into_files(Record { changeover, today: march(32) })
+  files.filter(file => file.name.ends_with(".csv")).flat_map(file => {
     rows = csv.rows(file.contents.utf8_lossy(), ',') catch e { panic("{e}") }
     expect rows.size > 1
     rows[1..].map(row => (file.name, row))

@@ -47,7 +47,7 @@ test "the right count changes nothing, and one either side is refused" with scen
     }
 
     expect run_command("in --cutover 2027-03-01 --out counted --expect 5") == run_command(usual)
-    for file in Reports(Record { changeover: usual_changeover() }, 1).into_files() {
+    for file in Reports(0, 1).into_files(Record { changeover: usual_changeover() }) {
       expect read_file_bytes("out/{file.name}") is some(contents)
         and read_file_bytes("counted/{file.name}") == contents
     }
