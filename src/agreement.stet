@@ -65,6 +65,12 @@ fn is_in_order(from: Date, through: Date?) -> Bool { from <= (through else from)
 
 pub data WrongBillingDay { first_charge: Date }
 
+pub WrongBillingDay is Shown {
+  fn text(self) -> Text {
+    "billing_day doesn't fit the first charge, on {@first_charge}"
+  }
+}
+
 // Cycle 0 starts on the day after the trial. `billing_day` is only needed if that's the end of a
 // short month, to say whether an agreement from April 30 is next charged on May 30 or May 31.
 pub fn Agreement.cadence(self) -> Cadence {

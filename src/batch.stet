@@ -1,7 +1,6 @@
 // Takes an export a line at a time, and gathers the results or else every problem.
 import json
-import time { Date }
-import ./agreement { Agreement, WrongBillingDay, as_read }
+import ./agreement { Agreement, WrongBillingDay, as_read, decoding_problem }
 import ./answers { Answers }
 import ./calendar { PastCalendar }
 import ./decision { Decision, MovedFirstDay, decide }
@@ -27,8 +26,16 @@ pub type Batch {
   claim @unread_ids.is_empty() or not @problems.is_empty()
 
 data RepeatedId { id: Text, first_line: Int }
+
+RepeatedId is Shown {
+  fn text(self) -> Text { "the id {json.quote(@id)} is also on line {@first_line}" }
+}
+
 data ActiveAgain { id: Text }
-data JustId is json.Json { id: Text }
+
+ActiveAgain is Shown {
+  fn text(self) -> Text { "the id {json.quote(@id)} was canceled, and is active again" }
+}
 
 pub fn Batch.new(
   take record: Record,
@@ -52,11 +59,15 @@ pub fn Batch.add_line(edit self, line: [u8]) {
   claim if line.trim().is_empty() {
     identical(@reports, old @reports) and identical(@record, old @record)
   } else {
-    @problems.size > old @problems.size or @has_migrated(old self, line)
+    @problems.size > old @problems.size
+      or (json.decode_strict<Agreement>(line) returns agreement
+        and @has_migrated(old self, agreement))
   }
 
   // No agreement is enrolled twice, since the record has each one that's enrolled, and keeps it.
-  claim @enrolls_only_once(old self, line)
+  claim @reports.enrollments == old @reports.enrollments
+    or (json.decode_strict<Agreement>(line) returns agreement
+      and @has_just_enrolled(old self, agreement))
   claim @record.keeps(old @record)
 
   // Only an earlier run can have moved an agreement whose line is still to come.
@@ -68,50 +79,42 @@ pub fn Batch.add_line(edit self, line: [u8]) {
   claim @size() == (old self).size() + if line.trim().is_empty() { 0 } else { 1 }
 
   // No line is refused without cause.
-  claim if line.trim().is_empty() or (old self).is_sound(line) { @problems == old @problems }
+  claim if line.trim().is_empty()
+      or (json.decode_strict<Agreement>(line) returns agreement and (old self).accepts(agreement)) {
+    @problems == old @problems
+  }
 
   @line_number += 1
   if line.trim().is_empty() { return }
-  @add_agreement(line) catch e {
-    message = match e {
-      json.Error(error) => {
-        if json.try_decode<JustId>(line.utf8_lossy()) is some(named) {
-          @unread_ids.add(as_read(named.id))
-        }
-
-        agreement.decoding_problem(error)
-      }
-      RepeatedId(repeat) => "the id {json.quote(repeat.id)} is also on line {repeat.first_line}"
-      ActiveAgain(again) => "the id {json.quote(again.id)} was canceled, and is active again"
-      WrongBillingDay(wrong) => "billing_day doesn't fit the first charge, on {wrong.first_charge}"
-      WrongBilledThrough(wrong) => {
-        expected = day_text(wrong.expected)
-        "billed_through is {wrong.given}, but at this cutover it should be {expected}"
-      }
-      MovedFirstDay(moved) => {
-        "the id {json.quote(moved.id)} was held as covered through {day_text(moved.was_covered)}, "
-          + "but its dates now make that {day_text(moved.is_covered)}"
-      }
-      PastCalendar(_) => "its dates run past the year 9999"
-      PlanIdClash(clash) => "its plan has the id {clash.id}, and so does a different plan"
-    }
-
-    @problems.push(Problem { line: @line_number, message })
-  }
-}
-
-fn day_text(day: Date?) -> Text {
-  day.map(known => "{known}") else "a day outside the years 0 to 9999"
-}
-
-fn Batch.add_agreement(edit self, line: [u8]) {
-  claim if succeeds { @has_migrated(old self, line) }
-  claim if (old self).is_sound(line) { succeeds }
-  claim @enrolls_only_once(old self, line)
-  claim @record.keeps(old @record)
 
   // An unknown field may be a term that affects the price, so it isn't skipped.
-  agreement = json.decode_strict<Agreement>(line)
+  agreement = json.decode_strict<Agreement>(line) catch e {
+    @refuse_line(decoding_problem(e))
+    if rescued_id(line) is some(id) { @unread_ids.add(id) }
+    return
+  }
+
+  @add_agreement(agreement) catch e { @refuse_line("{e}") }
+}
+
+fn Batch.refuse_line(edit self, take message: Text) {
+  @problems.push(Problem { line: @line_number, message })
+}
+
+data JustId is json.Json { id: Text }
+
+// The id of a line that isn't an agreement, if it's JSON and gives its id once, as a string.
+fn rescued_id(line: [u8]) -> Text? {
+  json.try_decode<JustId>(line.utf8_lossy()).map(named => as_read(named.id))
+}
+
+// Each of these failures is Shown, in the words that the user reads.
+fn Batch.add_agreement(edit self, agreement: Agreement)
+    fails RepeatedId | ActiveAgain | WrongBillingDay | WrongBilledThrough | MovedFirstDay | PastCalendar | PlanIdClash {
+  claim if succeeds { @has_migrated(old self, agreement) }
+  claim if (old self).accepts(agreement) { succeeds }
+  claim @reports.enrollments == old @reports.enrollments or @has_just_enrolled(old self, agreement)
+  claim @record.keeps(old @record)
 
   // A second copy would bill the same days again, or restart an agreement that the first cancels.
   id = as_read(agreement.id)
@@ -148,31 +151,29 @@ fn Batch.decision_for(self, id: Str, agreement: Agreement) -> Decision {
   decide(agreement, @record.changeover, @record.today, earlier?.standing, @answers.about(id))
 }
 
-spec fn Batch.is_sound(self, line: [u8]) -> Bool {
-  json.decode_strict<Agreement>(line) returns agreement
-    and not @lines_by_id.has(as_read(agreement.id))
-    and not (@record.was_canceled(as_read(agreement.id)) and agreement.status == :active)
-    and @decision_for(as_read(agreement.id), agreement) returns decision
+spec fn Batch.accepts(self, agreement: Agreement) -> Bool {
+  id = as_read(agreement.id)
+  not @lines_by_id.has(id)
+    and not (@record.was_canceled(id) and agreement.status == :active)
+    and @decision_for(id, agreement) returns decision
     and not @record.clashes_with(decision.outcome)
 }
 
-// The line is an agreement with a new id, and the reports and the record have gained its outcome.
-spec fn Batch.has_migrated(self, before: Batch, line: [u8]) -> Bool {
-  json.decode_strict<Agreement>(line) returns agreement
-    and not before.lines_by_id.has(as_read(agreement.id))
-    and @lines_by_id.has(as_read(agreement.id))
-    and before.decision_for(as_read(agreement.id), agreement) returns decision
+// The agreement has a new id, and the reports and the record have gained its outcome.
+spec fn Batch.has_migrated(self, before: Batch, agreement: Agreement) -> Bool {
+  id = as_read(agreement.id)
+  not before.lines_by_id.has(id)
+    and @lines_by_id.has(id)
+    and before.decision_for(id, agreement) returns decision
     and @reports.has_added(before.reports, decision.outcome)
-    and @record.entries.get(as_read(agreement.id)) == Entry(agreement, decision.standing)
+    and @record.entries.get(id) == Entry(agreement, decision.standing)
     and @record.has_plan_of(decision.outcome)
 }
 
-// If there's anything new to import, the line's agreement wasn't enrolled before, and now is.
-spec fn Batch.enrolls_only_once(self, before: Batch, line: [u8]) -> Bool {
-  @reports.enrollments == before.reports.enrollments
-    or (json.decode_strict<Agreement>(line) returns agreement
-      and not before.record.has_enrolled(as_read(agreement.id))
-      and @record.has_enrolled(as_read(agreement.id)))
+// The agreement wasn't enrolled before, and now is.
+spec fn Batch.has_just_enrolled(self, before: Batch, agreement: Agreement) -> Bool {
+  id = as_read(agreement.id)
+  not before.record.has_enrolled(id) and @record.has_enrolled(id)
 }
 
 // An id on a bad line counts, so that its line isn't also taken for a missing one.

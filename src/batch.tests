@@ -7,6 +7,7 @@ import ./calendar
 import ./translation
 import ./billing_days { BillingDays }
 import ./migration { Changeover }
+import ./plan { Plan }
 import ./samples { date, line, usual_changeover }
 
 // Every pause and discount starts and stops well before the horizon.
@@ -535,4 +536,17 @@ test "a damaged line doesn't hang or panic" (position: u16, new_byte: u8?) {
     pending.add_line(input)
     true
   })
+}
+
+test "a line is bad if a different plan has its plan's id" {
+  changeover = usual_changeover()
+  :enrolled(move) =
+    migration.migrate(samples.sample("2026-06-10"), changeover) else panic("it fits")
+  var start = Record { changeover }
+  start.plans[move.enrollment.plan] = Plan { ..move.plan, every_months: 12 }
+  var pending = Batch(start, 1)
+  pending.add_line(line("2026-06-10"))
+  message = "its plan has the id {move.enrollment.plan}, and so does a different plan"
+  expect pending.finish(1) fails InvalidExport(invalid)
+    and invalid.problems == [Problem { line: 1, message }]
 }

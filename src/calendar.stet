@@ -16,6 +16,15 @@ pub const last_date = Date { year: 9999, month: 12, day: 31 }
 // A date that's needed is after 9999-12-31.
 pub data PastCalendar {}
 
+pub PastCalendar is Shown {
+  fn text(self) -> Text { "its dates run past the year 9999" }
+}
+
+// How a message gives a day that's none if it's outside the calendar.
+pub fn day_text(day: Date?) -> Text {
+  day.map(known => "{known}") else "a day outside the years 0 to 9999"
+}
+
 // A number that puts dates in order. It lets claims speak of dates beyond the year 9999.
 pub spec fn rank(date: Date) -> Int { (date.year * 12 + date.month - 1) * 32 + date.day }
 

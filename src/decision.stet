@@ -2,11 +2,12 @@
 // decision_spec.stet spells out the terms that the claims use.
 part decision_spec
 
+import json
 import time { Date, epoch_day }
 import ./agreement { Agreement, Kobo }
 import ./answers { Answer, Window }
 import ./approval
-import ./calendar
+import ./calendar { day_text }
 import ./enrollment { Enrollment }
 import ./migration { Changeover, Move, Outcome, migrate }
 import ./projection
@@ -27,6 +28,13 @@ pub data Decision {
 
 // The last covered day as it was and as it now is. Either is none if it's outside the calendar.
 pub data MovedFirstDay { id: Text, was_covered: Date?, is_covered: Date? }
+
+pub MovedFirstDay is Shown {
+  fn text(self) -> Text {
+    "the id {json.quote(@id)} was held as covered through {day_text(@was_covered)}, "
+      + "but its dates now make that {day_text(@is_covered)}"
+  }
+}
 
 // `today` is none in a first run, and `earlier` is none if the run before didn't have the
 // agreement.

@@ -1,7 +1,7 @@
 // Works out all that the old engine would still have charged, had it not been retired.
 import time { Date }
 import ./agreement { Agreement, Cycles, Kobo, Span, total_off }
-import ./calendar { Cadence, rank, rank_after }
+import ./calendar { Cadence, day_text, rank, rank_after }
 import ./prices { Prices, is_before, total }
 
 // Each cycle is charged on its first day. Any after the end of a fixed term have a price of 0.
@@ -12,6 +12,12 @@ pub type Outlook = ended(Ended) | running(Schedule)
 
 // `expected` is none if that day is outside the calendar.
 pub data WrongBilledThrough { given: Date, expected: Date? }
+
+pub WrongBilledThrough is Shown {
+  fn text(self) -> Text {
+    "billed_through is {@given}, but at this cutover it should be {day_text(@expected)}"
+  }
+}
 
 // The old engine charges for the cycles that start before the cutover. The schedule has the rest.
 pub fn project(agreement: Agreement, cutover: Date) -> Outlook {

@@ -68,6 +68,10 @@ pub spec fn Record.keeps(self, earlier: Record) -> Bool {
 // Two different plans have this id.
 pub data PlanIdClash { id: Text }
 
+pub PlanIdClash is Shown {
+  fn text(self) -> Text { "its plan has the id {@id}, and so does a different plan" }
+}
+
 // Records where an agreement now stands, and its plan. `id` is its id as it's read, and it has no
 // outcome if it was moved before.
 pub fn Record.add(edit self, id: Str, take entry: Entry, outcome: read Outcome?) {
