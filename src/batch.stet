@@ -21,9 +21,9 @@ pub type Batch {
   line_number: Int = 0,
   lines_by_id: Map<Text, Int> = Map(),
   unread_ids: Set<Text> = Set(),  // of the lines that couldn't be read as agreements
-  problems: List<Problem> = [],
+  bad_lines: List<Problem> = [],  // one for each line that was refused, and nothing else
 }
-  claim @unread_ids.is_empty() or not @problems.is_empty()
+  claim @unread_ids.is_empty() or not @bad_lines.is_empty()
 
 data RepeatedId { id: Text, first_line: Int }
 
@@ -47,19 +47,19 @@ pub fn Batch.new(
   Batch { reports: Reports(record.plans.size, compared_cycles), record, answers }
 }
 
-// How many agreements have been read, good or bad.
-fn Batch.size(self) -> Int { @reports.size() + @problems.size }
+// How many lines that aren't blank have been read. Each is in the reports, or else is a bad line.
+fn Batch.size(self) -> Int { @reports.size() + @bad_lines.size }
 
 pub fn Batch.add_line(edit self, line: [u8]) {
   // No line is passed over, and no problem or id is forgotten.
   claim @record.changeover == old @record.changeover
   claim @record.today == old @record.today and identical(@answers, old @answers)
-  claim (old @problems).is_prefix_of(@problems)
+  claim (old @bad_lines).is_prefix_of(@bad_lines)
   claim every id, _ in old @lines_by_id { @lines_by_id.has(id) }
   claim if line.trim().is_empty() {
     identical(@reports, old @reports) and identical(@record, old @record)
   } else {
-    @problems.size > old @problems.size
+    @bad_lines.size > old @bad_lines.size
       or (json.decode_strict<Agreement>(line) returns agreement
         and @has_migrated(old self, agreement))
   }
@@ -81,7 +81,7 @@ pub fn Batch.add_line(edit self, line: [u8]) {
   // No line is refused without cause.
   claim if line.trim().is_empty()
       or (json.decode_strict<Agreement>(line) returns agreement and (old self).accepts(agreement)) {
-    @problems == old @problems
+    @bad_lines == old @bad_lines
   }
 
   @line_number += 1
@@ -98,7 +98,7 @@ pub fn Batch.add_line(edit self, line: [u8]) {
 }
 
 fn Batch.refuse_line(edit self, take message: Text) {
-  @problems.push(Problem { line: @line_number, message })
+  @bad_lines.push(Problem { line: @line_number, message })
 }
 
 data JustId is json.Json { id: Text }
@@ -207,7 +207,7 @@ spec fn Batch.is_complete(self) -> Bool {
 // One bad or missing line spoils the batch, since its agreement would otherwise go unbilled.
 pub fn Batch.finish(take self, expected_count: Count?) -> (Reports, Record) {
   claim succeeds
-    == ((old @problems).is_empty()
+    == ((old @bad_lines).is_empty()
       and (old self).is_complete()
       and (old @reports).size() > 0
       and if expected_count is some(count) { (old @reports).size() == count })
@@ -215,17 +215,21 @@ pub fn Batch.finish(take self, expected_count: Count?) -> (Reports, Record) {
     identical(result.0, old @reports) and identical(result.1, old @record)
   }
 
-  size = @size()
+  others = count_problems(@size(), expected_count) + @follow_up_problems()
+  if @bad_lines.is_empty() and others.is_empty() { return (take @reports, take @record) }
+  fail InvalidExport { problems: (take @bad_lines) + others }
+}
+
+fn count_problems(size: Int, expected_count: Count?) -> List<Problem> {
+  var problems = List<Problem>()
   if size < 1 {
-    @problems.push(Problem { line: none, message: "the export has no agreements" })
+    problems.push(Problem { line: none, message: "the export has no agreements" })
   }
 
   if expected_count is some(count) and size != count {
     message = "--expect is {count}, but the export has {size}"
-    @problems.push(Problem { line: none, message })
+    problems.push(Problem { line: none, message })
   }
 
-  @problems.append(@follow_up_problems())
-  if not @problems.is_empty() { fail InvalidExport { problems: take @problems } }
-  (take @reports, take @record)
+  problems
 }

@@ -522,7 +522,7 @@ test "two ids clash if, and only if, they read the same" (
   var pending = Batch(Record { changeover }, 1)
   pending.add_line(line("2027-01-05", id: first))
   pending.add_line(line("2027-01-05", id: second + each("", " \u{200b}")))
-  expect pending.problems.map(problem => problem.line) == if others == symbols { [2] } else { [] }
+  expect pending.bad_lines.map(problem => problem.line) == if others == symbols { [2] } else { [] }
 }
 
 test "a damaged line doesn't hang or panic" (position: u16, new_byte: u8?) {
