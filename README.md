@@ -175,4 +175,4 @@ An answer doesn't name its terms, so nothing shows which ones the customer saw. 
 - That a sound export's results are saved, who can read them, and that a crash leaves all of them or none.
 - That no input makes the program panic or hang. The ranges of amounts and shares are checked at run time.
 
-src/batch.tests compares whole runs with a day-by-day model of both engines, and src/chain.tests compares chains of runs with a model of the follow-up rules. The proofs and the models all take the old engine to work as NOTES.md says. Without `billed_through`, they also take it to have stopped at the cutover.
+src/engines.tests compares whole runs with a day-by-day model of both engines, and src/chain.tests compares chains of runs with a model of the follow-up rules. The proofs and the models all take the old engine to work as NOTES.md says. Without `billed_through`, they also take it to have stopped at the cutover.

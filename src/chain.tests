@@ -1,5 +1,5 @@
 // A slow model of a chain of runs. It looks back over the whole history, and has no record. For an
-// agreement's terms it asks a first run on just that line, which batch.tests has its own model of.
+// agreement's terms it asks a first run on just that line, which engines.tests has a model of.
 import csv
 import json
 import time { Date }
