@@ -1,12 +1,12 @@
 // A slow model of a chain of runs. It looks back over the whole history, and has no record. For an
 // agreement's terms it asks a first run on just that line, which engines.tests has a model of.
-import csv
 import json
 import time { Date }
-import ./answers { Answers, Choice }
-import ./batch { Batch }
+import ./answers { Choice }
+import ./batch
 import ./migration { Changeover }
 import ./record { Record }
+import ./runs { Output, run_batch }
 import ./samples { Line, answer_line, date, march, usual_changeover }
 
 // What an export says of an agreement, and the last day that the old engine has then covered. Those
@@ -41,44 +41,14 @@ type Replies = List<Reply> where it.size <= 3
 // What happens between two runs. The last agreement isn't in the export until it has a change.
 data Step { days: Days, change: (Who, Version)?, replies: Replies, repeats_answers: Bool }
 
-data Results { summary: List<Text>, files: Map<Text, Text>, record: List<u8> }
-
-fn run(take start: Record, export: [Text], given: [Text] = []) -> Results {
-  var answers = Answers()
-  for text in given {
-    answers.add_line(text, start.today else panic("it's a follow-up"))
-  }
-
-  var pending = Batch(start, 2, answers)
-  for text in export { pending.add_line(text) }
-  (reports, latest) = pending.finish(export.size)
-  summary = reports.summary(latest).lines().map(text => "{text}")
-  var results = Results { summary, files: Map(), record: [] }
-  for file in reports.into_files(latest) {
-    if file.name == "record.bin" {
-      results.record = file.contents
-    } else {
-      results.files[file.name] = file.contents.utf8_lossy()
-    }
-  }
-
-  results
-}
-
-// A file's lines, without a sheet's header.
-fn Results.rows(self, name: Str) -> List<Text> {
-  lines = @files[name].lines().map(text => "{text}")
-  if name.ends_with(".csv") { copy lines[1..] } else { lines }
-}
-
 // The plan and the enrollment, or nothing if the agreement is left behind.
-fn Results.terms(self) -> List<Text> {
-  @rows("plans.jsonl") + @rows("enrollments.jsonl") + @rows("held.jsonl")
+fn Output.terms(self) -> List<Text> {
+  @lines("plans.jsonl") + @lines("enrollments.jsonl") + @lines("held.jsonl")
 }
 
-fn alone(text: Text, changeover: Changeover, is_free: Bool) -> Results {
+fn alone(text: Text, changeover: Changeover, is_free: Bool) -> Output {
   bridging = if is_free { :free } else { changeover.bridging }
-  run(Record { changeover: Changeover { ..changeover, bridging } }, [text])
+  run_batch(Record { changeover: Changeover { ..changeover, bridging } }, [text])
 }
 
 type Fate = absent | enrolled(List<Text>, is_free: Bool) | held(List<Text>) | other
@@ -127,9 +97,9 @@ fn Expected.follow(
     return :other
   }
 
-  var results = alone(text, changeover, false), is_free = false
-  terms = results.terms()
-  if csv.rows(results.files["approvals.csv"], ',') is [_, asked] {
+  var output = alone(text, changeover, false), is_free = false
+  terms = output.terms()
+  if output.rows("approvals.csv") is [asked] {
     approve_by = date(asked[3])
     counted = said.filter(each => each.id == id).filter(each => {
       on = march(each.day)
@@ -140,24 +110,24 @@ fn Expected.follow(
     is_declined = latest.any(each => each.choice == :declined)
     if not latest.is_empty() and not is_declined {
       @tally.push("approved")
-      results.files["enrollments.jsonl"] = replace(edit results.files["held.jsonl"], "")
-      results.files["approvals.csv"] = "header"
-      results.files["comparison.csv"] = results.files["comparison.csv"].replace("held", "enrolled")
+      output.files["enrollments.jsonl"] = replace(edit output.files["held.jsonl"], "")
+      output.files["approvals.csv"] = "header"
+      output.files["comparison.csv"] = output.files["comparison.csv"].replace("held", "enrolled")
     } else if is_declined or today > approve_by {
       reason = if is_declined { "declined" } else { "overdue" }
       price = json.parse(terms[1]).at("bridge").at("price_kobo").int()
       @tally.push(reason)
       waived = if version is :fixed_term | :then_paused { 0 } else { price }
       @add("waived.csv", ["{id},gym,ada,{reason},{waived}"])
-      results = alone(text, changeover, true)
+      output = alone(text, changeover, true)
       is_free = true
     } else if history.last()?.fate != :held(terms) {
       @add("to_check.csv", ["{id},gym,ada,ask"])
     }
   }
 
-  for name in usual_files { @add(name, results.rows(name)) }
-  fate = results.fate(is_free)
+  for name in usual_files { @add(name, output.lines(name)) }
+  fate = output.fate(is_free)
   if history.last()?.fate is some(:held(shown)) {
     if fate is :enrolled(_, _) and shown != terms {
       @add("to_check.csv", ["{id},gym,ada,new_terms"])
@@ -172,21 +142,20 @@ fn Expected.follow(
   fate
 }
 
-fn Results.fate(self, is_free: Bool) -> Fate {
-  if not @rows("enrollments.jsonl").is_empty() { return :enrolled(@terms(), is_free) }
-  if @rows("held.jsonl").is_empty() { :other } else { :held(@terms()) }
+fn Output.fate(self, is_free: Bool) -> Fate {
+  if not @lines("enrollments.jsonl").is_empty() { return :enrolled(@terms(), is_free) }
+  if @lines("held.jsonl").is_empty() { :other } else { :held(@terms()) }
 }
 
-fn check_results(results: Results, take expected: Expected, edit listed: List<Text>) {
+fn check_output(output: Output, take expected: Expected, edit listed: List<Text>) {
   earlier_plans = listed.size
   for plan in expected.rows.get_or_insert("plans.jsonl", []) { _ = listed.push_unique(plan) }
   expected.rows["plans.jsonl"] = listed[earlier_plans..]
-  for name, _ in results.files {
-    expect results.rows(name) == expected.rows.get_or_insert(name, [])
+  for name, _ in output.files {
+    expect output.lines(name) == expected.rows.get_or_insert(name, [])
   }
 
-  counts = results.summary.flat_map(text => text.words().filter_map(word => word.to_int()))
-  expect counts
+  expect output.counts()
     == ["enrollments.jsonl", "held.jsonl", "left_behind.csv", "plans.jsonl"].map(
       name => expected.rows[name].size
     )
@@ -209,8 +178,8 @@ fn is_refused(before: Version, fate: Fate, version: Version) -> Bool {
 fn check_chain(first: [Version; 2], steps: [Step], open_plans: Bool) {
   changeover = Changeover { ..usual_changeover(), open_plans }
   var versions = copy first[..], said = List<Said>(), day = 26
-  var latest = run(Record { changeover }, export_of(versions))
-  var listed = latest.rows("plans.jsonl")
+  var latest = run_batch(Record { changeover }, export_of(versions))
+  var listed = latest.lines("plans.jsonl")
   var histories: List<List<Past>> = export_of(versions)
     .map(text => [Past { today: none, fate: alone(text, changeover, false).fate(false) }])
   histories.push([Past { today: none, fate: :absent }])
@@ -225,7 +194,7 @@ fn check_chain(first: [Version; 2], steps: [Step], open_plans: Bool) {
       if histories[who].last() is some(past)
           and versions.get(who) is some(before)
           and is_refused(before, past.fate, version) {
-        expect run(start, export_of(changed)) fails batch.InvalidExport { .. }
+        expect run_batch(start, export_of(changed)) fails batch.InvalidExport { .. }
       } else {
         versions = changed
       }
@@ -249,8 +218,8 @@ fn check_chain(first: [Version; 2], steps: [Step], open_plans: Bool) {
     }
 
     given = said.map(each => answer_line(each.id, each.choice.name, each.day))
-    latest = run(start, export_of(versions), given)
-    check_results(latest, expected, edit listed)
+    latest = run_batch(start, export_of(versions), given)
+    check_output(latest, expected, edit listed)
   }
 }
 
@@ -274,9 +243,9 @@ test "every change of terms agrees with the model, with an approval before or af
 }
 
 // The run after this one, on the same line or another. It's late enough to enroll whoever is held.
-fn Results.then(self, text: Text) -> Results {
+fn Output.then(self, text: Text) -> Output {
   earlier = Record.decode(@record) else panic("the record is whole")
-  run(earlier.follow(usual_changeover(), march(32)), [text])
+  run_batch(earlier.follow(usual_changeover(), march(32)), [text])
 }
 
 test "once it's moved, billed_through can be the day that was covered, or the one that would be" {

@@ -1,15 +1,14 @@
 // A slow model of both engines, which walks the calendar a day at a time. It's given the export's
 // text and the files that were written, and calls none of the rules.
-import csv
 import json
 import time { Date }
 import ./agreement
-import ./batch { Batch, InvalidExport }
+import ./batch { InvalidExport }
 import ./billing_days { BillingDays }
 import ./calendar
 import ./migration { Changeover }
 import ./record { Record }
-import ./reports
+import ./runs { Output, compared, run_batch }
 import ./samples { date }
 import ./translation
 
@@ -195,42 +194,34 @@ fn paid_by(bills: [Bill], day: Date) -> Int {
   bills.sum(bill => if bill.from <= day { bill.kobo } else { 0 })
 }
 
-fn text_of(files: [reports.File], name: Str) -> Text {
-  file = files.first_where(each => each.name == name) else panic("every file is written")
-  file.contents.utf8() else panic("it's text")
+fn decode_lines<T: json.Json + Owned>(lines: [Text]) -> List<T> {
+  lines.map(text => json.decode<T>(text) catch e { panic("{e}") })
 }
 
-fn records<T: json.Json + Owned>(text: Str) -> List<T> {
-  text.lines().map(each => json.decode<T>(each) catch e { panic("{e}") })
+fn Output.plans(self) -> List<WrittenPlan> { decode_lines<WrittenPlan>(@lines("plans.jsonl")) }
+fn Output.enrolled(self) -> List<Written> { decode_lines<Written>(@lines("enrollments.jsonl")) }
+fn Output.held(self) -> List<Written> { decode_lines<Written>(@lines("held.jsonl")) }
+fn Output.ids_in(self, sheet: Str) -> List<Text> { @rows(sheet).map(row => row[0]) }
+
+fn Output.rows_for(self, sheet: Str, id: Str) -> List<List<Text>> {
+  @rows(sheet).filter(row => row[0] == id)
 }
 
-fn rows_of(files: [reports.File], name: Str, id: Str) -> List<List<Text>> {
-  csv.rows(text_of(files, name), ',').filter(row => row[0] == id)
-}
-
-const compared = 2
-
-data Output { summary: Text, files: List<reports.File> }
-
-fn run_batch(lines: [Text], run: Run) -> Output {
-  cutover = after(base(), run.cutover)
-  billing_days = BillingDays.read(run.platform.days) else panic("those are billing days")
-  bridging: translation.Bridging = if run.is_free { :free } else { :prorated }
-  changeover = Changeover { cutover, billing_days, bridging, open_plans: run.open_plans }
-  var pending = Batch(Record { changeover }, compared)
-  for text in lines { pending.add_line(text) }
-  (results, latest) = pending.finish(lines.size)
-  Output { summary: results.summary(latest), files: results.into_files(latest) }
+// What the program writes for these lines, with this run's options.
+fn Run.on(self, lines: [Text]) -> Output {
+  billing_days = BillingDays.read(@platform.days) else panic("those are billing days")
+  bridging: translation.Bridging = if @is_free { :free } else { :prorated }
+  cutover = after(base(), @cutover)
+  changeover = Changeover { cutover, billing_days, bridging, open_plans: @open_plans }
+  run_batch(Record { changeover }, lines)
 }
 
 fn check_run(export: [Terms], run: Run) {
   cutover = after(base(), run.cutover)
-  results = run_batch(List.filled_by(export.size, at => export_line(at, export[at])), run)
-  summary = results.summary
-  files = results.files
-  check_whole_files(files, summary, export.size)
+  output = run.on(List.filled_by(export.size, at => export_line(at, export[at])))
+  check_whole_files(output, export.size)
 
-  plans = records<WrittenPlan>(text_of(files, "plans.jsonl"))
+  plans = output.plans()
   for plan in plans {
     expect plans.count(other => WrittenPlan { ..other, id: plan.id } == plan) == 1
     expect plans.count(other => other.id == plan.id) == 1
@@ -242,12 +233,11 @@ fn check_run(export: [Terms], run: Run) {
   for number, terms in export {
     names = terms.names(number)
     id = names[0]
-    enrolled =
-      records<Written>(text_of(files, "enrollments.jsonl")).filter(each => each.agreement == id)
-    held = records<Written>(text_of(files, "held.jsonl")).filter(each => each.agreement == id)
-    left = rows_of(files, "left_behind.csv", id)
+    enrolled = output.enrolled().filter(each => each.agreement == id)
+    held = output.held().filter(each => each.agreement == id)
+    left = output.rows_for("left_behind.csv", id)
     expect enrolled.size + held.size + left.size == 1
-    expect rows_of(files, "approvals.csv", id).size == held.size
+    expect output.rows_for("approvals.csv", id).size == held.size
 
     before = old_bills(terms, cutover)
     if terms.is_canceled or before.is_empty() {
@@ -269,35 +259,30 @@ fn check_run(export: [Terms], run: Run) {
     check_days(terms, run, written, before, bills)
     check_amounts(run, written, before, cycles)
     approvals = approval_rows(names, before, bills, cycles)
-    expect rows_of(files, "approvals.csv", id) == approvals and held.size == approvals.size
+    expect output.rows_for("approvals.csv", id) == approvals and held.size == approvals.size
 
     status = if held.is_empty() { "enrolled" } else { "held" }
-    expect rows_of(files, "comparison.csv", id)
+    expect output.rows_for("comparison.csv", id)
       == comparison_rows(id, status, before, bills, bills.size - cycles.size)
   }
 }
 
 // The files are in the export's order, and have nothing that the export didn't ask for.
-fn check_whole_files(files: [reports.File], summary: Str, agreements: Int) {
-  enrolled = records<Written>(text_of(files, "enrollments.jsonl"))
-  held = records<Written>(text_of(files, "held.jsonl"))
-  plans = records<WrittenPlan>(text_of(files, "plans.jsonl"))
-  left = ids_in(files, "left_behind.csv")
+fn check_whole_files(output: Output, agreements: Int) {
+  enrolled = output.enrolled()
+  held = output.held()
+  plans = output.plans()
+  left = output.ids_in("left_behind.csv")
   moved = enrolled + held
   expect moved.size + left.size == agreements
   expect enrolled.map(written => written.agreement).is_sorted() and left.is_sorted()
   expect held.map(written => written.agreement).is_sorted()
-  expect ids_in(files, "approvals.csv") == held.map(written => written.agreement)
-  var compared_ids = ids_in(files, "comparison.csv")
+  expect output.ids_in("approvals.csv") == held.map(written => written.agreement)
+  var compared_ids = output.ids_in("comparison.csv")
   compared_ids.dedup()
   expect compared_ids == moved.map(written => written.agreement).sorted()
   expect Set.of(plans.map(plan => plan.id)) == Set.of(moved.map(written => written.plan))
-  expect summary.words().filter_map(word => word.to_int())
-    == [enrolled.size, held.size, left.size, plans.size]
-}
-
-fn ids_in(files: [reports.File], name: Str) -> List<Text> {
-  csv.rows(text_of(files, name), ',')[1..].map(row => row[0])
+  expect output.counts() == [enrolled.size, held.size, left.size, plans.size]
 }
 
 fn approval_rows(names: [Text], before: [Bill], bills: [Bill], cycles: [Bill]) -> List<List<Text>> {
@@ -433,9 +418,9 @@ test "agreements that differ in one term each get their own prices" {
 }
 
 // What a run wrote for its only agreement, unless it was left behind.
-fn only_move(files: [reports.File]) -> (Written, WrittenPlan)? {
-  lines = text_of(files, "enrollments.jsonl") + text_of(files, "held.jsonl")
-  (try records<Written>(lines).first(), records<WrittenPlan>(text_of(files, "plans.jsonl"))[0])
+fn Output.only_move(self) -> (Written, WrittenPlan)? {
+  moves = @enrolled() + @held()
+  (try moves.first(), @plans()[0])
 }
 
 // What a plan charges for each of its first cycles.
@@ -446,16 +431,16 @@ fn WrittenPlan.prices(self, count: Size) -> List<Int> {
 
 fn check_open_plan(terms: Terms, run: Run) {
   usual = Run { ..run, open_plans: false }
-  before = run_batch([export_line(0, terms)], usual).files
-  files = run_batch([export_line(0, terms)], Run { ..run, open_plans: true }).files
+  before = usual.on([export_line(0, terms)])
+  opened = Run { ..run, open_plans: true }.on([export_line(0, terms)])
   for name in ["approvals.csv", "comparison.csv", "left_behind.csv"] {
-    expect text_of(files, name) == text_of(before, name)
+    expect opened.files[name] == before.files[name]
   }
 
-  var expected = only_move(before)
-  if only_move(before) is some((written, own)) and terms.cycles is not none {
-    endless = run_batch([export_line(0, Terms { ..terms, cycles: none })], usual).files
-    (_, ordinary) = only_move(endless) else panic("it's running")
+  var expected = before.only_move()
+  if before.only_move() is some((written, own)) and terms.cycles is not none {
+    endless = usual.on([export_line(0, Terms { ..terms, cycles: none })])
+    (_, ordinary) = endless.only_move() else panic("it's running")
     left = own.phases.sum(phase => phase.cycles else panic("a fixed term's own plan ends"))
     if ordinary.prices(left) == own.prices(left) {
       expected = (Written { ..written, plan: ordinary.id }, ordinary)
@@ -464,7 +449,7 @@ fn check_open_plan(terms: Terms, run: Run) {
     }
   }
 
-  expect only_move(files) == expected
+  expect opened.only_move() == expected
 }
 
 test "open plans change just a fixed term's plan, wherever its charges stay the same" (
@@ -493,11 +478,8 @@ test "billed_through changes nothing, unless the old engine stopped in another c
   plain = export_line(0, terms)
   dated = "{plain.trim_suffix("}")},\"billed_through\":\"{last}\"}"
   if terms.is_canceled or last == terms.billed_through(after(base(), run.cutover)) {
-    checked = run_batch([dated], run)
-    unchecked = run_batch([plain], run)
-    expect checked.summary == unchecked.summary
-    expect checked.files == unchecked.files
+    expect run.on([dated]) == run.on([plain])
   } else {
-    expect run_batch([dated], run) fails InvalidExport { .. }
+    expect run.on([dated]) fails InvalidExport { .. }
   }
 }
