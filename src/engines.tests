@@ -169,6 +169,14 @@ data Written is json.Json {
   ends_on: Date?,
 }
 
+fn Written.names(self) -> List<Text> { [@agreement, @merchant, @customer] }
+
+// The bill for its bridge, if it has one.
+fn Written.bridge_bills(self) -> List<Bill> {
+  some(Days { from, through, price_kobo: some(kobo) }) = @bridge else return []
+  [Bill { from, through, kobo }]
+}
+
 fn new_bills(written: Written, plan: WrittenPlan) -> List<Bill> {
   var bills = List<Bill>(), phase = 0, used = 0
   for cycle in walk_cycles(written.plan_starts_on, written.plan_starts_on.day, plan.every_months) {
@@ -217,11 +225,14 @@ fn Run.on(self, lines: [Text]) -> Output {
 }
 
 fn check_run(export: [Terms], run: Run) {
-  cutover = after(base(), run.cutover)
   output = run.on(List.filled_by(export.size, at => export_line(at, export[at])))
   check_whole_files(output, export.size)
+  check_plans(output.plans())
+  for number, terms in export { check_agreement(output, run, terms, terms.names(number)) }
+}
 
-  plans = output.plans()
+// No plan or id is listed twice, and no two phases in a row have the same price.
+fn check_plans(plans: [WrittenPlan]) {
   for plan in plans {
     expect plans.count(other => WrittenPlan { ..other, id: plan.id } == plan) == 1
     expect plans.count(other => other.id == plan.id) == 1
@@ -229,42 +240,50 @@ fn check_run(export: [Terms], run: Run) {
       expect plan.phases[at].price_kobo != plan.phases[at - 1].price_kobo
     }
   }
+}
 
-  for number, terms in export {
-    names = terms.names(number)
-    id = names[0]
-    enrolled = output.enrolled().filter(each => each.agreement == id)
-    held = output.held().filter(each => each.agreement == id)
-    left = output.rows_for("left_behind.csv", id)
-    expect enrolled.size + held.size + left.size == 1
-    expect output.rows_for("approvals.csv", id).size == held.size
+// It's in just one file, and is moved only if the old engine would still have billed it.
+fn check_agreement(output: Output, run: Run, terms: Terms, names: [Text]) {
+  id = names[0]
+  enrolled = output.enrolled().filter(each => each.agreement == id)
+  held = output.held().filter(each => each.agreement == id)
+  left = output.rows_for("left_behind.csv", id)
+  expect enrolled.size + held.size + left.size == 1
+  expect output.rows_for("approvals.csv", id).size == held.size
 
-    before = old_bills(terms, cutover)
-    if terms.is_canceled or before.is_empty() {
-      expect left == [names + [if terms.is_canceled { "canceled" } else { "finished" }]]
-      continue
-    }
-
-    written = (enrolled + held)[0]
-    plan = plans.first_where(each => each.id == written.plan) else panic("the plan is written")
-    expect names == [written.agreement, written.merchant, written.customer]
-    expect plan.merchant == written.merchant and plan.every_months == terms.every_months
-    if not run.open_plans { expect plan.is_open() == (terms.cycles is none) }
-    cycles = new_bills(written, plan)
-    var bills = copy cycles
-    if written.bridge is some(Days { from, through, price_kobo: some(kobo) }) {
-      bills.insert(0, Bill { from, through, kobo })
-    }
-
-    check_days(terms, run, written, before, bills)
-    check_amounts(run, written, before, cycles)
-    approvals = approval_rows(names, before, bills, cycles)
-    expect output.rows_for("approvals.csv", id) == approvals and held.size == approvals.size
-
-    status = if held.is_empty() { "enrolled" } else { "held" }
-    expect output.rows_for("comparison.csv", id)
-      == comparison_rows(id, status, before, bills, bills.size - cycles.size)
+  before = old_bills(terms, after(base(), run.cutover))
+  if terms.is_canceled or before.is_empty() {
+    expect left == [names + [if terms.is_canceled { "canceled" } else { "finished" }]]
+    return
   }
+
+  written = (enrolled + held)[0]
+  expect names == written.names()
+  cycles = new_bills(written, checked_plan(output, run, terms, written))
+  check_days(terms, run, written, before, written.bridge_bills() + cycles)
+  check_amounts(run, written, before, cycles)
+  check_sheets(output, written, before, cycles, is_held: not held.is_empty())
+}
+
+fn checked_plan(output: Output, run: Run, terms: Terms, written: Written) -> WrittenPlan {
+  plans = output.plans()
+  plan = plans.first_where(each => each.id == written.plan) else panic("the plan is written")
+  expect plan.merchant == written.merchant and plan.every_months == terms.every_months
+  if not run.open_plans { expect plan.is_open() == (terms.cycles is none) }
+  plan
+}
+
+// It's held if, and only if, it has a reason to be, and the sheets show its charges.
+fn check_sheets(output: Output, written: Written, before: [Bill], cycles: [Bill], is_held: Bool) {
+  id = written.agreement
+  bridges = written.bridge_bills()
+  bills = bridges + cycles
+  approvals = approval_rows(written.names(), before, bills, cycles)
+  expect output.rows_for("approvals.csv", id) == approvals and is_held == (approvals.size == 1)
+
+  status = if is_held { "held" } else { "enrolled" }
+  expect output.rows_for("comparison.csv", id)
+    == comparison_rows(id, status, before, bills, bridges.size)
 }
 
 // The files are in the export's order, and have nothing that the export didn't ask for.
