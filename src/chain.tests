@@ -74,72 +74,105 @@ const usual_files = [
   "left_behind.csv",
 ]
 
-// The ticket's six cases, in order.
-fn Expected.follow(
-  edit self,
+// One agreement as a follow-up finds it, with its own answers.
+data Case {
   changeover: Changeover,
-  id: Str,
+  id: Text,
   version: Version,
-  history: [Past],
-  said: [Said],
+  history: List<Past>,
+  said: List<Said>,
   today: Date,
-) -> Fate {
-  text = version.line(id)
-  for past in history {
-    :enrolled(imported, was_free) = past.fate else continue
-    @tally.push("moved before")
-    if version == :canceled {
-      @add("to_check.csv", ["{id},gym,ada,canceled"])
-    } else if alone(text, changeover, was_free).terms() != imported {
-      @add("to_check.csv", ["{id},gym,ada,changed"])
-    }
+}
 
+fn Case.alone(self, is_free: Bool) -> Output { alone(@version.line(@id), @changeover, is_free) }
+
+type Verdict = approved | declined | overdue | waiting
+
+// The latest answer that counts decides, and a decline wins a tie.
+fn Case.verdict(self, terms: [Text], approve_by: Date) -> Verdict {
+  counted = @said.filter(each => {
+    on = march(each.day)
+    each.choice == :declined or (on <= approve_by and not is_spoiled(on, terms, @history, @today))
+  })
+
+  latest = counted.filter(each => counted.all(other => other.day <= each.day))
+  if latest.any(each => each.choice == :declined) { return :declined }
+  if not latest.is_empty() { return :approved }
+  if @today > approve_by { :overdue } else { :waiting }
+}
+
+fn Expected.add_check(edit self, id: Str, reason: Str) {
+  @add("to_check.csv", ["{id},gym,ada,{reason}"])
+}
+
+// Adds what a follow-up should write for the agreement, and returns what becomes of it.
+fn Expected.follow(edit self, case: Case) -> Fate {
+  for past in case.history {
+    :enrolled(imported, was_free) = past.fate else continue
+    @add_moved(case, imported, was_free)
     return :other
   }
 
-  var output = alone(text, changeover, false), is_free = false
-  terms = output.terms()
-  if output.rows("approvals.csv") is [asked] {
-    approve_by = date(asked[3])
-    counted = said.filter(each => each.id == id).filter(each => {
-      on = march(each.day)
-      each.choice == :declined or (on <= approve_by and not is_spoiled(on, terms, history, today))
-    })
-
-    latest = counted.filter(each => counted.all(other => other.day <= each.day))
-    is_declined = latest.any(each => each.choice == :declined)
-    if not latest.is_empty() and not is_declined {
-      @tally.push("approved")
-      output.files["enrollments.jsonl"] = replace(edit output.files["held.jsonl"], "")
-      output.files["approvals.csv"] = "header"
-      output.files["comparison.csv"] = output.files["comparison.csv"].replace("held", "enrolled")
-    } else if is_declined or today > approve_by {
-      reason = if is_declined { "declined" } else { "overdue" }
-      price = json.parse(terms[1]).at("bridge").at("price_kobo").int()
-      @tally.push(reason)
-      waived = if version is :fixed_term | :then_paused { 0 } else { price }
-      @add("waived.csv", ["{id},gym,ada,{reason},{waived}"])
-      output = alone(text, changeover, true)
-      is_free = true
-    } else if history.last()?.fate != :held(terms) {
-      @add("to_check.csv", ["{id},gym,ada,ask"])
-    }
-  }
-
+  usual = case.alone(false)
+  (output, is_free) = @settle(case, usual)
   for name in usual_files { @add(name, output.lines(name)) }
   fate = output.fate(is_free)
-  if history.last()?.fate is some(:held(shown)) {
-    if fate is :enrolled(_, _) and shown != terms {
-      @add("to_check.csv", ["{id},gym,ada,new_terms"])
-    }
-
-    first_day = date(json.parse(shown[1]).at("bridge").at("from").text())
-    if version == :canceled and today >= first_day {
-      @add("to_check.csv", ["{id},gym,ada,unbilled"])
-    }
+  if case.history.last()?.fate is some(:held(shown)) {
+    @add_changes_since_held(case, shown, usual.terms(), fate)
   }
 
   fate
+}
+
+fn Expected.add_moved(edit self, case: Case, imported: [Text], was_free: Bool) {
+  @tally.push("moved before")
+  if case.version == :canceled {
+    @add_check(case.id, "canceled")
+  } else if case.alone(was_free).terms() != imported {
+    @add_check(case.id, "changed")
+  }
+}
+
+// What the answers make of a first run's output, and whether they make the bridge free.
+fn Expected.settle(edit self, case: Case, take usual: Output) -> (Output, Bool) {
+  [asked] = usual.rows("approvals.csv") else return (usual, false)
+  terms = usual.terms()
+  verdict = case.verdict(terms, date(asked[3]))
+  @tally.push(verdict.name)
+  match verdict {
+    :approved => (usual.as_approved(), false)
+    :declined | :overdue => {
+      price = json.parse(terms[1]).at("bridge").at("price_kobo").int()
+      waived = if case.version is :fixed_term | :then_paused { 0 } else { price }
+      @add("waived.csv", ["{case.id},gym,ada,{verdict.name},{waived}"])
+      (case.alone(true), true)
+    }
+    :waiting => {
+      if case.history.last()?.fate != :held(terms) { @add_check(case.id, "ask") }
+      (usual, false)
+    }
+  }
+}
+
+// The same output, with its held agreement enrolled.
+fn Output.as_approved(take self) -> Output {
+  @files["enrollments.jsonl"] = replace(edit @files["held.jsonl"], "")
+  @files["approvals.csv"] = "header"
+  @files["comparison.csv"] = @files["comparison.csv"].replace("held", "enrolled")
+  self
+}
+
+// The run before held it with the terms that were shown, and a first run would now give it these.
+fn Expected.add_changes_since_held(
+  edit self,
+  case: Case,
+  shown: [Text],
+  terms: [Text],
+  fate: Fate,
+) {
+  if fate is :enrolled(_, _) and shown != terms { @add_check(case.id, "new_terms") }
+  first_day = date(json.parse(shown[1]).at("bridge").at("from").text())
+  if case.version == :canceled and case.today >= first_day { @add_check(case.id, "unbilled") }
 }
 
 fn Output.fate(self, is_free: Bool) -> Fate {
@@ -209,7 +242,9 @@ fn check_chain(first: [Version; 2], steps: [Step], open_plans: Bool) {
     var expected = Expected {}
     for who, edit history in histories {
       fate = if versions.get(who) is some(version) {
-        expected.follow(changeover, ids[who], version, history, said, march(day))
+        id = ids[who]
+        own = said.filter(each => each.id == id)
+        expected.follow(Case { changeover, id, version, history, said: own, today: march(day) })
       } else {
         :absent
       }
