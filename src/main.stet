@@ -115,6 +115,13 @@ fn main() -> u8 {
     }
   }
 
+  // The record that's saved is the one that was kept along with those results.
+  claim before Reports.into_files(results, latest) {
+    any Batch.finish(_, _) returned finished {
+      identical(finished.0, results) and identical(finished.1, latest)
+    }
+  }
+
   options = cli.read<Options>("rebill", reject_repeats: true) catch e { return cli.report(e) }
 
   // `reject_repeats` only covers the options that take a value.
