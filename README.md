@@ -1,96 +1,122 @@
 # rebill
 
-Moves recurring billing agreements from an engine with custom terms to one with shared plans of fixed-price phases. It works out what each agreement would still have charged, cuts that into phases, shares identical plans, and adds a short bridge where a billing day has to move. An agreement that would charge earlier or more than before is held for its customer's approval, and a follow-up run takes the answers back in.
+rebill is a command for a payments company that's replacing its billing engine. The old engine let each customer have their own terms. The new platform has shared plans, which are made of phases with fixed prices, and it bills only on the 1st to the 28th of a month.
 
-NOTES.md says how both engines work, as the owner has settled it.
+rebill reads an export of the old engine's agreements, and works out what each would still have charged, with its trial, pauses and discounts. It then writes the plans to import, and an *enrollment* for each agreement, which puts its customer on a plan from the right day. The aim is that no day is billed twice or left out, and that nobody pays earlier or more without agreeing to it. Amounts are whole kobo, and 100 kobo make ₦1.
 
-## Running it
+NOTES.md has the rules that must always hold, and says how both engines work.
+
+## A first run
+sample/agreements.jsonl is an export with five agreements. This is Chidi's, who pays ₦15,000 on the last day of each month:
+
+    {"id":"gym-3","merchant":"Lekki Fitness","customer":"Chidi","status":"active","starts_on":"2026-12-31","price_kobo":1500000,"every_months":1,"billed_through":"2027-03-30"}
+
+Say that the old engine makes its last charges on February 28, 2027. Then March 1, the first day on which it makes none, is the *cutover*. From the top of this project, build the program and run it with that date:
 
     stet release -o out/rebill
     out/rebill sample/agreements.jsonl --cutover 2027-03-01 --expect 5 --out out/results
 
-That prints `3 enrolled, 1 held for approval, 1 left behind, 2 plans`.
+It writes its results to the new folder out/results, and prints this:
 
+    3 enrolled, 1 held for approval, 1 left behind, 2 plans
+
+Ada, Bola and Efe are *enrolled*, so you can import plans.jsonl and enrollments.jsonl now. Dayo has canceled, and is *left behind*.
+
+Chidi has paid through March 30, and his next charge would have been on March 31. The new platform doesn't bill on that day, so his plan starts on April 1. March 31 becomes a *bridge*, which is a short period with a charge of its own. It's one of that cycle's 30 days, so it costs ₦500.
+
+By April 1, he would then have paid ₦15,500 in place of ₦15,000. That's paying earlier, so his enrollment is *held* until he approves it, and approvals.csv says to ask him by March 31:
+
+    gym-3,Lekki Fitness,Chidi,2027-03-31,earlier,Pays 1550000 kobo by 2027-04-01 in place of 1500000.
+
+## A follow-up
+Nobody bills a held agreement until a later run, called a *follow-up*, enrolls it. Put the customers' answers in a file, with `"approved"` or `"declined"` on each line. sample/answers.jsonl has Chidi's:
+
+    {"agreement":"gym-3","answer":"approved","on":"2027-03-10"}
+
+Take a fresh, whole export, so that any cancellation since the last run is seen. Then name the latest run's folder, the answers and today's date. Here, the export hasn't changed:
+
+    out/rebill sample/agreements.jsonl --cutover 2027-03-01 --expect 5 --out out/second \
+      --after out/results --answers sample/answers.jsonl --today 2027-03-10
+
+That prints this:
+
+    1 enrolled, 0 held for approval, 1 left behind, 0 plans
+    1 approved, 0 declined, 0 overdue, 3 moved before, 0 to check
+
+Chidi is now enrolled. If he had declined, or was *overdue* because his date had passed with no answer, he would have been enrolled with a free bridge. So the approved, declined and overdue are all among the enrolled. The three that the first run enrolled are *moved before*, and aren't enrolled again.
+
+Import each run's plans.jsonl and enrollments.jsonl whole, and see to each row of its to_check.csv. Make further follow-ups, each from the one before, until nobody is held. Keep the first run's `--cutover`, `--billing-days`, `--bridge` and choice of `--open-plans`, whatever the date is by then. The file of answers may be empty, or repeat old answers.
+
+Read [the limits](#limits) before you use it on real agreements.
+
+## Options and exit codes
 | Option | Meaning |
 |-|-|
-| `--cutover DATE` | The first day on which the old engine makes no charges. |
-| `--out FOLDER` | A new or empty folder, in one that exists. It can't be `.` or a link. The results appear in it all at once. |
-| `--expect N` | The old engine's own count of agreements, from 1 up, including canceled and finished ones, and those moved before. An export with more or fewer is refused. Every line that isn't blank counts, even a bad one. Without it, an export that's cut off between lines passes for a whole one. |
-| `--billing-days 1,15` | The new platform's billing days. The default is 1 to 28. |
-| `--bridge prorated` or `free` | What a bridge costs. The default is `prorated`. |
+| `--cutover DATE` | This is the first day on which the old engine makes no charges. |
+| `--out FOLDER` | The results appear in this folder all at once. It has to be new or empty, and in one that exists. It can't be `.` or a link. |
+| `--expect N` | This is the old engine's own count of agreements, from 1 up, including canceled and finished ones, and those moved before. An export with more or fewer is refused. Every line that isn't blank counts, even a bad one. |
+| `--billing-days 1,15` | These are the new platform's billing days. The default is 1 to 28. |
+| `--bridge prorated` or `free` | This says what a bridge costs. The default is `prorated`. |
 | `--open-plans` | Fixed terms share the plans that have no end (see below). |
-| `--compare 12` | How many upcoming cycles to compare. |
-| `--after FOLDER`, `--answers FILE`, `--today DATE` | Together, these make a follow-up (see below). The folder has the latest run's results, and is only read. |
+| `--compare 12` | This many upcoming cycles are compared. The default is 12. |
+| `--after FOLDER`, `--answers FILE`, `--today DATE` | Together, these make a follow-up. The folder has the latest run's results, and is only read. |
 
-Name `-` as the export to read standard input. The exit code is 0 if the results were saved, even with some agreements held. It's 1, and nothing is written, if the export has bad lines, which are all listed, has no agreements, or doesn't match `--expect`. It's 2 for a wrong command line or an export that can't be read, and 3 if the results can't be saved. A million agreements take about 10 seconds and 1.5 GB of memory. If all of them are held, or a follow-up enrolls them all, it's about 20 seconds and 2.3 GB. One agreement's time grows with the square of its price changes: 2,000 separate discounts take 0.1 seconds, and 32,000 take 30.
+Name `-` as the export to read standard input.
+
+| Exit code | Meaning |
+|-|-|
+| 0 | The results were saved, even if some agreements are held. |
+| 1 | Nothing was written, and every problem is listed. The export has bad lines, has no agreements, or doesn't match `--expect`. In a follow-up, an earlier agreement may also be missing, or active again after it was canceled, or an answer may be malformed, dated after today or for an id that the export lacks. |
+| 2 | The command line is wrong, or the export can't be read. In a follow-up, it can also be that the answers can't be read, the record of the run before is missing or damaged, an option that has to be kept was changed, or `--today` went backward. |
+| 3 | Saving the results failed. |
 
 ## The export
-Each line is a JSON object. Dates are written as 2027-03-01, and each cycle is charged on its first day.
+Each line is one agreement, as a JSON object. Dates are written as 2027-03-01. A *cycle* is the period that one charge pays for, and it's charged on its first day.
 
 | Field | Meaning |
 |-|-|
-| `id`, `merchant`, `customer` | Names. No two agreements may have the same `id`. |
-| `status` | `"active"` or `"canceled"`. |
-| `starts_on` | The first day of service. |
-| `price_kobo` | The price of a cycle, in whole kobo. |
-| `every_months` | The length of a cycle, from 1 to 12. |
-| `trial_days` (optional) | Free days before the first cycle. |
-| `billing_day` (optional) | By default, the day of the first charge. Give it if that charge fell at the end of a short month, as with 31 for April 30. |
-| `cycles` (optional) | The length of a fixed term, counted from the first charge, with any paused cycles. |
-| `pauses` (optional) | A list of `{"from", "through"}`. A cycle that starts in a pause is free. With no `through`, it never ends. |
-| `discounts` (optional) | The same, with either `"percent"` or `"kobo"` off each cycle that starts in it. |
-| `billed_through` (optional) | The last day that the old engine has covered, counting the whole trial and any free cycles that began before it stopped. |
+| `id`, `merchant`, `customer` | These are names. No two agreements may have the same `id`. |
+| `status` | This is `"active"` or `"canceled"`. |
+| `starts_on` | This is the first day of service. |
+| `price_kobo` | Each cycle costs this many kobo. |
+| `every_months` | Each cycle lasts this many months, from 1 to 12. |
+| `trial_days` (optional) | This many free days come before the first cycle. |
+| `billing_day` (optional) | Cycles start on this day of the month, which by default is that of the first charge. Give it if that charge fell at the end of a short month, as with 31 for April 30. |
+| `cycles` (optional) | The agreement has a *fixed term* of this many cycles, counted from the first charge, with any paused ones. It's *finished* if the last of them started before the cutover. |
+| `pauses` (optional) | This is a list of `{"from", "through"}`. A cycle that starts in a pause is free. With no `through`, the pause never ends. |
+| `discounts` (optional) | This is the same kind of list. Each takes either `"percent"` or `"kobo"` off every cycle that starts in it. |
+| `billed_through` (optional) | This is the last day that the old engine has covered, counting the whole trial and any free cycles that began before it stopped. The day after it is the new platform's *first billed day*. |
 
 An active agreement's `billed_through` has to be the day before the first cycle that starts on or after the cutover, even if its service hasn't begun. If a fixed term has no such cycle, it has to be the term's last day. If an earlier run enrolled the agreement, it can also be the day before the first billed day that it was enrolled with. Any other date makes the line bad. A canceled agreement's has to be a real date, but isn't compared.
 
-**If `billed_through` is missing or `null`, nothing is checked.** Every cycle before the cutover is then taken as billed, and no later one, so a wrong cutover leaves days unbilled, or bills them twice, with no warning.
-
 ## The results
-| File | What it holds |
+| File | What it's for |
 |-|-|
-| plans.jsonl | Each plan once, including those of held agreements, unless an earlier run listed it. A phase with no `cycles` lasts forever, or until an enrollment's `ends_on`. |
-| enrollments.jsonl | The enrollments to import now, and only once. Each has a plan and its start, and any trial, bridge and last day. |
-| held.jsonl | The same for held agreements. Don't import it. A follow-up enrolls them. |
-| approvals.csv | Whom to ask, by when, and why. |
-| comparison.csv | Upcoming charges under both engines, with the last day that each covers, and running totals. |
-| left_behind.csv | Canceled and finished agreements. |
-| record.bin | All that the next run needs of this one and those before it. |
+| plans.jsonl | It lists each plan once, including those of held agreements, unless an earlier run listed it. A phase with no `cycles` lasts forever, or until an enrollment's `ends_on`. |
+| enrollments.jsonl | Import these enrollments now, and only once. Each has a plan and its start, and any trial, bridge and last day. |
+| held.jsonl | These are the held agreements' enrollments. Don't import them, since a follow-up enrolls them. |
+| approvals.csv | It says whom to ask, and why. An approval is needed by `approve_by`, which is the first billed day. |
+| comparison.csv | It shows the upcoming charges under both engines, with the last day that each covers, and running totals. |
+| left_behind.csv | It lists the canceled and finished agreements. |
+| record.bin | This is the *record*, which has all that the next run needs of this one and those before it. |
 
-In the CSV files, a name has one ' before it if a spreadsheet would run it, like `=1+1`, or change it as a number, like `007`. So does a name that's just an English month and a run of digits, in either order and any case, like `MAR12`, `SEP-2` or `12 June`. The month is whole, its first three letters, or Sept, and between the two is nothing, or one space, hyphen or slash. `gym-3`, `May` and `Mark12` aren't marked. **Nor is any other date that spells its month,** such as `12-Mar-2027` or `12 mars`, so a spreadsheet may still change that. The other files have every name as it came.
+In the CSV files, a name has one ' before it if a spreadsheet would run it, like `=1+1`, or change it as a number, like `007`. So does a name that's just an English month and a run of digits, in either order and any case, like `MAR12`, `SEP-2` or `12 June`. The month is whole, its first three letters, or Sept, and between the two is nothing, or one space, hyphen or slash. `gym-3`, `May` and `Mark12` aren't marked. The other files have every name as it came.
 
 ## When a billing day moves
-It moves forward to the nearest billing day. Chidi, in the sample, pays ₦15,000 on the last day of each month. His bridge is March 31, which is one of that cycle's 30 days and costs ₦500, and his plan starts on April 1. By then he has paid ₦15,500 where he would have paid ₦15,000, so he's held.
+If the new platform doesn't have an agreement's billing day, that moves forward to the nearest one that it has, and a bridge covers the days in between. A prorated bridge costs its share of that cycle's price. Both engines charge in advance, so the customer has then for a while paid more than they would have, and nearly every such agreement is held.
 
 The same share of each later cycle's price moves to the charge before it. So a steady price stays the same, a cycle that straddles the edge of a pause or a discount gets a price between the two, and a fixed term's last cycle is shorter and cheaper.
 
 With `--bridge free`, the bridge costs nothing and each charge keeps its amount but comes later, so nobody is held.
 
 ## Fewer plans for fixed terms
-A fixed term's plan usually ends with it, so seven months left and eight make two plans. With `--open-plans`, it gets the plan that it would get with no `cycles`, under the same id, which may have phases that this customer never reaches. Its enrollment keeps its `ends_on`, after which the new platform starts no cycle. Its charges, its comparison and whether it needs approval stay the same, and the plans that are no longer needed aren't listed or counted. But a follow-up takes any change of plan as a change of terms, even one in a phase that the customer never reaches, and an earlier approval then no longer counts.
+A fixed term's plan usually ends with it, so seven months left and eight make two plans. With `--open-plans`, it gets the plan that it would get with no `cycles`, under the same id, which may have phases that this customer never reaches. Its enrollment keeps its `ends_on`, after which the new platform starts no cycle. Its charges, its comparison and whether it needs approval stay the same, and the plans that are no longer needed aren't listed or counted.
 
 **A fixed term keeps its own plan if the open one would charge more for its last cycle.** That's nearly every one whose day moves with a prorated bridge. Its last cycle is shorter and cheaper, and the new platform would charge the open plan's whole price for it. With a free bridge every fixed term shares, including one that gets it in a follow-up.
 
-## Follow-up runs
-Nobody bills a held agreement until a follow-up enrolls it. Take a fresh, whole export, and put the customers' answers in a file, with `"approved"` or `"declined"` on each line:
-
-    {"agreement":"gym-3","answer":"approved","on":"2027-03-10"}
-
-The file may be empty, or repeat old answers. Keep the first run's `--cutover`, `--billing-days`, `--bridge` and choice of `--open-plans`, whatever the date is by then, and name the latest run's folder:
-
-    out/rebill sample/agreements.jsonl --cutover 2027-03-01 --expect 5 --out out/second \
-      --after out/results --answers sample/answers.jsonl --today 2027-03-10
-
-That prints:
-
-    1 enrolled, 0 held for approval, 1 left behind, 0 plans
-    1 approved, 0 declined, 0 overdue, 3 moved before, 0 to check
-
-The approved, declined and overdue are among the enrolled. Import each run's plans.jsonl and enrollments.jsonl whole, and see to its to_check.csv.
-
-**Two follow-ups of one folder know nothing of each other, so only one may be imported.** Make the next follow-up from that one.
-
+## How a follow-up decides
 Each agreement takes the first of these that fits:
-1. An earlier run enrolled it. It's moved before, and is left out of the six usual files.
+1. An earlier run enrolled it. It's moved before, and appears only in record.bin, and perhaps in to_check.csv.
 2. It's canceled or finished, so it's left behind.
 3. It needs no approval, so it's enrolled.
 4. Its answer is approved, so it's enrolled as it was held.
@@ -101,9 +127,9 @@ Its answer is the latest that counts, and a decline wins a tie. An approval date
 
 **A held agreement's first billed day can't move,** or days would be billed twice or never. If the run before held it and it's still active, the date that its `billed_through` would have to be must still be the day before that run's `approve_by`. That goes even if it has no such field, is now finished or hasn't begun. Otherwise its line is bad, and the message gives its id and both last covered days. To go on, put its dates back in the export, let a follow-up move it, and then change it on the new platform.
 
-**A decline that comes after its agreement was enrolled has to be dealt with on the new platform.** It has no effect here, and isn't listed.
+A follow-up also writes two more files, and each of their rows gives a reason.
 
-| A follow-up also writes | Reason | Meaning |
+| File | Reason | Meaning |
 |-|-|-|
 | waived.csv | `declined`, or else `overdue` | It got a free bridge. `waived_kobo` is the paid bridge's price, or 0 for a fixed term, whose total doesn't change. |
 | to_check.csv | `canceled` | It was moved before, and is now canceled. |
@@ -112,12 +138,38 @@ Its answer is the latest that counts, and a decline wins a tie. An approval date
 | | `new_terms` | The run before held it, and this one enrolls it, but with a prorated bridge it would no longer get the plan and enrollment that were held. Its customer was last asked about other terms. Only this run lists it. |
 | | `unbilled` | The run before held it, it's now canceled, and today is on or after that run's `approve_by`. It's left behind, and nobody billed it from that day on. The export doesn't say when it was canceled, so it may owe nothing. Only this run lists it. |
 
-A follow-up exits with 1, writes nothing and lists each answer that's malformed, dated after today or for an id that the export lacks, and each earlier agreement that's missing, or was canceled and is active again. It exits with 2 if the answers can't be read, if the cutover, billing days, bridge or choice of `--open-plans` differ from the run before's, if `--today` goes backward, or if that run's record is damaged or missing, as it is in a folder from before there were follow-ups. A record from before there was an `--open-plans` counts as a run without it. A build from before then can't read a newer record, and calls it damaged.
+## Limits
+**What's taken on trust**
+- Without `--expect`, an export that's cut off between lines passes for a whole one.
+- Answers that are cut off between lines pass for whole ones, and `--today` is taken on trust.
+- If `billed_through` is missing or `null`, the cutover isn't checked. Every cycle before it is taken as billed, and no later one, so a wrong cutover leaves days unbilled, or bills them twice, with no warning.
+- A renewal, which gives a finished agreement a longer term, needn't keep its last covered day. Only a true `billed_through` catches a renewal that bills days twice or never.
+- A discount that's exported twice counts twice.
+- Nothing checks that `--after` names the latest run. Two follow-ups of one folder know nothing of each other, so import only one, and make the next follow-up from that one.
+
+**Approvals**
+- An approval dated on the day of an `ask` doesn't count.
+- An answer doesn't name its terms, so nothing shows which ones the customer saw. A late reply about old terms counts for the new ones, and for terms that a first run held, no approval is too old.
+- Paying more is judged by this run's export alone, so a price that rises between two exports doesn't count as paying more.
+- A decline that comes after its agreement was enrolled has no effect here, and isn't listed. It has to be dealt with on the new platform.
+- With `--open-plans`, a follow-up takes any change of plan as a change of terms, even one in a phase that the customer never reaches. An earlier approval then no longer counts.
+
+**The results**
+- to_check.csv doesn't show a second change, or a change back.
+- `waived_kobo` is the bridge's price even if a pause with no end means that nothing is lost.
+- A name that spells a date in any other way than those above, such as `12-Mar-2027` or `12 mars`, gets no ', so a spreadsheet may still change it.
+- Exit code 3 can leave whole results, so look in the folder before you run again.
+- A folder from before there were follow-ups has no record, and can't be followed. A record from before there was an `--open-plans` counts as a run without it. A build from before then can't read a newer record, and calls it damaged.
+
+**Size and time**
+- 100,000 monthly agreements give comparison.csv 1,200,001 rows, which is too many for Excel, unless `--compare` is smaller.
+- A million agreements take about 10 seconds and 1.5 GB of memory. If all of them are held, or a follow-up enrolls them all, it's about 20 seconds and 2.3 GB.
+- One agreement's time grows with the square of its price changes. 2,000 separate discounts take 0.1 seconds, and 32,000 take 30.
 
 ## What's proved, and what's tested
-The proofs cover the plans, enrollments and decisions that the program works out. Reading its input, and writing plans.jsonl and the CSV files, are only tested, as the last list says.
+What's proved holds for every input, while a test tries only some. The proofs cover the plans, enrollments and decisions that the program works out. Reading its input, and writing plans.jsonl and the CSV files, are only tested, as the last list says.
 
-Here, the old charges are those of the agreement as it is in this run's export. So a price that rises between two exports doesn't count as paying more.
+Here, the old charges are those of the agreement as it is in this run's export.
 
 **Proved of an agreement's plan and enrollment,** over its whole life, held or not, with or without `--open-plans`:
 - The enrollment names the agreement's id, merchant and customer, and the id of its own plan. That plan is the same merchant's, and its cycles are as long as before.
@@ -147,8 +199,8 @@ Here, the old charges are those of the agreement as it is in this run's export. 
 - It only follows a record with the same choice of `--open-plans`.
 - An agreement that the record has as enrolled is never enrolled again. Just those count as moved before.
 - For those, a `billed_through` on the day before the first billed day that they were enrolled with never stops the run. With any other date, the agreement is refused or marked for to_check.csv.
-- Each agreement that's enrolled goes in the record. The record never forgets an agreement, or that it was enrolled or canceled, and it reads back as it was written. So nobody is enrolled twice, if each run is given the latest record. Nothing checks that it's the latest.
-- An agreement that wasn't moved before takes the first of cases 2 to 6 above that fits. In a first run, one that needs approval is always held.
+- Each agreement that's enrolled goes in the record. The record never forgets an agreement, or that it was enrolled or canceled, and it reads back as it was written. So nobody is enrolled twice, if each run is given the latest record.
+- An agreement that wasn't moved before takes the first of cases 2 to 6 that fits, as listed under "How a follow-up decides". In a first run, one that needs approval is always held.
 - If the run before held an agreement that's still active, it's enrolled or held with the same first billed day, or else its term now ends on the day before that. Only the run before is looked at, so this doesn't cover one that's left behind as finished and later renewed.
 - Nobody is enrolled to pay earlier or more, unless the run before held them with just that enrollment and plan id, and they have an approval that's dated by its first billed day, and after any decline.
 - An agreement is marked `new_terms` if, and only if, the run before held it, this one enrolls it, and the run's own kind of bridge would now give it another enrollment or plan id. Any other that goes from held to enrolled gets just what was held, unless it's declined or overdue.
@@ -156,11 +208,9 @@ Here, the old charges are those of the agreement as it is in this run's export. 
 - If a follow-up holds terms that the run before didn't, approvals dated up to today don't count for those terms, then or later.
 - An export is accepted only if it has every earlier agreement and every id in the answers, and no answer was found to be bad.
 
-An answer doesn't name its terms, so nothing shows which ones the customer saw. A late reply about old terms counts for the new ones, and for terms that a first run held, no approval is too old.
-
 **Proved of a whole run:** it saves its results only if at least one agreement was enrolled, held, left behind or moved before, and with `--expect N`, only if those come to exactly N.
 
-**Only tested:**
+**These are only tested:**
 - Reading the command line, and handing the cutover and the other options to the rules above.
 - Splitting the export into lines, reading each as an agreement, and which spellings count as the same id.
 - Reading the answers, matching each to its agreement, and finding the bad ones.
@@ -176,3 +226,11 @@ An answer doesn't name its terms, so nothing shows which ones the customer saw. 
 - That no input makes the program panic or hang. The ranges of amounts and shares are checked at run time.
 
 src/engines.tests compares whole runs with a day-by-day model of both engines, and src/chain.tests compares chains of runs with a model of the follow-up rules. The proofs and the models all take the old engine to work as NOTES.md says. Without `billed_through`, they also take it to have stopped at the cutover.
+
+## Working on it
+To read the code, start with src/migration.stet, which moves one agreement, and then src/decision.stet, which adds the run before and the answers. src/batch.stet takes a whole export through those, into the record and the reports.
+
+A module's own tests are beside it. src/end_to_end/ runs the whole command on a simulated machine, with a file for each subject, and the scripts in test/ run the built program. These two commands check everything:
+
+    stet prove --thorough
+    stet test --thorough --scripts
