@@ -9,7 +9,7 @@ import ./answers { Answer, Window }
 import ./approval
 import ./calendar { day_text }
 import ./enrollment { Enrollment }
-import ./migration { Changeover, Move, Outcome, migrate }
+import ./migration { Changeover, Outcome, migrate }
 import ./projection
 import ./record { Standing }
 
@@ -78,7 +78,7 @@ pub fn decide(
       and result.asks_when_needed(today, earlier)
   }
 
-  // If the run before held it, nothing about it changes unnoticed.
+  // If the run before held it, it keeps its first billed day, and the sheets show any other terms.
   claim if succeeds and earlier is some(:held(asked, _)) {
     result.keeps_first_day(agreement, asked)
       and result.lists_new_terms(agreement, changeover, asked)
