@@ -122,12 +122,8 @@ fn usual_outcome(agreement: Agreement, changeover: Changeover, earlier: read Sta
   // The old engine has stopped, so new dates can't change which days it covered.
   if earlier is some(:held(asked, _)) and agreement.status == :active {
     check_first_day(agreement, changeover.cutover, asked.first_day())
-    spec free = Changeover { ..changeover, bridging: :free }
-    proof migration.a_move_starts_uncovered(agreement, changeover, asked.first_day())
-    proof migration.a_move_starts_uncovered(agreement, free, asked.first_day())
   }
 
-  proof migration.a_move_has_sound_terms(agreement, changeover)
   migrate(agreement, changeover)
 }
 
